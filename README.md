@@ -1,0 +1,3 @@
+# bounces
+
+A Stet package that traces a point bouncing among straight mirrors, in exact fractions.

@@ -1,0 +1,3 @@
+// Traces a point bouncing among straight mirrors, in exact fractions.
+
+pub module
