@@ -2,6 +2,11 @@
 
 pub module
 
+import ./direction
 import ./fraction
+import ./point
 
 pub type Fraction = fraction.Fraction
+pub type Point = point.Point
+pub type Direction = direction.Direction
+pub type NoDirection = direction.NoDirection

@@ -17,12 +17,12 @@ pub Fraction is Shown {
 pub fn Fraction.new(numerator: Int, denominator: Int = 1) -> Fraction {
   require denominator != 0
 
-  in_lowest_terms(Integer.from_int(numerator), Integer.from_int(denominator))
+  Fraction.reduced(Integer.from_int(numerator), Integer.from_int(denominator))
 }
 
 // Returns none if the denominator is zero.
 pub fn Fraction.of(numerator: Integer, denominator: Integer) -> Fraction? {
-  if denominator.is_zero() { none } else { in_lowest_terms(numerator, denominator) }
+  if denominator.is_zero() { none } else { Fraction.reduced(numerator, denominator) }
 }
 
 // Reads a whole number, a fraction or a decimal, such as "7", "-2/3" or "0.125". A number may have
@@ -42,7 +42,7 @@ pub fn Fraction.parse(text: Str, max_digits: Size = big.max_decimal_digits) -> F
 
 pub fn Fraction.add(self, other: Fraction) -> Fraction {
   numerator = @numerator.mul(other.denominator).add(other.numerator.mul(@denominator))
-  in_lowest_terms(numerator, @denominator.mul(other.denominator))
+  Fraction.reduced(numerator, @denominator.mul(other.denominator))
 }
 
 pub fn Fraction.sub(self, other: Fraction) -> Fraction {
@@ -50,7 +50,7 @@ pub fn Fraction.sub(self, other: Fraction) -> Fraction {
 }
 
 pub fn Fraction.mul(self, other: Fraction) -> Fraction {
-  in_lowest_terms(@numerator.mul(other.numerator), @denominator.mul(other.denominator))
+  Fraction.reduced(@numerator.mul(other.numerator), @denominator.mul(other.denominator))
 }
 
 // Returns none if the divisor is zero.
@@ -66,7 +66,7 @@ pub fn Fraction.compare(self, other: Fraction) -> Int {
 // Returns the nearest float, or none if that would be infinite.
 pub fn Fraction.to_float(self) -> F64? { @numerator.divide_to_float(@denominator) }
 
-fn in_lowest_terms(numerator: Integer, denominator: Integer) -> Fraction {
+internal fn Fraction.reduced(numerator: Integer, denominator: Integer) -> Fraction {
   require not denominator.is_zero()
 
   factor = common_factor(numerator, denominator).mul_int(denominator.sign())

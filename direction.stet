@@ -1,0 +1,57 @@
+// Directions in the plane, with exact slopes.
+
+import big { Integer }
+import ./point { Point }
+import ./vector { Vector }
+
+// A direction has no speed. It's kept as its shortest whole step, so (2, 4) == (1, 2).
+pub type Direction { internal readonly step: Vector } where not step.is_zero()
+
+Direction is Equal
+
+pub Direction is Shown {
+  fn text(self) -> Text { "({@step.x}, {@step.y})" }
+}
+
+pub data NoDirection {}
+
+pub NoDirection is Shown {
+  fn text(self) -> Text { "a step of (0, 0) has no direction" }
+}
+
+pub fn Direction.new(x: Int, y: Int) -> Direction fails NoDirection {
+  Direction.of(Integer.from_int(x), Integer.from_int(y))
+}
+
+pub fn Direction.of(x: Integer, y: Integer) -> Direction fails NoDirection {
+  step = Vector { x, y }
+  if step.is_zero() { fail NoDirection {} }
+  Direction.reduced(step)
+}
+
+pub fn Direction.between(from: Point, to: Point) -> Direction fails NoDirection {
+  step = from.toward(to)
+  Direction.of(step.x, step.y)
+}
+
+internal fn Direction.reduced(step: Vector) -> Direction {
+  require not step.is_zero()
+
+  Direction { step: step.divide_exactly(step.common_factor()) }
+}
+
+pub fn Direction.x(self) -> Integer { @step.x }
+
+pub fn Direction.y(self) -> Integer { @step.y }
+
+// Returns the size of the larger of x and y.
+pub fn Direction.bits(self) -> Int { @step.bits() }
+
+// Returns the approximate angle in radians, counterclockwise from the x axis, from -pi to pi.
+pub fn Direction.angle(self) -> F64 {
+  // Either number may be too large for a float, but its share of their total isn't.
+  total = @step.x.abs().add(@step.y.abs())
+  x = @step.x.divide_to_float(total) else panic("a share is at most 1")
+  y = @step.y.divide_to_float(total) else panic("a share is at most 1")
+  y.atan2(x)
+}

@@ -1,0 +1,50 @@
+// Points of the plane, with exact fractions for coordinates.
+
+import big { Integer }
+import ./fraction { Fraction, common_factor, divide_exactly }
+import ./vector { Vector }
+
+// The coordinates share their least common denominator, so `==` compares positions.
+pub type Point { internal readonly numerators: Vector, internal readonly denominator: Integer }
+  where denominator.sign() > 0
+
+Point is Equal
+
+pub Point is Shown {
+  fn text(self) -> Text { "({@x()}, {@y()})" }
+}
+
+// Returns the point (x / over, y / over).
+pub fn Point.new(x: Int, y: Int, over: Int = 1) -> Point {
+  require over != 0
+
+  Point.of(Fraction(x, over), Fraction(y, over))
+}
+
+pub fn Point.of(x: Fraction, y: Fraction) -> Point {
+  numerators = Vector { x: x.numerator.mul(y.denominator), y: y.numerator.mul(x.denominator) }
+  Point.reduced(numerators, x.denominator.mul(y.denominator))
+}
+
+internal fn Point.reduced(numerators: Vector, denominator: Integer) -> Point {
+  require denominator.sign() > 0
+
+  factor = common_factor(numerators.common_factor(), denominator)
+  Point {
+    numerators: numerators.divide_exactly(factor),
+    denominator: divide_exactly(denominator, factor),
+  }
+}
+
+pub fn Point.x(self) -> Fraction { Fraction.reduced(@numerators.x, @denominator) }
+
+pub fn Point.y(self) -> Fraction { Fraction.reduced(@numerators.y, @denominator) }
+
+// Returns the size of the largest number in the coordinates, when they're written over their least
+// common denominator.
+pub fn Point.bits(self) -> Int { max(@numerators.bits(), @denominator.magnitude.bit_length()) }
+
+// Returns `other` minus this point, multiplied by both denominators to make it whole.
+internal fn Point.toward(self, other: Point) -> Vector {
+  other.numerators.times(@denominator).sub(@numerators.times(other.denominator))
+}
