@@ -1,0 +1,23 @@
+// Straight segments, which are the shape of a wall and of one leg of a path.
+
+import ./line { Line }
+import ./point { Point }
+import ./vector { Vector }
+
+pub data Segment { from: Point, to: Point }
+
+pub Segment is Shown {
+  fn text(self) -> Text { "{@from} to {@to}" }
+}
+
+// Returns true if the point is on the segment, which includes both of its ends.
+pub fn Segment.has(self, point: Point) -> Bool {
+  before = @from.toward(point)
+  after = point.toward(@to)
+  before.cross(after).is_zero() and before.dot(after).sign() >= 0
+}
+
+// Returns a step that points along the segment. It isn't the segment's length.
+internal fn Segment.step(self) -> Vector { @from.toward(@to) }
+
+internal fn Segment.line(self) -> Line { Line(@from, @step()) }
