@@ -6,6 +6,7 @@ import ./direction
 import ./fraction
 import ./point
 import ./ray
+import ./room
 import ./segment
 
 pub type Fraction = fraction.Fraction
@@ -14,3 +15,13 @@ pub type Direction = direction.Direction
 pub type NoDirection = direction.NoDirection
 pub type Segment = segment.Segment
 pub type Ray = ray.Ray
+pub type Room = room.Room
+pub type RoomError = room.RoomError
+
+// Returns the sides of a polygon. Side i starts at corner i, and the last side closes the shape.
+pub fn outline(corners: [Point]) -> List<Segment> {
+  List.filled_by(corners.size, i => Segment {
+    from: corners[i],
+    to: corners[(i + 1) % corners.size],
+  })
+}

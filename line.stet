@@ -1,6 +1,7 @@
 // Endless straight lines, each with a left side and a right side.
 
 import big { Integer }
+import ./fraction { common_factor, divide_exactly }
 import ./point { Point }
 import ./vector { Vector }
 
@@ -32,4 +33,12 @@ internal fn Line.crossing(self, a: Point, b: Point) -> Point {
     a.numerators.times(a_weight).add(b.numerators.times(b_weight)),
     a.denominator.mul(a_weight).add(b.denominator.mul(b_weight)),
   )
+}
+
+// Returns the line in lowest terms, in which `==` tells whether two are the same.
+internal fn Line.reduced(self) -> Line {
+  require not @normal.is_zero()
+
+  factor = common_factor(@normal.common_factor(), @offset)
+  Line { normal: @normal.divide_exactly(factor), offset: divide_exactly(@offset, factor) }
 }

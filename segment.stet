@@ -17,6 +17,8 @@ pub fn Segment.has(self, point: Point) -> Bool {
   before.cross(after).is_zero() and before.dot(after).sign() >= 0
 }
 
+pub fn Segment.reversed(self) -> Segment { Segment { from: @to, to: @from } }
+
 // Returns a step that points along the segment. It isn't the segment's length.
 internal fn Segment.step(self) -> Vector { @from.toward(@to) }
 

@@ -1,0 +1,29 @@
+import bounces { Point, Room, Segment }
+import ./shapes { polygon, square, wall }
+
+expect square(2) == [wall(0, 0, 2, 0), wall(2, 0, 2, 2), wall(2, 2, 0, 2), wall(0, 2, 0, 0)]
+expect Room([]) succeeds
+expect Room(polygon([(0, 0), (1, 0), (1, 0), (0, 1)])) fails :zero_length(1)
+
+test "walls that lie on top of each other are refused" {
+  other = each(wall(0, 1, 4, 3), wall(4, 3, 0, 1), wall(2, 2, 6, 4), wall(6, 4, -2, 0))
+  expect Room([wall(0, 1, 4, 3), wall(9, 9, 9, 8), other]) fails :overlap(0, 2)
+}
+
+test "level walls overlap whichever way they run" {
+  inner = Segment { from: Point(2, 3, over: 3), to: Point(1, 3, over: 3) }
+  expect Room([wall(0, 1, 1, 1), inner]) fails :overlap(0, 1)
+}
+
+test "walls may touch, cross or continue each other" {
+  other = each(wall(4, 0, 6, 0), wall(5, 0, 6, 0), wall(2, 0, 2, 2), wall(2, -2, 2, 2))
+  expect Room([wall(0, 0, 4, 0), other]) succeeds
+}
+
+test "a corner is a wall's end, or a point on two walls" {
+  room = Room([wall(0, 0, 4, 0), wall(1, -1, 2, 1)])
+  expect room.is_corner(Point(4, 0))
+  expect room.is_corner(Point(3, 0, over: 2))
+  expect not room.is_corner(Point(3, 0))
+  expect not room.is_corner(Point(5, 0))
+}
