@@ -17,6 +17,10 @@ pub type Segment = segment.Segment
 pub type Ray = ray.Ray
 pub type Room = room.Room
 pub type RoomError = room.RoomError
+pub type Limits = room.Limits
+pub type Hit = room.Hit
+pub type Ending = room.Ending
+pub type Orbit = room.Orbit
 
 // Returns the sides of a polygon. Side i starts at corner i, and the last side closes the shape.
 pub fn outline(corners: [Point]) -> List<Segment> {

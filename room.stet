@@ -1,8 +1,13 @@
 // A room's walls, and what they do to a ball.
 
+part tracing
+
+import ./direction { Direction }
 import ./line { Line }
 import ./point { Point }
+import ./ray { Ray }
 import ./segment { Segment }
+import ./transform { Transform }
 
 // Each wall is a mirror on both sides, and is known by its position in the list. Walls may touch
 // and cross, and needn't enclose anything.
@@ -32,6 +37,12 @@ pub fn Room.new(take walls: List<Segment>) -> Room fails RoomError {
 pub fn Room.is_corner(self, point: Point) -> Bool {
   @walls.any(wall => wall.from == point or wall.to == point)
     or @walls.count(wall => wall.has(point)) > 1
+}
+
+// Returns how a ball leaves, after it arrives at a point of a wall.
+fn Room.bounce(self, wall: Size, point: Point, direction: Direction) -> Ray {
+  mirror = Transform { source: @walls[wall], target: @walls[wall], is_mirrored: true }
+  Ray { origin: point, direction: mirror.direction(direction) }
 }
 
 // A wall, with its ends in the order of `precedes`.

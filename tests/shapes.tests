@@ -12,3 +12,5 @@ pub fn polygon(corners: [(Int, Int)]) -> List<Segment> {
 
 // The walls are 0 at the bottom, 1 on the right, 2 at the top and 3 on the left.
 pub fn square(size: Int) -> List<Segment> { polygon([(0, 0), (size, 0), (size, size), (0, size)]) }
+
+pub fn shot(origin: Point, x: Int, y: Int) -> Ray { Ray { origin, direction: Direction(x, y) } }
