@@ -11,6 +11,8 @@ pub data Limits {
 pub data Hit { wall: Size, point: Point, leaving: Ray }
 
 pub type Ending =
+  // The ball is back at its start with the same direction, so the hits are one whole period.
+  | closed
   | corner(Point)
   // No wall is ahead.
   | escaped
@@ -25,6 +27,10 @@ pub fn Room.trace(self, start: Ray, limits: Limits = Limits {}) -> Orbit {
   var hits = List<Hit>(), ray = start
   loop {
     touch = ray.first_touch(@walls) else return Orbit { start, hits, ending: :escaped }
+    if not hits.is_empty() and repeats(start, ray, touch.point) {
+      return Orbit { start, hits, ending: :closed }
+    }
+
     if @is_corner(touch.point) { return Orbit { start, hits, ending: :corner(touch.point) } }
     if hits.size == limits.bounces { return Orbit { start, hits, ending: :bounce_limit } }
     ray = @bounce(touch.wall, touch.point, ray.direction)
@@ -32,8 +38,38 @@ pub fn Room.trace(self, start: Ray, limits: Limits = Limits {}) -> Orbit {
   }
 }
 
+// Returns true if the ball is in its starting state somewhere on its way to the next wall. At that
+// wall itself it's about to turn, so arriving there doesn't count.
+//
+// No other state has to be remembered. A path can be run backward in just one way, so it can't join
+// a cycle that it didn't start on.
+fn repeats(start: Ray, ray: Ray, next_touch: Point) -> Bool {
+  ray.direction == start.direction
+    and start.origin != next_touch
+    and Segment { from: ray.origin, to: next_touch }.has(start.origin)
+}
+
 // Returns the walls that were hit, in order.
 pub fn Orbit.walls(self) -> List<Int> { @hits.map(hit => hit.wall) }
 
 // Returns the ball as it left its last hit. If a limit ended the path, tracing from here goes on.
 pub fn Orbit.last_ray(self) -> Ray { @hits.last()?.leaving else @start }
+
+// Returns the straight stretches of the path, for drawing. They end at the start if the orbit is
+// closed, at the corner if it hit one, and otherwise at the last hit.
+pub fn Orbit.legs(self) -> List<Segment> {
+  var legs = List<Segment>(), from = @start.origin
+  for hit in @hits {
+    legs.push(Segment { from, to: hit.point })
+    from = hit.leaving.origin
+  }
+
+  to = match @ending {
+    :closed => @start.origin
+    :corner(point) => point
+    :escaped | :bounce_limit => from
+  }
+
+  if to != from { legs.push(Segment { from, to }) }
+  legs
+}

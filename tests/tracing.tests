@@ -14,6 +14,7 @@ test "a ball that starts in one corner ends in another" {
   orbit = Room(square(1)).trace(shot(Point(0, 0), 3, 2))
   expect orbit.walls() == [1, 2, 3]
   expect orbit.ending == :corner(Point(1, 0))
+  expect orbit.legs().last()?.to == Point(1, 0)
 }
 
 test "a ball that misses a corner by a hair goes on" {
