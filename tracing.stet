@@ -5,10 +5,18 @@ part of room
 pub data Limits {
   // The most hits that a path may have.
   bounces: Size = 10_000,
+  // The most bits that a point or a direction may need. Slanted walls tend to add a few on each
+  // bounce, and each bounce then takes longer than the last.
+  bits: Size = 4096,
 }
 
 // The ball arrived at `point` on a wall, and went on as `leaving`.
 pub data Hit { wall: Size, point: Point, leaving: Ray }
+
+// Returns the size of the hit's largest number, which is what Limits.bits limits.
+pub fn Hit.bits(self) -> Int {
+  max(@point.bits(), max(@leaving.origin.bits(), @leaving.direction.bits()))
+}
 
 pub type Ending =
   // The ball is back at its start with the same direction, so the hits are one whole period.
@@ -18,6 +26,8 @@ pub type Ending =
   | escaped
   // Another hit would be more than Limits.bounces.
   | bounce_limit
+  // The next hit needs more than Limits.bits.
+  | fraction_limit
 
 // A ball's path, and why it ends.
 pub data Orbit { start: Ray, hits: List<Hit>, ending: Ending }
@@ -33,8 +43,11 @@ pub fn Room.trace(self, start: Ray, limits: Limits = Limits {}) -> Orbit {
 
     if @is_corner(touch.point) { return Orbit { start, hits, ending: :corner(touch.point) } }
     if hits.size == limits.bounces { return Orbit { start, hits, ending: :bounce_limit } }
-    ray = @bounce(touch.wall, touch.point, ray.direction)
-    hits.push(Hit { wall: touch.wall, point: touch.point, leaving: ray })
+    leaving = @bounce(touch.wall, touch.point, ray.direction)
+    hit = Hit { wall: touch.wall, point: touch.point, leaving }
+    if hit.bits() > limits.bits { return Orbit { start, hits, ending: :fraction_limit } }
+    ray = hit.leaving
+    hits.push(hit)
   }
 }
 
@@ -67,7 +80,7 @@ pub fn Orbit.legs(self) -> List<Segment> {
   to = match @ending {
     :closed => @start.origin
     :corner(point) => point
-    :escaped | :bounce_limit => from
+    :escaped | :bounce_limit | :fraction_limit => from
   }
 
   if to != from { legs.push(Segment { from, to }) }
