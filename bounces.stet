@@ -16,6 +16,7 @@ pub type NoDirection = direction.NoDirection
 pub type Segment = segment.Segment
 pub type Ray = ray.Ray
 pub type Room = room.Room
+pub type Portal = room.Portal
 pub type RoomError = room.RoomError
 pub type Limits = room.Limits
 pub type Hit = room.Hit

@@ -9,28 +9,59 @@ import ./ray { Ray }
 import ./segment { Segment }
 import ./transform { Transform }
 
-// Each wall is a mirror on both sides, and is known by its position in the list. Walls may touch
-// and cross, and needn't enclose anything.
-pub type Room { pub readonly walls: List<Segment> }
+// A wall is known by its position in the list. It's a mirror on both sides, unless a portal pairs
+// it with another. Walls may touch and cross, and needn't enclose anything.
+pub type Room { pub readonly walls: List<Segment>, exits: List<Exit> }
+
+// Joins two walls, so that a ball which goes into the left side of either comes out of the left
+// side of the other, and likewise for the right. In a polygon, it therefore stays inside.
+//
+// Each wall's `from` is joined to the other's `to`, as when a sheet is rolled into a tube. A
+// flipped portal joins `from` to `from`, as in a Möbius strip.
+pub data Portal { first: Int, second: Int, is_flipped: Bool = false }
+
+// Where a ball comes out after it hits a wall. A mirror is a flipped portal from a wall to itself.
+data Exit { wall: Size, is_flipped: Bool }
 
 pub type RoomError =
   | zero_length(Int)
   // A ball that hit the part that two walls share would have no one wall to bounce off.
   | overlap(Int, Int)
+  | no_such_wall(Int)
+  | paired_twice(Int)
 
 pub RoomError is Shown {
   fn text(self) -> Text {
     match self {
       :zero_length(wall) => "wall {wall} has no length"
       :overlap(first, second) => "walls {first} and {second} lie on top of each other"
+      :no_such_wall(wall) => "a portal names wall {wall}, which the room doesn't have"
+      :paired_twice(wall) => "wall {wall} is named twice in the portals"
     }
   }
 }
 
-pub fn Room.new(take walls: List<Segment>) -> Room fails RoomError {
+pub fn Room.new(take walls: List<Segment>, portals: [Portal] = []) -> Room fails RoomError {
   if walls.find_where(wall => wall.from == wall.to) is some(wall) { fail :zero_length(wall) }
   if find_overlap(walls) is some((first, second)) { fail :overlap(first, second) }
-  Room { walls }
+  exits = exits_of(walls.size, portals)
+  Room { walls, exits }
+}
+
+fn exits_of(wall_count: Size, portals: [Portal]) -> List<Exit> fails RoomError {
+  var exits = List.filled_by(wall_count, wall => Exit { wall, is_flipped: true })
+  for portal in portals {
+    for wall in [portal.first, portal.second] {
+      if not (0 <= wall < wall_count) { fail :no_such_wall(wall) }
+      if exits[wall].wall != wall { fail :paired_twice(wall) }
+    }
+
+    if portal.first == portal.second { fail :paired_twice(portal.first) }
+    exits[portal.first] = Exit { wall: portal.second, is_flipped: portal.is_flipped }
+    exits[portal.second] = Exit { wall: portal.first, is_flipped: portal.is_flipped }
+  }
+
+  exits
 }
 
 // Returns true if the point is an end of a wall, or is on two walls.
@@ -41,8 +72,16 @@ pub fn Room.is_corner(self, point: Point) -> Bool {
 
 // Returns how a ball leaves, after it arrives at a point of a wall.
 fn Room.bounce(self, wall: Size, point: Point, direction: Direction) -> Ray {
-  mirror = Transform { source: @walls[wall], target: @walls[wall], is_mirrored: true }
-  Ray { origin: point, direction: mirror.direction(direction) }
+  passage = @passage(wall)
+  origin = if @exits[wall].wall == wall { point } else { passage.point(point) }
+  Ray { origin, direction: passage.direction(direction) }
+}
+
+// Returns the map that takes what lies behind a wall to what lies in front of its exit.
+fn Room.passage(self, wall: Size) -> Transform {
+  exit = @exits[wall]
+  target = if exit.is_flipped { @walls[exit.wall] } else { @walls[exit.wall].reversed() }
+  Transform { source: @walls[wall], target, is_mirrored: exit.is_flipped }
 }
 
 // A wall, with its ends in the order of `precedes`.

@@ -10,7 +10,8 @@ pub data Limits {
   bits: Size = 4096,
 }
 
-// The ball arrived at `point` on a wall, and went on as `leaving`.
+// The ball arrived at `point` on a wall, and went on as `leaving`, which is from the same point
+// unless the wall is a portal.
 pub data Hit { wall: Size, point: Point, leaving: Ray }
 
 // Returns the size of the hit's largest number, which is what Limits.bits limits.
@@ -48,6 +49,11 @@ pub fn Room.trace(self, start: Ray, limits: Limits = Limits {}) -> Orbit {
     if hit.bits() > limits.bits { return Orbit { start, hits, ending: :fraction_limit } }
     ray = hit.leaving
     hits.push(hit)
+
+    // Another wall may touch a portal's exit just where the ball comes out.
+    if ray.origin != touch.point and @is_corner(ray.origin) {
+      return Orbit { start, hits, ending: :corner(ray.origin) }
+    }
   }
 }
 
