@@ -1,0 +1,146 @@
+// A slow, plain tracer, written from the rules with textbook formulas. It uses the package's
+// Fraction and its public records, and none of its geometry.
+
+import big
+import bounces { Direction, Ending, Fraction, Hit, Orbit, Point, Portal, Ray, Segment }
+
+// A point or a velocity, which is also used as a complex number.
+data Pair { x: Fraction, y: Fraction }
+
+fn pair(point: Point) -> Pair { Pair { x: point.x(), y: point.y() } }
+
+fn Pair.point(self) -> Point { Point.of(@x, @y) }
+
+fn Pair.direction(self) -> Direction {
+  Direction.of(@x.numerator.mul(@y.denominator), @y.numerator.mul(@x.denominator))
+}
+
+fn Pair.add(self, other: Pair) -> Pair { Pair { x: @x.add(other.x), y: @y.add(other.y) } }
+
+fn Pair.sub(self, other: Pair) -> Pair { Pair { x: @x.sub(other.x), y: @y.sub(other.y) } }
+
+fn Pair.scaled(self, by: Fraction) -> Pair { Pair { x: @x.mul(by), y: @y.mul(by) } }
+
+fn Pair.dot(self, other: Pair) -> Fraction { @x.mul(other.x).add(@y.mul(other.y)) }
+
+fn Pair.cross(self, other: Pair) -> Fraction { @x.mul(other.y).sub(@y.mul(other.x)) }
+
+fn Pair.conjugate(self) -> Pair { Pair { x: @x, y: Fraction(0).sub(@y) } }
+
+fn Pair.mul(self, other: Pair) -> Pair {
+  Pair { x: @conjugate().dot(other), y: @conjugate().cross(other) }
+}
+
+fn Pair.div(self, other: Pair) -> Pair {
+  @mul(other.conjugate()).scaled(Fraction(1).div(other.dot(other)) else panic("divided by zero"))
+}
+
+fn extent(wall: Segment) -> Pair { pair(wall.to).sub(pair(wall.from)) }
+
+fn is_positive(number: Fraction) -> Bool { number.compare(Fraction(0)) > 0 }
+
+fn is_share(number: Fraction) -> Bool {
+  number.compare(Fraction(0)) >= 0 and number.compare(Fraction(1)) <= 0
+}
+
+// Returns the t for which `target` is from + t * step, if there is one.
+fn time_to(target: Pair, from: Pair, step: Pair) -> Fraction? {
+  ratio = target.sub(from).div(step)
+  if ratio.y == Fraction(0) { ratio.x } else { none }
+}
+
+fn walls_at(walls: [Segment], at: Pair) -> List<Int> {
+  var found = List<Int>()
+  for index, wall in walls {
+    if time_to(at, pair(wall.from), extent(wall)) is some(t) and is_share(t) { found.push(index) }
+  }
+
+  found
+}
+
+fn is_corner(walls: [Segment], at: Pair) -> Bool {
+  walls_at(walls, at).size > 1 or walls.any(wall => pair(wall.from) == at or pair(wall.to) == at)
+}
+
+// Returns the first time after 0 at which the ball crosses a wall or is at the end of one.
+fn time_of_flight(walls: [Segment], at: Pair, velocity: Pair) -> Fraction? {
+  var times = List<Fraction>()
+  for wall in walls {
+    times.append([wall.from, wall.to].filter_map(end => time_to(pair(end), at, velocity)))
+    gap = pair(wall.from).sub(at)
+    determinant = velocity.cross(extent(wall))
+    time = gap.cross(extent(wall)).div(determinant) else continue
+    share = gap.cross(velocity).div(determinant) else continue
+    if is_share(share) { times.push(time) }
+  }
+
+  times.retain(is_positive)
+  times.sort_with((a, b) => a.compare(b) < 0)
+  times.first()
+}
+
+// Returns the ball's position and velocity after it meets a wall.
+fn cross_wall(
+  walls: [Segment],
+  portals: [Portal],
+  wall: Int,
+  at: Pair,
+  velocity: Pair,
+) -> (Pair, Pair) {
+  along = extent(walls[wall])
+  portal = portals.first_where(each => each.first == wall or each.second == wall) else {
+    normal = along.mul(Pair { x: Fraction(0), y: Fraction(1) })
+    inward = velocity.dot(normal).div(normal.dot(normal)) else panic("a wall has length")
+    return (at, velocity.sub(normal.scaled(inward.mul(Fraction(2)))))
+  }
+
+  exit = walls[portal.first + portal.second - wall]
+  share = at.sub(pair(walls[wall].from)).div(along)
+  if portal.is_flipped {
+    (
+      pair(exit.from).add(extent(exit).mul(share)),
+      velocity.div(along).conjugate().mul(extent(exit)),
+    )
+  } else {
+    (pair(exit.to).sub(extent(exit).mul(share)), velocity.div(along).mul(extent(exit.reversed())))
+  }
+}
+
+pub fn model_orbit(walls: [Segment], portals: [Portal], start: Ray, bounces: Size) -> Orbit {
+  var hits = List<Hit>()
+  ending = fly(walls, portals, start, bounces, edit hits)
+  Orbit { start, hits, ending }
+}
+
+fn fly(
+  walls: [Segment],
+  portals: [Portal],
+  start: Ray,
+  bounces: Size,
+  edit hits: List<Hit>,
+) -> Ending {
+  var at = pair(start.origin)
+  var velocity = Pair { x: whole(start.direction.x()), y: whole(start.direction.y()) }
+  loop {
+    time = time_of_flight(walls, at, velocity) else return :escaped
+    if not hits.is_empty() and velocity.direction() == start.direction {
+      if time_to(pair(start.origin), at, velocity) is some(back) and back.compare(time) < 0 {
+        if back.compare(Fraction(0)) >= 0 { return :closed }
+      }
+    }
+
+    arrival = at.add(velocity.scaled(time))
+    if is_corner(walls, arrival) { return :corner(arrival.point()) }
+    if hits.size == bounces { return :bounce_limit }
+
+    wall = walls_at(walls, arrival)[0]
+    (at, velocity) = cross_wall(walls, portals, wall, arrival, velocity)
+    leaving = Ray { origin: at.point(), direction: velocity.direction() }
+    hits.push(Hit { wall, point: arrival.point(), leaving })
+    if is_corner(walls, at) { return :corner(at.point()) }
+  }
+}
+
+fn whole(number: big.Integer) -> Fraction {
+  Fraction.of(number, big.Integer.from_int(1)) else panic("1 isn't zero")
+}

@@ -1,0 +1,51 @@
+// Random rooms on a small grid, where walls often touch, cross and line up, and shots often hit
+// corners or close.
+
+import bounces { Direction, Point, Portal, Ray, Room, Segment }
+import random
+import ./shapes { square }
+
+pub data Scene { room: Room, portals: List<Portal>, start: Ray }
+
+pub fn random_scene(edit rng: random.Rng) -> Scene {
+  var walls = if rng.below(5) == 0 { List<Segment>() } else { square(4) }
+  for _ in 0..rng.below(5) {
+    over = 1 + rng.below(4) / 3
+    wall = Segment { from: random_point(edit rng, over), to: random_point(edit rng, over) }
+    if is_room(walls + [wall]) { walls.push(wall) }
+  }
+
+  var order = List.filled_by(walls.size, wall => wall), portals = List<Portal>()
+  rng.shuffle(edit order)
+  for i in 0..min(rng.below(3), walls.size / 2) {
+    portals.push(Portal {
+      first: order[2 * i],
+      second: order[2 * i + 1],
+      is_flipped: rng.below(2) == 0,
+    })
+  }
+
+  origin = random_point(edit rng, 1 + rng.below(3))
+  Scene {
+    room: Room(walls, portals),
+    portals,
+    start: Ray { origin, direction: random_direction(edit rng, 3) },
+  }
+}
+
+pub fn random_direction(edit rng: random.Rng, most: Int) -> Direction {
+  loop {
+    return Direction(rng.below(2 * most + 1) - most, rng.below(2 * most + 1) - most) catch _ {
+      continue
+    }
+  }
+}
+
+fn random_point(edit rng: random.Rng, over: Int) -> Point {
+  Point(rng.below(4 * over + 1), rng.below(4 * over + 1), over)
+}
+
+fn is_room(walls: [Segment]) -> Bool {
+  _ = Room(walls) catch _ { return false }
+  true
+}
