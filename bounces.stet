@@ -22,6 +22,7 @@ pub type Limits = room.Limits
 pub type Hit = room.Hit
 pub type Ending = room.Ending
 pub type Orbit = room.Orbit
+pub type UnfoldError = room.UnfoldError
 
 // Returns the sides of a polygon. Side i starts at corner i, and the last side closes the shape.
 pub fn outline(corners: [Point]) -> List<Segment> {

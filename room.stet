@@ -1,6 +1,6 @@
 // A room's walls, and what they do to a ball.
 
-part tracing
+part tracing, unfolding
 
 import ./direction { Direction }
 import ./line { Line }

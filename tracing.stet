@@ -2,12 +2,15 @@
 
 part of room
 
+// About 1,200 decimal digits.
+const default_bits = 4096
+
 pub data Limits {
   // The most hits that a path may have.
   bounces: Size = 10_000,
   // The most bits that a point or a direction may need. Slanted walls tend to add a few on each
   // bounce, and each bounce then takes longer than the last.
-  bits: Size = 4096,
+  bits: Size = default_bits,
 }
 
 // The ball arrived at `point` on a wall, and went on as `leaving`, which is from the same point

@@ -10,6 +10,11 @@ import ./vector { Vector }
 // other, or to the right if it's mirrored.
 internal data Transform { source: Segment, target: Segment, is_mirrored: Bool }
 
+internal fn Transform.identity() -> Transform {
+  unit = Segment { from: Point(0, 0), to: Point(1, 0) }
+  Transform { source: unit, target: unit, is_mirrored: false }
+}
+
 internal fn Transform.direction(self, direction: Direction) -> Direction {
   Direction.reduced(@turn(direction.step))
 }
