@@ -2,6 +2,7 @@
 
 pub module
 
+import ./aim_range
 import ./direction
 import ./fraction
 import ./point
@@ -23,6 +24,7 @@ pub type Hit = room.Hit
 pub type Ending = room.Ending
 pub type Orbit = room.Orbit
 pub type UnfoldError = room.UnfoldError
+pub type AimRange = aim_range.AimRange
 
 // Returns the sides of a polygon. Side i starts at corner i, and the last side closes the shape.
 pub fn outline(corners: [Point]) -> List<Segment> {

@@ -55,3 +55,6 @@ pub fn Direction.angle(self) -> F64 {
   y = @step.y.divide_to_float(total) else panic("a share is at most 1")
   y.atan2(x)
 }
+
+// Returns true if `other` is counterclockwise of this direction, by less than a half turn.
+pub fn Direction.is_before(self, other: Direction) -> Bool { @step.cross(other.step).sign() > 0 }

@@ -1,0 +1,35 @@
+type Slope = Int where -4 <= it <= 4
+
+fn slope(rise: Int, run: Int = 1) -> Direction { Direction(run, rise) }
+
+fn range(from: Int, to: Int) -> AimRange { AimRange { from: slope(from), to: slope(to) } }
+
+fn lit_between(shadows: [(Slope, Slope)]) -> List<AimRange> {
+  range(-4, 4)
+    .without(shadows.map(((a, b)) => Shadow { from: slope(min(a, b)), to: slope(max(a, b)) }))
+}
+
+fn is_lit(shadows: [(Slope, Slope)], halves: Int) -> Bool {
+  -8 < halves < 8 and not shadows.any(((a, b)) => 2 * min(a, b) <= halves <= 2 * max(a, b))
+}
+
+test "a range leaves out its edges, and the directions opposite to it" {
+  expect range(0, 2).has(slope(1))
+  expect not range(0, 2).has(each(slope(0), slope(2), slope(3), slope(-1, -1)))
+}
+
+expect lit_between([]) == [range(-4, 4)]
+expect lit_between([(1, 1)]) == [range(-4, 1), range(1, 4)]
+expect lit_between([(2, 4), (-3, 0), (-2, -1)]) == [range(-4, -3), range(0, 2)]
+expect lit_between([(0, 4), (-4, 0)]).is_empty()
+
+test "a direction is in one range if neither list shades it, and otherwise in none" (
+  first: List<(Slope, Slope)>,
+  second: List<(Slope, Slope)>,
+) {
+  common = intersection(lit_between(first), lit_between(second))
+  for halves in -9..=9 {
+    expected = if is_lit(first, halves) and is_lit(second, halves) { 1 } else { 0 }
+    expect common.count(part => part.has(slope(halves, 2))) == expected
+  }
+}
