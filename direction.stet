@@ -44,6 +44,10 @@ pub fn Direction.x(self) -> Integer { @step.x }
 
 pub fn Direction.y(self) -> Integer { @step.y }
 
+pub fn Direction.reversed(self) -> Direction {
+  Direction { step: Vector { x: @step.x.neg(), y: @step.y.neg() } }
+}
+
 // Returns the size of the larger of x and y.
 pub fn Direction.bits(self) -> Int { @step.bits() }
 

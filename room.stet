@@ -2,6 +2,8 @@
 
 part tracing, unfolding
 
+import ./aim_range { AimRange }
+import ./beam { Beam }
 import ./direction { Direction }
 import ./line { Line }
 import ./point { Point }

@@ -23,3 +23,13 @@ pub fn Segment.reversed(self) -> Segment { Segment { from: @to, to: @from } }
 internal fn Segment.step(self) -> Vector { @from.toward(@to) }
 
 internal fn Segment.line(self) -> Line { Line(@from, @step()) }
+
+// Returns the part of the segment that's on the line or to its left, which may be a single point.
+internal fn Segment.left_of(self, line: Line) -> Segment? {
+  match (line.side(@from) < 0, line.side(@to) < 0) {
+    (false, false) => self
+    (false, true) => Segment { from: @from, to: line.crossing(@from, @to) }
+    (true, false) => Segment { from: line.crossing(@from, @to), to: @to }
+    (true, true) => none
+  }
+}

@@ -3,6 +3,8 @@
 part of room
 
 pub type UnfoldError =
+  // Every shot would do, which is more than a range can hold. Only `aims` fails with this.
+  | empty_sequence
   | no_such_wall(Int)
   // The copy of the room that lies behind this many walls needs more bits than the limit.
   | fraction_limit(Int)
@@ -10,6 +12,7 @@ pub type UnfoldError =
 pub UnfoldError is Shown {
   fn text(self) -> Text {
     match self {
+      :empty_sequence => "there are no walls to aim at"
       :no_such_wall(wall) => "the room has no wall {wall}"
       :fraction_limit(count) => "the fractions outgrow the limit `bits` after {count} walls"
     }
@@ -30,6 +33,22 @@ pub fn Room.unfold(self, sequence: [Int], bits: Size = default_bits) -> List<Lis
   }
 
   copies
+}
+
+// Returns all the directions from `origin` in which a ball's first hits are just the walls of the
+// sequence. The ranges are in counterclockwise order, and there are none if the shot can't be made.
+pub fn Room.aims(self, origin: Point, sequence: [Int], bits: Size = default_bits) -> List<AimRange>
+    fails UnfoldError {
+  if sequence.is_empty() { fail :empty_sequence }
+  @check_sequence(sequence)
+
+  var unfolding = Unfolding(), beam = Beam(origin)
+  for wall in sequence {
+    beam = beam.through(unfolding.walls(self, bits), wall) else return []
+    unfolding.cross(self, wall)
+  }
+
+  beam.ranges
 }
 
 fn Room.check_sequence(self, sequence: [Int]) fails UnfoldError {

@@ -1,0 +1,79 @@
+// All the straight shots from one point that have got through a series of unfolded walls.
+
+import ./aim_range { AimRange, Shadow, intersection }
+import ./direction { Direction }
+import ./line { Line }
+import ./point { Point }
+import ./segment { Segment }
+
+// `gate` is the line of the last wall that the beam went through, with the origin on its right.
+// Until there's a gate, the beam shines every way and `ranges` is empty.
+internal type Beam { origin: Point, gate: Line?, internal readonly ranges: List<AimRange> }
+
+internal fn Beam.new(origin: Point) -> Beam { Beam { origin, gate: none, ranges: [] } }
+
+// Returns the shots whose next hit is walls[target], or none if there aren't any. `walls` is the
+// copy of the room that lies behind the gate.
+internal fn Beam.through(self, walls: [Segment], target: Size) -> Beam? {
+  wall = try @facing(walls[target])
+  reached = try @clip(wall, @edges())
+  window = try @window(reached)
+
+  // A shot fails if it touches any other wall between the gate and the target.
+  bounds = @sides(window) + [wall.line()]
+  var shadows = List<Shadow>()
+  for index, other in walls {
+    if index == target { continue }
+    obstacle = @clip(other, bounds) else continue
+    if @shadow(obstacle) is some(shadow) { shadows.push(shadow) }
+  }
+
+  lit = window.without(shadows)
+  ranges = if @gate is none { lit } else { intersection(@ranges, lit) }
+  if ranges.is_empty() { return none }
+  Beam { origin: @origin, gate: wall.reversed().line(), ranges }
+}
+
+// Returns the wall headed so that the origin is on its left, or none if it's seen edge on.
+fn Beam.facing(self, wall: Segment) -> Segment? {
+  side = wall.line().side(@origin)
+  if side > 0 { wall } else if side < 0 { wall.reversed() } else { none }
+}
+
+// Returns the part of a wall that's neither before the gate nor to the right of any bound.
+fn Beam.clip(self, wall: Segment, bounds: [Line]) -> Segment? {
+  var part = wall
+  if @gate is some(gate) {
+    // This is the gate itself or a wall in line with it, and the beam is already past those.
+    if gate.side(wall.from) == 0 and gate.side(wall.to) == 0 { return none }
+    part = try part.left_of(gate)
+  }
+
+  for bound in bounds { part = try part.left_of(bound) }
+  part
+}
+
+// Returns the lines that the whole beam lies to the left of.
+fn Beam.edges(self) -> List<Line> {
+  if @ranges.is_empty() { return [] }
+  @sides(AimRange { from: @ranges[0].from, to: @ranges[@ranges.size - 1].to })
+}
+
+// Returns the two lines that a range's shots lie to the left of.
+fn Beam.sides(self, range: AimRange) -> List<Line> {
+  [Line(@origin, range.from.step), Line(@origin, range.to.reversed().step)]
+}
+
+// Returns the shots that hit a segment between its ends, or none if it's a single point.
+fn Beam.window(self, segment: Segment) -> AimRange? {
+  span = try @shadow(segment)
+  if span.from == span.to { none } else { AimRange { from: span.from, to: span.to } }
+}
+
+// A wall that starts at the origin only blocks the shot that runs along it.
+fn Beam.shadow(self, segment: Segment) -> Shadow? {
+  ends = [segment.from, segment.to].filter(end => end != @origin)
+  a = Direction.reduced(@origin.toward(try ends.first()))
+  b = Direction.reduced(@origin.toward(try ends.last()))
+  if b.is_before(a) { Shadow { from: b, to: a } } else { Shadow { from: a, to: b } }
+}
