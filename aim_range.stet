@@ -1,6 +1,8 @@
 // Ranges of directions, each of which is less than a half turn wide.
 
+import big { Integer }
 import ./direction { Direction }
+import ./vector { Vector }
 
 // The directions that are counterclockwise of `from` and clockwise of `to`. Those two are left out,
 // since a shot along either of them hits a corner.
@@ -15,6 +17,33 @@ internal data Shadow { from: Direction, to: Direction }
 
 pub fn AimRange.has(self, direction: Direction) -> Bool {
   @from.is_before(direction) and direction.is_before(@to)
+}
+
+// Returns the direction in the range that has the smallest numbers, which is a good one to trace.
+pub fn AimRange.simplest(self) -> Direction {
+  // Start with the quadrant that `from` is in, counting its first axis as part of it.
+  var low = Vector(1, 0)
+  while low.cross(@from.step).sign() < 0 or low.dot(@from.step).sign() <= 0 { low = low.left() }
+  var high = low.left()
+  if high.cross(@to.step).sign() > 0 { return Direction.reduced(high) }
+
+  // The simplest direction between two such bounds is their sum. If that's outside the range, it
+  // replaces one of them, as many times over as it can. This is a descent of the Stern-Brocot tree.
+  loop {
+    middle = low.add(high)
+    if @from.step.cross(middle).sign() <= 0 {
+      low = low.add(high.times(quotient(low.cross(@from.step), @from.step.cross(high))))
+    } else if middle.cross(@to.step).sign() <= 0 {
+      high = high.add(low.times(quotient(@to.step.cross(high), low.cross(@to.step))))
+    } else {
+      return Direction.reduced(middle)
+    }
+  }
+}
+
+fn quotient(dividend: Integer, divisor: Integer) -> Integer {
+  division = dividend.div_rem_floor(divisor) else panic("the range lies between the bounds")
+  division.quotient
 }
 
 // Returns the parts of the range that no shadow falls on, in order. No shadow may reach past the

@@ -33,3 +33,39 @@ test "a direction is in one range if neither list shades it, and otherwise in no
     expect common.count(part => part.has(slope(halves, 2))) == expected
   }
 }
+
+expect range(-1, 1).simplest() == Direction(1, 0)
+expect range(0, 1).simplest() == Direction(2, 1)
+
+expect AimRange { from: slope(314_159, 100_000), to: slope(314_160, 100_000) }.simplest()
+  == Direction(113, 355)
+
+test "the simplest aim of a very thin range is found in a few steps" {
+  huge = Integer.from_int(1).shl(4000)
+  one = Integer.from_int(1)
+  thin = AimRange { from: Direction(1, 0), to: Direction.of(huge, one) }
+  expect thin.simplest() == Direction.of(huge.add_int(1), one)
+}
+
+test "no aim in a range has smaller numbers than its simplest" {
+  var directions = Set<Direction>()
+  for x in -6..=6 {
+    for y in -6..=6 {
+      if (x, y) != (0, 0) { directions.add(Direction(x, y)) }
+    }
+  }
+
+  edges = directions.filter(direction => size_of(direction) <= 4)
+  for from in edges {
+    for to in edges.filter(edge => from.is_before(edge)) {
+      aims = AimRange { from, to }
+      best = aims.simplest()
+      expect aims.has(best)
+      expect not directions.any(other => aims.has(other) and size_of(other) < size_of(best))
+    }
+  }
+}
+
+fn size_of(direction: Direction) -> Int {
+  direction.x().abs().add(direction.y().abs()).to_int() else panic("the test's numbers are small")
+}

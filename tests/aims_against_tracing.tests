@@ -42,6 +42,7 @@ fn check_aims(edit rng: random.Rng) -> Int {
   var directions: List<Direction> = [scene.start.direction]
   for most in 1..=12 { directions.push(random_direction(edit rng, most)) }
   for range in ranges {
+    expect hits_in_order(scene.room, Ray { origin, direction: range.simplest() }, sequence)
     for edge in [range.from, range.to] {
       expect scene.room.trace(Ray { origin, direction: edge }).ending is :corner(_)
       directions.append([edge, nudged(edge, 1), nudged(edge, -1)])
