@@ -1,0 +1,21 @@
+// A short tour of the package: a closed orbit, a portal, and a bank shot.
+
+import bounces { Direction, Point, Portal, Ray, Room, outline }
+
+fn main() {
+  // The walls are 0 at the bottom, 1 on the right, 2 at the top and 3 on the left.
+  walls = outline([Point(0, 0), Point(4, 0), Point(4, 3), Point(0, 3)])
+  room = Room(walls)
+  start = Ray { origin: Point(1, 1), direction: Direction(2, 3) }
+
+  orbit = room.trace(start)
+  Console.print("{orbit.ending} after walls {orbit.walls()}")
+  Console.print("the first hit is at {orbit.hits[0].point}")
+
+  tube = Room(walls, [Portal { first: 1, second: 3 }])
+  Console.print("with the sides joined, the walls are {tube.trace(start).walls()}")
+
+  for range in room.aims(start.origin, [1, 2, 3]) {
+    Console.print("to hit walls 1, 2 and 3, aim {range}, such as {range.simplest()}")
+  }
+}
