@@ -14,7 +14,7 @@ internal fn Beam.new(origin: Point) -> Beam { Beam { origin, gate: none, ranges:
 
 // Returns the shots whose next hit is walls[target], or none if there aren't any. `walls` is the
 // copy of the room that lies behind the gate.
-internal fn Beam.through(self, walls: [Segment], target: Size) -> Beam? {
+internal fn Beam.through(take self, walls: [Segment], target: Size) -> Beam? {
   wall = try @facing(walls[target])
   reached = try @clip(wall, @edges())
   window = try @window(reached)

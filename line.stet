@@ -24,7 +24,7 @@ internal fn Line.side(self, point: Point) -> Int { @height(point).sign() }
 
 // Returns the point between `a` and `b` that's on the line. One of them may be on it.
 internal fn Line.crossing(self, a: Point, b: Point) -> Point {
-  require @side(a) != @side(b)
+  proved require @side(a) != @side(b)
 
   // The crossing is an average of the two, in which each weighs as much as the other's height.
   a_weight = @height(b).abs()

@@ -25,7 +25,7 @@ internal fn Segment.step(self) -> Vector { @from.toward(@to) }
 internal fn Segment.line(self) -> Line { Line(@from, @step()) }
 
 // Returns the part of the segment that's on the line or to its left, which may be a single point.
-internal fn Segment.left_of(self, line: Line) -> Segment? {
+internal fn Segment.left_of(take self, line: Line) -> Segment? {
   match (line.side(@from) < 0, line.side(@to) < 0) {
     (false, false) => self
     (false, true) => Segment { from: @from, to: line.crossing(@from, @to) }

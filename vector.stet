@@ -25,7 +25,7 @@ internal fn Vector.times(self, factor: Integer) -> Vector {
 }
 
 // Returns the vector turned a quarter turn counterclockwise.
-internal fn Vector.left(self) -> Vector { Vector { x: @y.neg(), y: @x } }
+internal fn Vector.left(take self) -> Vector { Vector { x: @y.neg(), y: @x } }
 
 internal fn Vector.dot(self, other: Vector) -> Integer { @x.mul(other.x).add(@y.mul(other.y)) }
 
