@@ -38,8 +38,29 @@ pub data Orbit { start: Ray, hits: List<Hit>, ending: Ending }
 
 // Follows a ball until its path ends. It may start on a wall or at a corner, which isn't a hit.
 pub fn Room.trace(self, start: Ray, limits: Limits = Limits {}) -> Orbit {
+  claim terminates
+  claim result.start == start
+
+  // The path keeps within the limits.
+  claim result.hits.size <= limits.bounces
+  claim every hit in result.hits { hit.bits() <= limits.bits }
+  claim if result.ending is :bounce_limit { result.hits.size == limits.bounces }
+
+  // The ball never gets past a corner, and a corner that it's said to end at is one.
+  claim every hit in result.hits { not @is_corner(hit.point) }
+  claim if result.ending is :corner(point) { @is_corner(point) }
+
+  claim if result.ending is :closed {
+    result.hits.size > 0 and result.last_ray().direction == start.direction
+  }
+
   var hits = List<Hit>(), ray = start
   loop {
+    decreases limits.bounces - hits.size
+    invariant hits.size <= limits.bounces
+    invariant ray == if hits.size == 0 { start } else { hits[hits.size - 1].leaving }
+    invariant every hit in hits { hit.bits() <= limits.bits and not @is_corner(hit.point) }
+
     touch = ray.first_touch(@walls) else return Orbit { start, hits, ending: :escaped }
     if not hits.is_empty() and repeats(start, ray, touch.point) {
       return Orbit { start, hits, ending: :closed }
