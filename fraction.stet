@@ -78,12 +78,16 @@ internal fn Fraction.reduced(numerator: Integer, denominator: Integer) -> Fracti
 
 // Returns the greatest common divisor, which is never negative.
 internal fn common_factor(a: Integer, b: Integer) -> Integer {
+  claim result.value() >= 0
+
   a.magnitude.gcd(b.magnitude).to_integer()
 }
 
 // Divides a number by one of its factors. The library's gcd isn't proved, so this looks at the
 // remainder, and nothing can be rounded unnoticed.
 internal fn divide_exactly(number: Integer, factor: Integer) -> Integer {
+  claim result.value() * factor.value() == number.value() and factor.value() != 0
+
   division = number.div_rem_truncated(factor) else panic("a common factor isn't zero")
   if not division.remainder.is_zero() { panic("a common factor leaves no remainder") }
   division.quotient

@@ -2,37 +2,63 @@
 
 import big { Integer }
 import ./fraction { common_factor, divide_exactly }
+import ./meaning { arrow, blend_lies_between, is_blend, cross, dot, gap, lies_on, weight }
 import ./point { Point }
+import ./segment { Segment }
 import ./vector { Vector }
 
 // The points p for which normal . p = offset. The normal points to the left side.
 internal data Line { normal: Vector, offset: Integer }
 
+internal spec fn Line.height_of(self, point: Point) -> Int {
+  dot(arrow(@normal), arrow(point.numerators)) - @offset.value() * weight(point)
+}
+
 // Returns the line through a point, heading the way of `step`.
 internal fn Line.new(through: Point, step: Vector) -> Line {
+  claim every point: Point {
+    result.height_of(point) == cross(arrow(step), gap(through, point))
+  }
+
   left = step.left()
   Line { normal: left.times(through.denominator), offset: left.dot(through.numerators) }
 }
 
 // Returns how far a point is to the left, multiplied by its denominator and the normal's length.
 internal fn Line.height(self, point: Point) -> Integer {
+  claim result.value() == @height_of(point)
+
   @normal.dot(point.numerators).sub(@offset.mul(point.denominator))
 }
 
 // Returns 1 for a point on the left, -1 for one on the right and 0 for one on the line.
-internal fn Line.side(self, point: Point) -> Int { @height(point).sign() }
+internal fn Line.side(self, point: Point) -> Int {
+  claim result == @height_of(point).sign()
+
+  @height(point).sign()
+}
 
 // Returns the point between `a` and `b` that's on the line. One of them may be on it.
 internal fn Line.crossing(self, a: Point, b: Point) -> Point {
   proved require @side(a) != @side(b)
+  claim @height_of(result) == 0
+  claim lies_on(result, Segment { from: a, to: b })
 
   // The crossing is an average of the two, in which each weighs as much as the other's height.
   a_weight = @height(b).abs()
   b_weight = @height(a).abs()
-  Point.reduced(
+  point = Point.reduced(
     a.numerators.times(a_weight).add(b.numerators.times(b_weight)),
     a.denominator.mul(a_weight).add(b.denominator.mul(b_weight)),
   )
+
+  proof {
+    prove is_blend(point, a, a_weight.value(), b, b_weight.value())
+    blend_lies_between(point, a, a_weight.value(), b, b_weight.value())
+    blend_is_on_line(self, point, a, a_weight.value(), b, b_weight.value())
+  }
+
+  point
 }
 
 // Returns the line in lowest terms, in which `==` tells whether two are the same.
@@ -41,4 +67,20 @@ internal fn Line.reduced(self) -> Line {
 
   factor = common_factor(@normal.common_factor(), @offset)
   Line { normal: @normal.divide_exactly(factor), offset: divide_exactly(@offset, factor) }
+}
+
+proof fn blend_is_on_line(
+  line: Line,
+  point: Point,
+  a: Point,
+  a_weight: Int,
+  b: Point,
+  b_weight: Int,
+) {
+  require is_blend(point, a, a_weight, b, b_weight)
+  require line.height_of(a) * a_weight + line.height_of(b) * b_weight == 0
+  claim line.height_of(point) == 0
+
+  prove line.height_of(point) * (weight(a) * a_weight + weight(b) * b_weight)
+    == (line.height_of(a) * a_weight + line.height_of(b) * b_weight) * weight(point)
 }

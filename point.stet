@@ -2,6 +2,7 @@
 
 import big { Integer }
 import ./fraction { Fraction, common_factor, divide_exactly }
+import ./meaning { arrow, gap, weight }
 import ./vector { Vector }
 
 // The coordinates share their least common denominator, so `==` compares positions.
@@ -28,6 +29,8 @@ pub fn Point.of(x: Fraction, y: Fraction) -> Point {
 
 internal fn Point.reduced(numerators: Vector, denominator: Integer) -> Point {
   require denominator.sign() > 0
+  claim result.numerators.x.value() * denominator.value() == numerators.x.value() * weight(result)
+  claim result.numerators.y.value() * denominator.value() == numerators.y.value() * weight(result)
 
   factor = common_factor(numerators.common_factor(), denominator)
   Point {
@@ -46,5 +49,7 @@ pub fn Point.bits(self) -> Int { max(@numerators.bits(), @denominator.magnitude.
 
 // Returns `other` minus this point, multiplied by both denominators to make it whole.
 internal fn Point.toward(self, other: Point) -> Vector {
+  claim arrow(result) == gap(self, other)
+
   other.numerators.times(@denominator).sub(@numerators.times(other.denominator))
 }

@@ -1,6 +1,7 @@
 // Straight segments, which are the shape of a wall and of one leg of a path.
 
 import ./line { Line }
+import ./meaning { lies_on }
 import ./point { Point }
 import ./vector { Vector }
 
@@ -12,6 +13,8 @@ pub Segment is Shown {
 
 // Returns true if the point is on the segment, which includes both of its ends.
 pub fn Segment.has(self, point: Point) -> Bool {
+  claim result == lies_on(point, self)
+
   before = @from.toward(point)
   after = point.toward(@to)
   before.cross(after).is_zero() and before.dot(after).sign() >= 0

@@ -1,0 +1,59 @@
+// The geometry that claims are written in. It works on the values of the numbers, and calls none of
+// the code that it describes.
+
+part proofs/meaning
+
+import ./direction { Direction }
+import ./point { Point }
+import ./ray { Ray }
+import ./segment { Segment }
+import ./vector { Vector }
+
+internal spec data Arrow { x: Int, y: Int }
+
+internal spec fn arrow(vector: Vector) -> Arrow {
+  Arrow { x: vector.x.value(), y: vector.y.value() }
+}
+
+internal spec fn heading(direction: Direction) -> Arrow { arrow(direction.step) }
+
+internal spec fn weight(point: Point) -> Int {
+  claim result > 0
+
+  point.denominator.value()
+}
+
+// b - a, multiplied by both points' denominators.
+internal spec fn gap(a: Point, b: Point) -> Arrow {
+  Arrow {
+    x: b.numerators.x.value() * weight(a) - a.numerators.x.value() * weight(b),
+    y: b.numerators.y.value() * weight(a) - a.numerators.y.value() * weight(b),
+  }
+}
+
+internal spec fn dot(u: Arrow, v: Arrow) -> Int { u.x * v.x + u.y * v.y }
+
+internal spec fn cross(u: Arrow, v: Arrow) -> Int { u.x * v.y - u.y * v.x }
+
+// The ways from the segment's start to the point, and from there to its end, agree.
+internal spec fn lies_on(point: Point, segment: Segment) -> Bool {
+  before = gap(segment.from, point)
+  after = gap(point, segment.to)
+  cross(before, after) == 0 and dot(before, after) >= 0
+}
+
+internal spec fn is_in_line(point: Point, ray: Ray) -> Bool {
+  cross(heading(ray.direction), gap(ray.origin, point)) == 0
+}
+
+internal spec fn comes_before(a: Point, b: Point, ray: Ray) -> Bool {
+  dot(heading(ray.direction), gap(a, b)) > 0
+}
+
+internal spec fn is_ahead(point: Point, ray: Ray) -> Bool {
+  is_in_line(point, ray) and comes_before(ray.origin, point, ray)
+}
+
+internal spec fn runs_along(ray: Ray, wall: Segment) -> Bool {
+  is_in_line(wall.from, ray) and is_in_line(wall.to, ray)
+}
