@@ -15,7 +15,11 @@ internal spec fn arrow(vector: Vector) -> Arrow {
   Arrow { x: vector.x.value(), y: vector.y.value() }
 }
 
-internal spec fn heading(direction: Direction) -> Arrow { arrow(direction.step) }
+internal spec fn heading(direction: Direction) -> Arrow {
+  claim result.x != 0 or result.y != 0
+
+  arrow(direction.step)
+}
 
 internal spec fn weight(point: Point) -> Int {
   claim result > 0
@@ -56,4 +60,18 @@ internal spec fn is_ahead(point: Point, ray: Ray) -> Bool {
 
 internal spec fn runs_along(ray: Ray, wall: Segment) -> Bool {
   is_in_line(wall.from, ray) and is_in_line(wall.to, ray)
+}
+
+// The ball would touch the wall at this point, if nothing stopped it first.
+internal spec fn is_in_the_way(point: Point, wall: Segment, ray: Ray) -> Bool {
+  is_ahead(point, ray)
+    and lies_on(point, wall)
+    and (point == wall.from or point == wall.to or not runs_along(ray, wall))
+}
+
+// The ball doesn't touch the wall before it gets to `stop`, or ever if there's no stop.
+internal spec fn is_reached_first(stop: Point?, wall: Segment, ray: Ray) -> Bool {
+  every point: Point {
+    if is_in_the_way(point, wall, ray) { stop is some(end) and not comes_before(point, end, ray) }
+  }
 }

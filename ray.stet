@@ -2,6 +2,10 @@
 
 import ./direction { Direction }
 import ./line { Line }
+import ./meaning {
+  arrow, comes_before, cross, cut_is_found, cut_is_unique, ends_lie_on, gap, gap_reverses, gaps_add,
+  heading, is_in_the_way, runs_along, is_in_line, is_reached_first, nearer_is_reached_first,
+}
 import ./point { Point }
 import ./segment { Segment }
 
@@ -14,11 +18,34 @@ internal data Touch { wall: Size, point: Point }
 // ball can leave the wall that it's on. A ball that runs along a wall touches only that wall's
 // ends.
 internal fn Ray.first_touch(self, walls: [Segment]) -> Touch? {
+  claim if result is some(touch) {
+    touch.wall < walls.size and is_in_the_way(touch.point, walls[touch.wall], self)
+  }
+
+  claim every wall in walls { is_reached_first(result?.point, wall, self) }
+
   course = Line(@origin, @direction.step)
   var nearest: Touch? = none
   for wall, segment in walls {
+    invariant if nearest is some(touch) {
+      touch.wall < walls.size and is_in_the_way(touch.point, walls[touch.wall], self)
+    }
+
+    invariant every earlier in walls[..wall] { is_reached_first(nearest?.point, earlier, self) }
+
     point = @touch(course, segment) else continue
-    if nearest is some(found) and not @is_before(point, found.point) { continue }
+    if nearest is some(found) and not @is_before(point, found.point) {
+      proof nearer_is_reached_first(found.point, point, segment, self)
+      continue
+    }
+
+    proof if nearest is some(found) {
+      gap_reverses(heading(@direction), point, found.point)
+      prove every earlier in walls[..wall] { is_reached_first(point, earlier, self) } by {
+        nearer_is_reached_first(point, found.point, earlier, self)
+      }
+    }
+
     nearest = Touch { wall, point }
   }
 
@@ -27,14 +54,44 @@ internal fn Ray.first_touch(self, walls: [Segment]) -> Touch? {
 
 // `course` is the ray's own line, which is worked out once for all the walls.
 fn Ray.touch(self, course: Line, wall: Segment) -> Point? {
+  proved require every point: Point {
+    course.height_of(point) == cross(heading(@direction), gap(@origin, point))
+  }
+
+  claim if result is some(point) { is_in_the_way(point, wall, self) }
+  claim is_reached_first(result, wall, self)
+
   from_side = course.side(wall.from)
   to_side = course.side(wall.to)
   if from_side == 0 and to_side == 0 { return @nearest_end(wall) }
-  if from_side == to_side or not @approaches(wall.line()) { return none }
-  course.crossing(wall.from, wall.to)
+  if from_side == to_side or not @approaches(wall) {
+    prove every point: Point { not is_in_the_way(point, wall, self) } by {
+      cut_is_found(point, wall, self)
+    }
+
+    return none
+  }
+
+  crossing = course.crossing(wall.from, wall.to)
+  proof cut_is_found(crossing, wall, self)
+  prove every point: Point {
+    if is_in_the_way(point, wall, self) { not comes_before(point, crossing, self) }
+  } by {
+    cut_is_unique(point, crossing, wall, self)
+  }
+
+  crossing
 }
 
 fn Ray.nearest_end(self, wall: Segment) -> Point? {
+  proved require runs_along(self, wall)
+  claim if result is some(point) { is_in_the_way(point, wall, self) }
+  claim is_reached_first(result, wall, self)
+
+  proof ends_lie_on(wall)
+  proof gap_reverses(heading(@direction), wall.from, wall.to)
+  proof gap_reverses(heading(@direction), wall.from, wall.from)
+  proof gap_reverses(heading(@direction), wall.to, wall.to)
   if @is_before(wall.to, wall.from) {
     @first_ahead(wall.to, wall.from)
   } else {
@@ -46,9 +103,19 @@ fn Ray.first_ahead(self, near: Point, far: Point) -> Point? {
   if @is_before(@origin, near) { near } else if @is_before(@origin, far) { far } else { none }
 }
 
-fn Ray.approaches(self, line: Line) -> Bool {
-  line.side(@origin) * line.normal.dot(@direction.step).sign() < 0
+// Returns true if the ray is heading toward the wall's line.
+fn Ray.approaches(self, wall: Segment) -> Bool {
+  spec along = gap(wall.from, wall.to)
+  claim result
+    == (cross(along, gap(wall.from, @origin)).sign() * cross(along, heading(@direction)).sign() < 0)
+
+  step = wall.step()
+  step.cross(wall.from.toward(@origin)).sign() * step.cross(@direction.step).sign() < 0
 }
 
 // Returns true if `a` is less far along the ray than `b` is.
-fn Ray.is_before(self, a: Point, b: Point) -> Bool { @direction.step.dot(a.toward(b)).sign() > 0 }
+fn Ray.is_before(self, a: Point, b: Point) -> Bool {
+  claim result == comes_before(a, b, self)
+
+  @direction.step.dot(a.toward(b)).sign() > 0
+}

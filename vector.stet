@@ -3,6 +3,7 @@
 
 import big { Integer }
 import ./fraction { common_factor, divide_exactly }
+import ./meaning { arrow, cross, dot }
 
 internal data Vector { x: Integer, y: Integer }
 
@@ -27,10 +28,18 @@ internal fn Vector.times(self, factor: Integer) -> Vector {
 // Returns the vector turned a quarter turn counterclockwise.
 internal fn Vector.left(take self) -> Vector { Vector { x: @y.neg(), y: @x } }
 
-internal fn Vector.dot(self, other: Vector) -> Integer { @x.mul(other.x).add(@y.mul(other.y)) }
+internal fn Vector.dot(self, other: Vector) -> Integer {
+  claim result.value() == dot(arrow(self), arrow(other))
+
+  @x.mul(other.x).add(@y.mul(other.y))
+}
 
 // This is positive if `other` points to the left of this vector, and zero if they're parallel.
-internal fn Vector.cross(self, other: Vector) -> Integer { @x.mul(other.y).sub(@y.mul(other.x)) }
+internal fn Vector.cross(self, other: Vector) -> Integer {
+  claim result.value() == cross(arrow(self), arrow(other))
+
+  @x.mul(other.y).sub(@y.mul(other.x))
+}
 
 internal fn Vector.common_factor(self) -> Integer { common_factor(@x, @y) }
 

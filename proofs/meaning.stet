@@ -53,3 +53,131 @@ proof fn multiples_agree(u: Arrow, v: Arrow, total: Int, whole: Arrow, m: Int, n
   products_scale(whole, m, whole, n)
   prove dot(whole, whole) >= 0 and m * n >= 0 and total * total > 0
 }
+
+// What the signs of two parts say about the sign of their sum, whatever positive weights they have.
+internal spec fn adds_up(sum: Int, a: Int, b: Int) -> Bool {
+  a.sign() * b.sign() < 0 or sum.sign() == (a.sign() + b.sign()).sign()
+}
+
+proof fn weighted_sum(sum: Int, w: Int, a: Int, m: Int, b: Int, n: Int) {
+  require w > 0, m > 0, n > 0, sum * w == a * m + b * n
+  claim adds_up(sum, a, b)
+}
+
+// Measured along or across any arrow, the way from a to c is that from a to b and then from b to c.
+internal proof fn gaps_add(n: Arrow, a: Point, b: Point, c: Point) {
+  claim adds_up(dot(n, gap(a, c)), dot(n, gap(a, b)), dot(n, gap(b, c)))
+  claim adds_up(cross(n, gap(a, c)), cross(n, gap(a, b)), cross(n, gap(b, c)))
+
+  weighted_sum(
+    dot(n, gap(a, c)),
+    weight(b),
+    dot(n, gap(a, b)),
+    weight(c),
+    dot(n, gap(b, c)),
+    weight(a),
+  )
+  weighted_sum(
+    cross(n, gap(a, c)),
+    weight(b),
+    cross(n, gap(a, b)),
+    weight(c),
+    cross(n, gap(b, c)),
+    weight(a),
+  )
+}
+
+internal proof fn gap_reverses(n: Arrow, a: Point, b: Point) {
+  claim dot(n, gap(a, b)) == -dot(n, gap(b, a))
+  claim cross(n, gap(a, b)) == -cross(n, gap(b, a))
+}
+
+proof fn sign_of_product(a: Int, m: Int, b: Int, c: Int) {
+  require m > 0, a * m == b * c
+  claim a.sign() == b.sign() * c.sign()
+}
+
+// v is a multiple of u, which is positive if their dot product is.
+internal proof fn parallel_signs(n: Arrow, u: Arrow, v: Arrow) {
+  require cross(u, v) == 0, u.x != 0 or u.y != 0
+  claim cross(n, v).sign() == cross(n, u).sign() * dot(u, v).sign()
+  claim dot(n, v).sign() == dot(n, u).sign() * dot(u, v).sign()
+
+  prove cross(n, v) * dot(u, u) == cross(n, u) * dot(u, v) + dot(n, u) * cross(u, v)
+  prove dot(n, v) * dot(u, u) == dot(n, u) * dot(u, v) - cross(n, u) * cross(u, v)
+  prove dot(u, u) > 0
+
+  sign_of_product(cross(n, v), dot(u, u), cross(n, u), dot(u, v))
+  sign_of_product(dot(n, v), dot(u, u), dot(n, u), dot(u, v))
+}
+
+// Measured along or across any arrow, a point of a segment is between its ends.
+internal proof fn lies_between(n: Arrow, point: Point, segment: Segment) {
+  require lies_on(point, segment)
+
+  spec before = gap(segment.from, point)
+  spec after = gap(point, segment.to)
+  claim cross(n, before).sign() * cross(n, after).sign() >= 0
+  claim dot(n, before).sign() * dot(n, after).sign() >= 0
+
+  if before.x != 0 or before.y != 0 { parallel_signs(n, before, after) }
+}
+
+proof fn is_on_its_line(point: Point, segment: Segment) {
+  require lies_on(point, segment)
+  claim cross(gap(segment.from, segment.to), gap(segment.from, point)) == 0
+
+  prove cross(gap(segment.from, segment.to), gap(segment.from, point)) * weight(point)
+    == -cross(gap(segment.from, point), gap(point, segment.to)) * weight(segment.from)
+}
+
+// If a ray's line cuts a wall, the wall's ends are on different sides of it, and the cut is ahead
+// exactly if the ray is heading toward the wall's line.
+internal proof fn cut_is_found(point: Point, wall: Segment, ray: Ray) {
+  require lies_on(point, wall), is_in_line(point, ray), not runs_along(ray, wall)
+
+  spec d = heading(ray.direction)
+  spec along = gap(wall.from, wall.to)
+  claim cross(d, gap(ray.origin, wall.from)).sign() != cross(d, gap(ray.origin, wall.to)).sign()
+  claim cross(along, d) != 0
+  claim is_ahead(point, ray)
+    == (cross(along, gap(wall.from, ray.origin)).sign() * cross(along, d).sign() < 0)
+
+  lies_between(d, point, wall)
+  gaps_add(d, ray.origin, wall.from, point)
+  gaps_add(d, ray.origin, point, wall.to)
+  gaps_add(d, wall.from, point, wall.to)
+  is_on_its_line(point, wall)
+  gaps_add(along, wall.from, ray.origin, point)
+  parallel_signs(along, d, gap(ray.origin, point))
+  prove cross(along, d) == -cross(d, along)
+}
+
+internal proof fn cut_is_unique(a: Point, b: Point, wall: Segment, ray: Ray) {
+  require lies_on(a, wall), is_in_line(a, ray), lies_on(b, wall), is_in_line(b, ray)
+  require not runs_along(ray, wall)
+  claim not comes_before(a, b, ray)
+
+  spec along = gap(wall.from, wall.to)
+  cut_is_found(a, wall, ray)
+  is_on_its_line(a, wall)
+  is_on_its_line(b, wall)
+  gaps_add(along, wall.from, a, b)
+  gaps_add(heading(ray.direction), ray.origin, a, b)
+  parallel_signs(along, heading(ray.direction), gap(a, b))
+}
+
+internal proof fn ends_lie_on(segment: Segment) {
+  claim lies_on(segment.from, segment) and lies_on(segment.to, segment)
+}
+
+internal proof fn nearer_is_reached_first(near: Point, far: Point, wall: Segment, ray: Ray) {
+  require is_reached_first(far, wall, ray), not comes_before(far, near, ray)
+  claim is_reached_first(near, wall, ray)
+
+  prove every point: Point {
+    if is_in_the_way(point, wall, ray) { not comes_before(point, near, ray) }
+  } by {
+    gaps_add(heading(ray.direction), point, far, near)
+  }
+}
