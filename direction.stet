@@ -1,6 +1,7 @@
 // Directions in the plane, with exact slopes.
 
 import big { Integer }
+import ./meaning { arrow, heading, scaled }
 import ./point { Point }
 import ./vector { Vector }
 
@@ -36,6 +37,8 @@ pub fn Direction.between(from: Point, to: Point) -> Direction fails NoDirection 
 
 internal fn Direction.reduced(step: Vector) -> Direction {
   require not step.is_zero()
+  spec factor = step.common_factor().value()
+  claim factor > 0 and scaled(heading(result), factor) == arrow(step)
 
   Direction { step: step.divide_exactly(step.common_factor()) }
 }

@@ -35,6 +35,10 @@ internal spec fn gap(a: Point, b: Point) -> Arrow {
   }
 }
 
+internal spec fn scaled(u: Arrow, factor: Int) -> Arrow {
+  Arrow { x: u.x * factor, y: u.y * factor }
+}
+
 internal spec fn dot(u: Arrow, v: Arrow) -> Int { u.x * v.x + u.y * v.y }
 
 internal spec fn cross(u: Arrow, v: Arrow) -> Int { u.x * v.y - u.y * v.x }
@@ -74,4 +78,27 @@ internal spec fn is_reached_first(stop: Point?, wall: Segment, ray: Ray) -> Bool
   every point: Point {
     if is_in_the_way(point, wall, ray) { stop is some(end) and not comes_before(point, end, ray) }
   }
+}
+
+// The cosine and sine of the angle from a wall to a direction, both times some positive number.
+internal spec fn angle(wall: Segment, direction: Direction) -> Arrow {
+  along = gap(wall.from, wall.to)
+  Arrow { x: dot(along, heading(direction)), y: cross(along, heading(direction)) }
+}
+
+// The two angles are equal, or if `is_mirrored`, equal and opposite.
+internal spec fn same_angle(a: Arrow, b: Arrow, is_mirrored: Bool) -> Bool {
+  turned = if is_mirrored { Arrow { x: a.x, y: -a.y } } else { a }
+  cross(turned, b) == 0 and dot(turned, b) > 0
+}
+
+// If a is source.from + t * (source.to - source.from), then b is the same of target, for the same
+// t.
+internal spec fn same_share(a: Point, source: Segment, b: Point, target: Segment) -> Bool {
+  along = gap(source.from, source.to)
+  t_numerator = dot(along, gap(source.from, a)) * weight(source.to)
+  t_denominator = dot(along, along) * weight(a)
+  t_denominator > 0
+    and scaled(gap(target.from, b), t_denominator * weight(target.to))
+      == scaled(gap(target.from, target.to), t_numerator * weight(b))
 }

@@ -2,6 +2,10 @@
 // reflection. One of these takes the ball across a wall, and lays a copy of the room behind it.
 
 import ./direction { Direction }
+import ./meaning {
+  Arrow, angle, arrow, cross, dot, gap, heading, is_on_its_line, lies_on, parts_give_angle,
+  same_angle, same_share, scaled, share_is_kept, assembled, weight,
+}
 import ./point { Point }
 import ./segment { Segment }
 import ./vector { Vector }
@@ -16,19 +20,44 @@ internal fn Transform.identity() -> Transform {
 }
 
 internal fn Transform.direction(self, direction: Direction) -> Direction {
-  Direction.reduced(@turn(direction.step))
+  claim same_angle(angle(@source, direction), angle(@target, result), @is_mirrored)
+
+  step = @turn(direction.step)
+  image = Direction.reduced(step)
+  proof {
+    spec before = angle(@source, direction)
+    spec parts = if @is_mirrored { Arrow { x: before.x, y: -before.y } } else { before }
+    parts_give_angle(
+      gap(@target.from, @target.to),
+      parts,
+      heading(image),
+      step.common_factor().value(),
+    )
+  }
+
+  image
 }
 
 internal fn Transform.point(self, point: Point) -> Point {
+  claim if lies_on(point, @source) { same_share(point, @source, result, @target) }
+
   // The image is target.from + offset / (divisor * target.from.denominator). The denominators here
   // cancel those that `step` and `toward` multiply by.
   step = @source.step()
-  offset = @turn(@source.from.toward(point)).times(@source.to.denominator)
+  turned = @turn(@source.from.toward(point))
+  offset = turned.times(@source.to.denominator)
   divisor = step.dot(step).mul(@target.to.denominator).mul(point.denominator)
-  Point.reduced(
+  image = Point.reduced(
     @target.from.numerators.times(divisor).add(offset),
     @target.from.denominator.mul(divisor),
   )
+
+  proof if lies_on(point, @source) {
+    is_on_its_line(point, @source)
+    share_is_kept(point, @source, image, @target, arrow(turned), arrow(offset), divisor.value())
+  }
+
+  image
 }
 
 internal fn Transform.segment(self, segment: Segment) -> Segment {
@@ -38,6 +67,11 @@ internal fn Transform.segment(self, segment: Segment) -> Segment {
 // Splits a vector into its parts along and across the source, and puts them together again along
 // and across the target.
 fn Transform.turn(self, vector: Vector) -> Vector {
+  spec u = gap(@source.from, @source.to)
+  spec left = if @is_mirrored { -cross(u, arrow(vector)) } else { cross(u, arrow(vector)) }
+  claim arrow(result)
+    == assembled(gap(@target.from, @target.to), Arrow { x: dot(u, arrow(vector)), y: left })
+
   source = @source.step()
   target = @target.step()
   along = target.times(source.dot(vector))

@@ -3,7 +3,7 @@
 
 import big { Integer }
 import ./fraction { common_factor, divide_exactly }
-import ./meaning { arrow, cross, dot }
+import ./meaning { arrow, cross, dot, scaled }
 
 internal data Vector { x: Integer, y: Integer }
 
@@ -22,6 +22,8 @@ internal fn Vector.sub(self, other: Vector) -> Vector {
 }
 
 internal fn Vector.times(self, factor: Integer) -> Vector {
+  claim arrow(result) == scaled(arrow(self), factor.value())
+
   Vector { x: @x.mul(factor), y: @y.mul(factor) }
 }
 

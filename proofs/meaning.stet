@@ -2,15 +2,6 @@
 
 part of meaning
 
-internal spec fn scaled(u: Arrow, factor: Int) -> Arrow {
-  Arrow { x: u.x * factor, y: u.y * factor }
-}
-
-internal proof fn same_sign(a: Int, m: Int, b: Int, n: Int) {
-  require m > 0, n > 0, a * m == b * n
-  claim a.sign() == b.sign()
-}
-
 // Scaling two arrows scales their products.
 internal proof fn products_scale(u: Arrow, m: Int, v: Arrow, n: Int) {
   claim dot(scaled(u, m), scaled(v, n)) == dot(u, v) * (m * n)
@@ -123,7 +114,7 @@ internal proof fn lies_between(n: Arrow, point: Point, segment: Segment) {
   if before.x != 0 or before.y != 0 { parallel_signs(n, before, after) }
 }
 
-proof fn is_on_its_line(point: Point, segment: Segment) {
+internal proof fn is_on_its_line(point: Point, segment: Segment) {
   require lies_on(point, segment)
   claim cross(gap(segment.from, segment.to), gap(segment.from, point)) == 0
 
@@ -180,4 +171,46 @@ internal proof fn nearer_is_reached_first(near: Point, far: Point, wall: Segment
   } by {
     gaps_add(heading(ray.direction), point, far, near)
   }
+}
+
+// The arrow that has parts.x along v, and parts.y across it to the left.
+internal spec fn assembled(v: Arrow, parts: Arrow) -> Arrow {
+  Arrow { x: v.x * parts.x - v.y * parts.y, y: v.y * parts.x + v.x * parts.y }
+}
+
+internal proof fn parts_give_angle(v: Arrow, parts: Arrow, built: Arrow, factor: Int) {
+  require factor > 0, built.x != 0 or built.y != 0, scaled(built, factor) == assembled(v, parts)
+
+  spec seen = Arrow { x: dot(v, built), y: cross(v, built) }
+  claim cross(parts, seen) == 0 and dot(parts, seen) > 0
+
+  prove scaled(seen, factor) == scaled(parts, dot(v, v))
+  prove dot(v, v) > 0 and dot(parts, parts) > 0
+  prove cross(parts, seen) * factor == 0
+  prove dot(parts, seen) * factor == dot(parts, parts) * dot(v, v)
+}
+
+// The steps of Transform.point, for a point on the source's line.
+internal proof fn share_is_kept(
+  a: Point,
+  source: Segment,
+  b: Point,
+  target: Segment,
+  turned: Arrow,
+  offset: Arrow,
+  divisor: Int,
+) {
+  spec u = gap(source.from, source.to)
+  spec v = gap(target.from, target.to)
+  spec along = dot(u, gap(source.from, a))
+  spec start = scaled(arrow(target.from.numerators), divisor)
+
+  require turned == scaled(v, along), offset == scaled(turned, weight(source.to))
+  require divisor > 0, divisor == dot(u, u) * weight(target.to) * weight(a)
+  require scaled(arrow(b.numerators), weight(target.from) * divisor)
+    == scaled(Arrow { x: start.x + offset.x, y: start.y + offset.y }, weight(b))
+
+  claim same_share(a, source, b, target)
+
+  prove scaled(gap(target.from, b), divisor) == scaled(offset, weight(b))
 }
