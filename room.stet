@@ -6,6 +6,9 @@ import ./aim_range { AimRange }
 import ./beam { Beam }
 import ./direction { Direction }
 import ./line { Line }
+import ./meaning {
+  angle, comes_before, is_in_the_way, lies_on, is_reached_first, same_angle, same_share,
+}
 import ./point { Point }
 import ./ray { Ray }
 import ./segment { Segment }
@@ -44,6 +47,10 @@ pub RoomError is Shown {
 }
 
 pub fn Room.new(take walls: List<Segment>, portals: [Portal] = []) -> Room fails RoomError {
+  claim if succeeds {
+    result.walls == old walls and are_exits_of(result.exits, result.walls.size, portals)
+  }
+
   if walls.find_where(wall => wall.from == wall.to) is some(wall) { fail :zero_length(wall) }
   if find_overlap(walls) is some((first, second)) { fail :overlap(first, second) }
   exits = exits_of(walls.size, portals)
@@ -51,19 +58,43 @@ pub fn Room.new(take walls: List<Segment>, portals: [Portal] = []) -> Room fails
 }
 
 fn exits_of(wall_count: Size, portals: [Portal]) -> List<Exit> fails RoomError {
-  var exits = List.filled_by(wall_count, wall => Exit { wall, is_flipped: true })
-  for portal in portals {
-    for wall in [portal.first, portal.second] {
-      if not (0 <= wall < wall_count) { fail :no_such_wall(wall) }
-      if exits[wall].wall != wall { fail :paired_twice(wall) }
-    }
+  claim if succeeds { are_exits_of(result, wall_count, portals) }
 
+  var exits = List.filled_by(wall_count, wall => Exit { wall, is_flipped: true })
+  for done, portal in portals {
+    invariant are_exits_of(exits, wall_count, portals[..done])
+
+    check_unpaired(exits, portal.first)
+    check_unpaired(exits, portal.second)
     if portal.first == portal.second { fail :paired_twice(portal.first) }
     exits[portal.first] = Exit { wall: portal.second, is_flipped: portal.is_flipped }
     exits[portal.second] = Exit { wall: portal.first, is_flipped: portal.is_flipped }
   }
 
   exits
+}
+
+fn check_unpaired(exits: [Exit], wall: Int) fails RoomError {
+  if not (0 <= wall < exits.size) { fail :no_such_wall(wall) }
+  if exits[wall].wall != wall { fail :paired_twice(wall) }
+}
+
+// Each portal's walls lead to each other, and every other wall is a mirror.
+spec fn are_exits_of(exits: [Exit], wall_count: Int, portals: [Portal]) -> Bool {
+  exits.size == wall_count
+    and every portal in portals {
+      portal.first != portal.second
+        and leads_to(exits, portal.first, portal.second, portal.is_flipped)
+        and leads_to(exits, portal.second, portal.first, portal.is_flipped)
+    }
+    and every wall in 0..wall_count {
+      leads_to(exits, wall, wall, true)
+        or any portal in portals { wall == portal.first or wall == portal.second }
+    }
+}
+
+spec fn leads_to(exits: [Exit], wall: Int, exit: Int, is_flipped: Bool) -> Bool {
+  0 <= wall < exits.size and exits[wall].wall == exit and exits[wall].is_flipped == is_flipped
 }
 
 // Returns true if the point is an end of a wall, or is on two walls.
@@ -74,9 +105,28 @@ pub fn Room.is_corner(self, point: Point) -> Bool {
 
 // Returns how a ball leaves, after it arrives at a point of a wall.
 fn Room.bounce(self, wall: Size, point: Point, direction: Direction) -> Ray {
+  claim if wall < @walls.size and lies_on(point, @walls[wall]) {
+    @is_bounce(wall, point, direction, result)
+  }
+
   passage = @passage(wall)
   origin = if @exits[wall].wall == wall { point } else { passage.point(point) }
   Ray { origin, direction: passage.direction(direction) }
+}
+
+// The ball leaves a mirror from where it arrived, with its angle to the wall reflected. It leaves a
+// portal at the same share of the other wall, and with the same angle, reflected if it's flipped.
+spec fn Room.is_bounce(self, wall: Size, point: Point, arriving: Direction, leaving: Ray) -> Bool {
+  entrance = @walls.get(wall) else return false
+  exit = @exits.get(wall) else return false
+  other = @walls.get(exit.wall) else return false
+  joined = if exit.is_flipped { other } else { Segment { from: other.to, to: other.from } }
+  same_angle(angle(entrance, arriving), angle(joined, leaving.direction), exit.is_flipped)
+    and if exit.wall == wall {
+      leaving.origin == point
+    } else {
+      same_share(point, entrance, leaving.origin, joined)
+    }
 }
 
 // Returns the map that takes what lies behind a wall to what lies in front of its exit.
