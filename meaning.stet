@@ -62,6 +62,11 @@ internal spec fn is_ahead(point: Point, ray: Ray) -> Bool {
   is_in_line(point, ray) and comes_before(ray.origin, point, ray)
 }
 
+// The point is ahead, or is the ray's origin.
+internal spec fn is_on_course(point: Point, ray: Ray) -> Bool {
+  is_in_line(point, ray) and not comes_before(point, ray.origin, ray)
+}
+
 internal spec fn runs_along(ray: Ray, wall: Segment) -> Bool {
   is_in_line(wall.from, ray) and is_in_line(wall.to, ray)
 }
@@ -77,6 +82,13 @@ internal spec fn is_in_the_way(point: Point, wall: Segment, ray: Ray) -> Bool {
 internal spec fn is_reached_first(stop: Point?, wall: Segment, ray: Ray) -> Bool {
   every point: Point {
     if is_in_the_way(point, wall, ray) { stop is some(end) and not comes_before(point, end, ray) }
+  }
+}
+
+// The ball doesn't touch the wall until it's past `stop`.
+internal spec fn is_clear_of(stop: Point, wall: Segment, ray: Ray) -> Bool {
+  every point: Point {
+    if is_in_the_way(point, wall, ray) { comes_before(stop, point, ray) }
   }
 }
 

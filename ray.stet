@@ -4,7 +4,8 @@ import ./direction { Direction }
 import ./line { Line }
 import ./meaning {
   arrow, comes_before, cross, cut_is_found, cut_is_unique, ends_lie_on, gap, gap_reverses, gaps_add,
-  heading, is_in_the_way, runs_along, is_in_line, is_reached_first, nearer_is_reached_first,
+  heading, is_in_the_way, is_on_course, runs_along, is_in_line, is_reached_first,
+  nearer_is_reached_first,
 }
 import ./point { Point }
 import ./segment { Segment }
@@ -50,6 +51,15 @@ internal fn Ray.first_touch(self, walls: [Segment]) -> Touch? {
   }
 
   nearest
+}
+
+// Returns true if the ball is at the point at some time before it gets to `end`, now included.
+internal fn Ray.passes(self, point: Point, end: Point) -> Bool {
+  claim result == (is_on_course(point, self) and comes_before(point, end, self))
+
+  @direction.step.cross(@origin.toward(point)).is_zero()
+    and not @is_before(point, @origin)
+    and @is_before(point, end)
 }
 
 // `course` is the ray's own line, which is worked out once for all the walls.

@@ -1,13 +1,14 @@
 // A room's walls, and what they do to a ball.
 
-part tracing, unfolding
+part rules, tracing, unfolding
 
 import ./aim_range { AimRange }
 import ./beam { Beam }
 import ./direction { Direction }
 import ./line { Line }
 import ./meaning {
-  angle, comes_before, is_in_the_way, lies_on, is_reached_first, same_angle, same_share,
+  angle, comes_before, earlier_is_clear, is_clear_of, is_in_the_way, is_on_course, is_reached_first,
+  lies_on, same_angle, same_share,
 }
 import ./point { Point }
 import ./ray { Ray }

@@ -41,28 +41,38 @@ pub fn Room.trace(self, start: Ray, limits: Limits = Limits {}) -> Orbit {
   claim terminates
   claim result.start == start
 
+  // Each hit follows from the one before, and the ball never bounces on from a corner.
+  claim every i, hit in result.hits { @is_next_hit(ray_before(start, result.hits, i), hit) }
+  claim every hit in result.hits { not @is_corner(hit.point) }
+
   // The path keeps within the limits.
   claim result.hits.size <= limits.bounces
   claim every hit in result.hits { hit.bits() <= limits.bits }
-  claim if result.ending is :bounce_limit { result.hits.size == limits.bounces }
 
-  // The ball never gets past a corner, and a corner that it's said to end at is one.
-  claim every hit in result.hits { not @is_corner(hit.point) }
-  claim if result.ending is :corner(point) { @is_corner(point) }
-
-  claim if result.ending is :closed {
-    result.hits.size > 0 and result.last_ray().direction == start.direction
+  // The reason for its ending is true.
+  spec last = ray_before(start, result.hits, result.hits.size)
+  claim match result.ending {
+    :closed => result.hits.size > 0 and @comes_back(last, start)
+    :corner(point) => @is_corner(point) and (@is_first_touch(last, point) or point == last.origin)
+    :escaped => every wall in @walls { is_reached_first(none, wall, last) }
+    :bounce_limit => result.hits.size == limits.bounces
+    :fraction_limit => any hit: Hit { @is_next_hit(last, hit) and hit.bits() > limits.bits }
   }
 
   var hits = List<Hit>(), ray = start
   loop {
     decreases limits.bounces - hits.size
     invariant hits.size <= limits.bounces
-    invariant ray == if hits.size == 0 { start } else { hits[hits.size - 1].leaving }
+    invariant ray == ray_before(start, hits, hits.size)
+    invariant every i, hit in hits { @is_next_hit(ray_before(start, hits, i), hit) }
     invariant every hit in hits { hit.bits() <= limits.bits and not @is_corner(hit.point) }
 
     touch = ray.first_touch(@walls) else return Orbit { start, hits, ending: :escaped }
     if not hits.is_empty() and repeats(start, ray, touch.point) {
+      prove every wall in @walls { is_clear_of(start.origin, wall, ray) } by {
+        earlier_is_clear(start.origin, touch.point, wall, ray)
+      }
+
       return Orbit { start, hits, ending: :closed }
     }
 
@@ -70,6 +80,7 @@ pub fn Room.trace(self, start: Ray, limits: Limits = Limits {}) -> Orbit {
     if hits.size == limits.bounces { return Orbit { start, hits, ending: :bounce_limit } }
     leaving = @bounce(touch.wall, touch.point, ray.direction)
     hit = Hit { wall: touch.wall, point: touch.point, leaving }
+    prove @is_next_hit(ray, hit)
     if hit.bits() > limits.bits { return Orbit { start, hits, ending: :fraction_limit } }
     ray = hit.leaving
     hits.push(hit)
@@ -87,9 +98,7 @@ pub fn Room.trace(self, start: Ray, limits: Limits = Limits {}) -> Orbit {
 // No other state has to be remembered. A path can be run backward in just one way, so it can't join
 // a cycle that it didn't start on.
 fn repeats(start: Ray, ray: Ray, next_touch: Point) -> Bool {
-  ray.direction == start.direction
-    and start.origin != next_touch
-    and Segment { from: ray.origin, to: next_touch }.has(start.origin)
+  ray.direction == start.direction and ray.passes(start.origin, next_touch)
 }
 
 // Returns the walls that were hit, in order.

@@ -173,6 +173,18 @@ internal proof fn nearer_is_reached_first(near: Point, far: Point, wall: Segment
   }
 }
 
+internal proof fn earlier_is_clear(near: Point, far: Point, wall: Segment, ray: Ray) {
+  require is_reached_first(far, wall, ray), comes_before(near, far, ray)
+  claim is_clear_of(near, wall, ray)
+
+  prove every point: Point {
+    if is_in_the_way(point, wall, ray) { comes_before(near, point, ray) }
+  } by {
+    gap_reverses(heading(ray.direction), point, far)
+    gaps_add(heading(ray.direction), near, far, point)
+  }
+}
+
 // The arrow that has parts.x along v, and parts.y across it to the left.
 internal spec fn assembled(v: Arrow, parts: Arrow) -> Arrow {
   Arrow { x: v.x * parts.x - v.y * parts.y, y: v.y * parts.x + v.x * parts.y }
