@@ -3,9 +3,8 @@
 import ./direction { Direction }
 import ./line { Line }
 import ./meaning {
-  arrow, comes_before, cross, cut_is_found, cut_is_unique, ends_lie_on, gap, gap_reverses, gaps_add,
-  heading, is_in_the_way, is_on_course, runs_along, is_in_line, is_reached_first,
-  nearer_is_reached_first,
+  arrow, comes_before, cross, cut_is_found, cut_is_unique, gap, gap_reverses, gaps_add, heading,
+  is_in_the_way, is_on_course, runs_along, is_in_line, is_reached_first, nearer_is_reached_first,
 }
 import ./point { Point }
 import ./segment { Segment }
@@ -28,10 +27,6 @@ internal fn Ray.first_touch(self, walls: [Segment]) -> Touch? {
   course = Line(@origin, @direction.step)
   var nearest: Touch? = none
   for wall, segment in walls {
-    invariant if nearest is some(touch) {
-      touch.wall < walls.size and is_in_the_way(touch.point, walls[touch.wall], self)
-    }
-
     invariant every earlier in walls[..wall] { is_reached_first(nearest?.point, earlier, self) }
 
     point = @touch(course, segment) else continue
@@ -98,10 +93,8 @@ fn Ray.nearest_end(self, wall: Segment) -> Point? {
   claim if result is some(point) { is_in_the_way(point, wall, self) }
   claim is_reached_first(result, wall, self)
 
-  proof ends_lie_on(wall)
   proof gap_reverses(heading(@direction), wall.from, wall.to)
   proof gap_reverses(heading(@direction), wall.from, wall.from)
-  proof gap_reverses(heading(@direction), wall.to, wall.to)
   if @is_before(wall.to, wall.from) {
     @first_ahead(wall.to, wall.from)
   } else {

@@ -62,9 +62,7 @@ fn exits_of(wall_count: Size, portals: [Portal]) -> List<Exit> fails RoomError {
   claim if succeeds { are_exits_of(result, wall_count, portals) }
 
   var exits = List.filled_by(wall_count, wall => Exit { wall, is_flipped: true })
-  for done, portal in portals {
-    invariant are_exits_of(exits, wall_count, portals[..done])
-
+  for portal in portals {
     check_unpaired(exits, portal.first)
     check_unpaired(exits, portal.second)
     if portal.first == portal.second { fail :paired_twice(portal.first) }

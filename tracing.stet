@@ -62,10 +62,7 @@ pub fn Room.trace(self, start: Ray, limits: Limits = Limits {}) -> Orbit {
   var hits = List<Hit>(), ray = start
   loop {
     decreases limits.bounces - hits.size
-    invariant hits.size <= limits.bounces
     invariant ray == ray_before(start, hits, hits.size)
-    invariant every i, hit in hits { @is_next_hit(ray_before(start, hits, i), hit) }
-    invariant every hit in hits { hit.bits() <= limits.bits and not @is_corner(hit.point) }
 
     touch = ray.first_touch(@walls) else return Orbit { start, hits, ending: :escaped }
     if not hits.is_empty() and repeats(start, ray, touch.point) {

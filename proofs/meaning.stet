@@ -42,7 +42,6 @@ proof fn multiples_agree(u: Arrow, v: Arrow, total: Int, whole: Arrow, m: Int, n
 
   products_scale(u, total, v, total)
   products_scale(whole, m, whole, n)
-  prove dot(whole, whole) >= 0 and m * n >= 0 and total * total > 0
 }
 
 // What the signs of two parts say about the sign of their sum, whatever positive weights they have.
@@ -94,9 +93,9 @@ internal proof fn parallel_signs(n: Arrow, u: Arrow, v: Arrow) {
   claim cross(n, v).sign() == cross(n, u).sign() * dot(u, v).sign()
   claim dot(n, v).sign() == dot(n, u).sign() * dot(u, v).sign()
 
+  // These identities hold for any three arrows, and here their last terms are zero.
   prove cross(n, v) * dot(u, u) == cross(n, u) * dot(u, v) + dot(n, u) * cross(u, v)
   prove dot(n, v) * dot(u, u) == dot(n, u) * dot(u, v) - cross(n, u) * cross(u, v)
-  prove dot(u, u) > 0
 
   sign_of_product(cross(n, v), dot(u, u), cross(n, u), dot(u, v))
   sign_of_product(dot(n, v), dot(u, u), dot(n, u), dot(u, v))
@@ -158,10 +157,6 @@ internal proof fn cut_is_unique(a: Point, b: Point, wall: Segment, ray: Ray) {
   parallel_signs(along, heading(ray.direction), gap(a, b))
 }
 
-internal proof fn ends_lie_on(segment: Segment) {
-  claim lies_on(segment.from, segment) and lies_on(segment.to, segment)
-}
-
 internal proof fn nearer_is_reached_first(near: Point, far: Point, wall: Segment, ray: Ray) {
   require is_reached_first(far, wall, ray), not comes_before(far, near, ray)
   claim is_reached_first(near, wall, ray)
@@ -197,8 +192,6 @@ internal proof fn parts_give_angle(v: Arrow, parts: Arrow, built: Arrow, factor:
   claim cross(parts, seen) == 0 and dot(parts, seen) > 0
 
   prove scaled(seen, factor) == scaled(parts, dot(v, v))
-  prove dot(v, v) > 0 and dot(parts, parts) > 0
-  prove cross(parts, seen) * factor == 0
   prove dot(parts, seen) * factor == dot(parts, parts) * dot(v, v)
 }
 
