@@ -12,6 +12,10 @@ import ./segment { Segment }
 // Where the ball is, and which way it's going.
 pub data Ray { origin: Point, direction: Direction }
 
+pub Ray is Shown {
+  fn text(self) -> Text { "{@origin} heading {@direction}" }
+}
+
 internal data Touch { wall: Size, point: Point }
 
 // Returns the nearest point ahead at which the ray touches a wall. The origin isn't ahead, so a

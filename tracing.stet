@@ -33,6 +33,18 @@ pub type Ending =
   // The next hit needs more than Limits.bits.
   | fraction_limit
 
+pub Ending is Shown {
+  fn text(self) -> Text {
+    match self {
+      :closed => "closed"
+      :corner(point) => "ended at the corner {point}"
+      :escaped => "escaped"
+      :bounce_limit => "reached the limit on bounces"
+      :fraction_limit => "outgrew the limit on bits"
+    }
+  }
+}
+
 // A ball's path, and why it ends.
 pub data Orbit { start: Ray, hits: List<Hit>, ending: Ending }
 

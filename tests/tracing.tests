@@ -51,3 +51,8 @@ test "the bounce limit only ends a path that has another hit" {
   expect Room(square(2)).trace(shot(Point(1, 1), 1, 1), limits).ending == :corner(Point(2, 2))
   expect Room([]).trace(shot(Point(1, 1), 1, 1), limits).ending == :escaped
 }
+
+test "an ending and a ray can be printed" {
+  orbit = Room(square(2)).trace(shot(Point(1, 1), 1, 1))
+  expect "{orbit.start} {orbit.ending}" == "(1, 1) heading (1, 1) ended at the corner (2, 2)"
+}
