@@ -13,3 +13,14 @@
 4. A ball that hits a corner stops there, and the path says so.
 5. A limit only cuts a path short. What's returned is within the limit, and nothing in it is rounded.
 6. Every aim in a range hits the walls that I asked for, in order, and no aim that does is left out.
+
+## Other rules that a user would notice
+- The ball may start anywhere, including on a wall, at a corner or outside the room. Its start isn't a hit, so a ball that starts on a portal just flies away from it.
+- A ball that runs along a wall ends at the next corner.
+- A corner isn't listed among the hits. But if a portal puts the ball out at a corner, the hit on the portal is listed, and the path ends at the exit.
+- A ball that comes back to the corner that it started from has hit a corner, and its orbit isn't closed.
+- An orbit that starts on a wall has that wall as its last hit, or that wall's partner if it's a portal.
+- If a path closes, escapes or hits a corner just as it reaches a limit, that is its ending, and not the limit.
+- The limit on bits applies to hits. The start, the walls and a final corner aren't measured when tracing.
+- `aims` lets a closed orbit go around again, so a sequence may be longer than a shot's period. It refuses an empty sequence.
+- A wall can't be paired with itself.
