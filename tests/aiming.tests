@@ -50,3 +50,8 @@ test "aiming fails if it needs a copy that outgrows the limit, and not before" {
   expect room.aims(Point(2, 2), [1, 3, 1, 3], bits: 4) fails :fraction_limit(3)
   expect room.aims(Point(2, 2), [1, 1, 3, 1, 3], bits: 4).is_empty()
 }
+
+expect "{between(3, 1, 1, 1)}" == "between (3, 1) and (1, 1)"
+
+expect "{bounces.UnfoldError.fraction_limit(3)}"
+  == "the fractions outgrow the limit `bits` after 3 walls"

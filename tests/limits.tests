@@ -42,3 +42,5 @@ test "nothing is rounded, so a ball that's turned around retraces its path exact
   back = lopsided().trace(Ray { origin: last_leg.to, direction }, Limits { bounces: 99 })
   expect back.hits.map(hit => hit.point) == out.hits[..99].map(hit => hit.point).reversed()
 }
+
+expect lopsided().trace(start(), Limits { bounces: 0 }).last_ray() == start()

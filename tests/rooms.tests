@@ -27,3 +27,5 @@ test "a corner is a wall's end, or a point on two walls" {
   expect not room.is_corner(Point(3, 0))
   expect not room.is_corner(Point(5, 0))
 }
+
+expect "{bounces.RoomError.overlap(0, 2)}" == "walls 0 and 2 lie on top of each other"
