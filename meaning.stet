@@ -50,6 +50,20 @@ internal spec fn lies_on(point: Point, segment: Segment) -> Bool {
   cross(before, after) == 0 and dot(before, after) >= 0
 }
 
+// The two are at the same place, whether or not they're written in the same numbers.
+internal spec fn coincide(a: Point, b: Point) -> Bool { gap(a, b) == Arrow { x: 0, y: 0 } }
+
+internal spec fn is_end(point: Point, segment: Segment) -> Bool {
+  coincide(segment.from, point) or coincide(point, segment.to)
+}
+
+// A corner is an end of a wall, or a point on two walls.
+internal spec fn is_at_corner(point: Point, walls: [Segment]) -> Bool {
+  (any wall in walls { is_end(point, wall) }) or any j in 0..walls.size {
+    lies_on(point, walls[j]) and any i in 0..j { lies_on(point, walls[i]) }
+  }
+}
+
 internal spec fn is_in_line(point: Point, ray: Ray) -> Bool {
   cross(heading(ray.direction), gap(ray.origin, point)) == 0
 }

@@ -7,8 +7,8 @@ import ./beam { Beam }
 import ./direction { Direction }
 import ./line { Line }
 import ./meaning {
-  angle, comes_before, earlier_is_clear, is_clear_of, is_in_the_way, is_on_course, is_reached_first,
-  lies_on, same_angle, same_share,
+  angle, comes_before, earlier_is_clear, is_at_corner, is_clear_of, is_in_the_way, is_on_course,
+  is_reached_first, lies_on, same_angle, same_share,
 }
 import ./point { Point }
 import ./ray { Ray }
@@ -98,8 +98,22 @@ spec fn leads_to(exits: [Exit], wall: Int, exit: Int, is_flipped: Bool) -> Bool 
 
 // Returns true if the point is an end of a wall, or is on two walls.
 pub fn Room.is_corner(self, point: Point) -> Bool {
-  @walls.any(wall => wall.from == point or wall.to == point)
-    or @walls.count(wall => wall.has(point)) > 1
+  claim result == is_at_corner(point, @walls)
+
+  var is_on_a_wall = false
+  for index, wall in @walls {
+    invariant is_on_a_wall == any i in 0..index { lies_on(point, @walls[i]) }
+    invariant not is_at_corner(point, @walls[..index])
+
+    match wall.place_of(point) {
+      :at_end => return true
+      :inside if is_on_a_wall => return true
+      :inside => is_on_a_wall = true
+      :off => {}
+    }
+  }
+
+  false
 }
 
 // Returns how a ball leaves, after it arrives at a point of a wall.

@@ -1,7 +1,7 @@
 // Straight segments, which are the shape of a wall and of one leg of a path.
 
 import ./line { Line }
-import ./meaning { lies_on }
+import ./meaning { is_end, lies_on }
 import ./point { Point }
 import ./vector { Vector }
 
@@ -15,9 +15,19 @@ pub Segment is Shown {
 pub fn Segment.has(self, point: Point) -> Bool {
   claim result == lies_on(point, self)
 
+  @place_of(point) is not :off
+}
+
+internal type Place = at_end | inside | off
+
+internal fn Segment.place_of(self, point: Point) -> Place {
+  claim (result is :at_end) == is_end(point, self)
+  claim (result is :off) == not lies_on(point, self)
+
   before = @from.toward(point)
   after = point.toward(@to)
-  before.cross(after).is_zero() and before.dot(after).sign() >= 0
+  if before.is_zero() or after.is_zero() { return :at_end }
+  if before.cross(after).is_zero() and before.dot(after).sign() >= 0 { :inside } else { :off }
 }
 
 pub fn Segment.reversed(self) -> Segment { Segment { from: @to, to: @from } }

@@ -53,9 +53,16 @@ pub fn Room.trace(self, start: Ray, limits: Limits = Limits {}) -> Orbit {
   claim terminates
   claim result.start == start
 
-  // Each hit follows from the one before, and the ball never bounces on from a corner.
+  // Each hit follows from the one before.
   claim every i, hit in result.hits { @is_next_hit(ray_before(start, result.hits, i), hit) }
-  claim every hit in result.hits { not @is_corner(hit.point) }
+
+  // The ball never bounces on from a corner, and it stops if a portal puts it out at one.
+  claim every hit in result.hits { not is_at_corner(hit.point, @walls) }
+  claim every i, hit in result.hits {
+    if is_at_corner(hit.leaving.origin, @walls) {
+      i == result.hits.size - 1 and result.ending == :corner(hit.leaving.origin)
+    }
+  }
 
   // The path keeps within the limits.
   claim result.hits.size <= limits.bounces
@@ -65,7 +72,8 @@ pub fn Room.trace(self, start: Ray, limits: Limits = Limits {}) -> Orbit {
   spec last = ray_before(start, result.hits, result.hits.size)
   claim match result.ending {
     :closed => result.hits.size > 0 and @comes_back(last, start)
-    :corner(point) => @is_corner(point) and (@is_first_touch(last, point) or point == last.origin)
+    :corner(point) => is_at_corner(point, @walls)
+      and (@is_first_touch(last, point) or (result.hits.size > 0 and point == last.origin))
     :escaped => every wall in @walls { is_reached_first(none, wall, last) }
     :bounce_limit => result.hits.size == limits.bounces
     :fraction_limit => any hit: Hit { @is_next_hit(last, hit) and hit.bits() > limits.bits }
@@ -75,6 +83,7 @@ pub fn Room.trace(self, start: Ray, limits: Limits = Limits {}) -> Orbit {
   loop {
     decreases limits.bounces - hits.size
     invariant ray == ray_before(start, hits, hits.size)
+    invariant every hit in hits { not is_at_corner(hit.leaving.origin, @walls) }
 
     touch = ray.first_touch(@walls) else return Orbit { start, hits, ending: :escaped }
     if not hits.is_empty() and repeats(start, ray, touch.point) {

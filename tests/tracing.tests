@@ -56,3 +56,9 @@ test "an ending and a ray can be printed" {
   orbit = Room(square(2)).trace(shot(Point(1, 1), 1, 1))
   expect "{orbit.start} {orbit.ending}" == "(1, 1) heading (1, 1) ended at the corner (2, 2)"
 }
+
+test "a ball that only starts at a corner hasn't hit it" {
+  expect Room(square(2)).trace(shot(Point(0, 0), -1, -1)).ending == :escaped
+  expect Room(square(2)).trace(shot(Point(0, 0), 2, 1), Limits { bounces: 0 }).ending
+    == :bounce_limit
+}
