@@ -64,6 +64,9 @@ internal spec fn is_at_corner(point: Point, walls: [Segment]) -> Bool {
   }
 }
 
+// The two point the same way, whatever their lengths.
+internal spec fn same_way(u: Arrow, v: Arrow) -> Bool { cross(u, v) == 0 and dot(u, v) > 0 }
+
 internal spec fn is_in_line(point: Point, ray: Ray) -> Bool {
   cross(heading(ray.direction), gap(ray.origin, point)) == 0
 }
@@ -115,7 +118,7 @@ internal spec fn angle(wall: Segment, direction: Direction) -> Arrow {
 // The two angles are equal, or if `is_mirrored`, equal and opposite.
 internal spec fn same_angle(a: Arrow, b: Arrow, is_mirrored: Bool) -> Bool {
   turned = if is_mirrored { Arrow { x: a.x, y: -a.y } } else { a }
-  cross(turned, b) == 0 and dot(turned, b) > 0
+  same_way(turned, b)
 }
 
 // If a is source.from + t * (source.to - source.from), then b is the same of target, for the same

@@ -22,7 +22,7 @@ spec fn Room.is_next_hit(self, ray: Ray, hit: Hit) -> Bool {
 
 // Before it touches any wall, the ball is exactly at the start, going exactly the same way.
 spec fn Room.comes_back(self, ray: Ray, start: Ray) -> Bool {
-  ray.direction == start.direction
+  same_way(heading(ray.direction), heading(start.direction))
     and is_on_course(start.origin, ray)
     and every wall in @walls { is_clear_of(start.origin, wall, ray) }
 }

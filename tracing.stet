@@ -68,10 +68,15 @@ pub fn Room.trace(self, start: Ray, limits: Limits = Limits {}) -> Orbit {
   claim result.hits.size <= limits.bounces
   claim every hit in result.hits { hit.bits() <= limits.bits }
 
-  // The reason for its ending is true.
+  // An orbit is called closed the first time that it comes back, unless it's at a corner by then.
   spec last = ray_before(start, result.hits, result.hits.size)
+  claim every i in 1..result.hits.size { not @comes_back(result.hits[i - 1].leaving, start) }
+  claim (result.ending is :closed)
+    == (result.hits.size > 0 and @comes_back(last, start) and not is_at_corner(last.origin, @walls))
+
+  // The reason for any other ending is true.
   claim match result.ending {
-    :closed => result.hits.size > 0 and @comes_back(last, start)
+    :closed => true
     :corner(point) => is_at_corner(point, @walls)
       and (@is_first_touch(last, point) or (result.hits.size > 0 and point == last.origin))
     :escaped => every wall in @walls { is_reached_first(none, wall, last) }
@@ -84,8 +89,16 @@ pub fn Room.trace(self, start: Ray, limits: Limits = Limits {}) -> Orbit {
     decreases limits.bounces - hits.size
     invariant ray == ray_before(start, hits, hits.size)
     invariant every hit in hits { not is_at_corner(hit.leaving.origin, @walls) }
+    invariant every i in 1..hits.size { not @comes_back(hits[i - 1].leaving, start) }
 
-    touch = ray.first_touch(@walls) else return Orbit { start, hits, ending: :escaped }
+    touch = ray.first_touch(@walls) else {
+      proof if hits.size > 0 and @comes_back(ray, start) {
+        @cannot_escape(ray, start, hits[0].point)
+      }
+
+      return Orbit { start, hits, ending: :escaped }
+    }
+
     if not hits.is_empty() and repeats(start, ray, touch.point) {
       prove every wall in @walls { is_clear_of(start.origin, wall, ray) } by {
         earlier_is_clear(start.origin, touch.point, wall, ray)
@@ -116,7 +129,7 @@ pub fn Room.trace(self, start: Ray, limits: Limits = Limits {}) -> Orbit {
 // No other state has to be remembered. A path can be run backward in just one way, so it can't join
 // a cycle that it didn't start on.
 fn repeats(start: Ray, ray: Ray, next_touch: Point) -> Bool {
-  ray.direction == start.direction and ray.passes(start.origin, next_touch)
+  ray.direction.is_same_way(start.direction) and ray.passes(start.origin, next_touch)
 }
 
 // Returns the walls that were hit, in order.

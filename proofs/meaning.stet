@@ -180,6 +180,39 @@ internal proof fn earlier_is_clear(near: Point, far: Point, wall: Segment, ray: 
   }
 }
 
+// What's in a ball's way is also in the way of one that's following it.
+internal proof fn stays_in_the_way(point: Point, wall: Segment, leader: Ray, follower: Ray) {
+  require same_way(heading(follower.direction), heading(leader.direction))
+  require is_on_course(leader.origin, follower), is_in_the_way(point, wall, leader)
+  claim is_in_the_way(point, wall, follower)
+
+  same_course(point, leader, follower)
+  same_course(wall.from, leader, follower)
+  same_course(wall.to, leader, follower)
+}
+
+proof fn same_course(point: Point, leader: Ray, follower: Ray) {
+  spec d = heading(follower.direction)
+
+  require same_way(d, heading(leader.direction)), is_on_course(leader.origin, follower)
+
+  claim is_in_line(point, follower) == is_in_line(point, leader)
+  claim if is_ahead(point, leader) { is_ahead(point, follower) }
+
+  same_way_signs(gap(leader.origin, point), d, heading(leader.direction))
+  gaps_add(d, follower.origin, leader.origin, point)
+  gap_reverses(d, follower.origin, leader.origin)
+}
+
+// Arrows that point the same way have any other on the same side.
+internal proof fn same_way_signs(n: Arrow, u: Arrow, v: Arrow) {
+  require same_way(u, v)
+  claim cross(u, n).sign() == cross(v, n).sign() and cross(n, u).sign() == cross(n, v).sign()
+  claim dot(u, n).sign() == dot(v, n).sign()
+
+  parallel_signs(n, u, v)
+}
+
 // The arrow that has parts.x along v, and parts.y across it to the left.
 internal spec fn assembled(v: Arrow, parts: Arrow) -> Arrow {
   Arrow { x: v.x * parts.x - v.y * parts.y, y: v.y * parts.x + v.x * parts.y }
