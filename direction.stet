@@ -1,7 +1,7 @@
 // Directions in the plane, with exact slopes.
 
 import big { Integer }
-import ./meaning { arrow, heading, same_way, scaled }
+import ./meaning { arrow, extent, heading, same_way, scaled }
 import ./point { Point }
 import ./vector { Vector }
 
@@ -52,7 +52,11 @@ pub fn Direction.reversed(self) -> Direction {
 }
 
 // Returns the size of the larger of x and y.
-pub fn Direction.bits(self) -> Int { @step.bits() }
+pub fn Direction.bits(self) -> Int {
+  claim result == big.bit_size(extent(heading(self)))
+
+  @step.bits()
+}
 
 // Returns the approximate angle in radians, counterclockwise from the x axis, from -pi to pi.
 pub fn Direction.angle(self) -> F64 {

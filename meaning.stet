@@ -3,6 +3,7 @@
 
 part proofs/meaning
 
+import big
 import ./direction { Direction }
 import ./point { Point }
 import ./ray { Ray }
@@ -37,6 +38,14 @@ internal spec fn gap(a: Point, b: Point) -> Arrow {
 
 internal spec fn scaled(u: Arrow, factor: Int) -> Arrow {
   Arrow { x: u.x * factor, y: u.y * factor }
+}
+
+// The larger of the two numbers, without its sign.
+internal spec fn extent(u: Arrow) -> Int { max(u.x.abs(), u.y.abs()) }
+
+// The largest number that a point is written with.
+internal spec fn largest_in(point: Point) -> Int {
+  max(extent(arrow(point.numerators)), weight(point))
 }
 
 internal spec fn dot(u: Arrow, v: Arrow) -> Int { u.x * v.x + u.y * v.y }

@@ -2,7 +2,7 @@
 
 import big { Integer }
 import ./fraction { Fraction, common_factor, divide_exactly }
-import ./meaning { arrow, gap, weight }
+import ./meaning { arrow, extent, gap, largest_in, larger_has_more_bits, weight }
 import ./vector { Vector }
 
 // The coordinates share their least common denominator, so `==` compares positions.
@@ -45,7 +45,12 @@ pub fn Point.y(self) -> Fraction { Fraction.reduced(@numerators.y, @denominator)
 
 // Returns the size of the largest number in the coordinates, when they're written over their least
 // common denominator.
-pub fn Point.bits(self) -> Int { max(@numerators.bits(), @denominator.magnitude.bit_length()) }
+pub fn Point.bits(self) -> Int {
+  claim result == big.bit_size(largest_in(self))
+
+  proof larger_has_more_bits(extent(arrow(@numerators)), weight(self))
+  max(@numerators.bits(), @denominator.magnitude.bit_length())
+}
 
 // Returns `other` minus this point, multiplied by both denominators to make it whole.
 internal fn Point.toward(self, other: Point) -> Vector {

@@ -2,13 +2,15 @@
 
 part rules, tracing, unfolding, proofs/room
 
+import big
 import ./aim_range { AimRange }
 import ./beam { Beam }
 import ./direction { Direction }
 import ./line { Line }
 import ./meaning {
-  angle, comes_before, heading, same_way, stays_in_the_way, earlier_is_clear, is_at_corner,
-  is_clear_of, is_in_the_way, is_on_course, is_reached_first, lies_on, same_angle, same_share,
+  angle, comes_before, extent, largest_in, larger_has_more_bits, heading, same_way,
+  stays_in_the_way, earlier_is_clear, is_at_corner, is_clear_of, is_in_the_way, is_on_course,
+  is_reached_first, lies_on, same_angle, same_share,
 }
 import ./point { Point }
 import ./ray { Ray }

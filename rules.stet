@@ -26,3 +26,27 @@ spec fn Room.comes_back(self, ray: Ray, start: Ray) -> Bool {
     and is_on_course(start.origin, ray)
     and every wall in @walls { is_clear_of(start.origin, wall, ray) }
 }
+
+// The number of binary digits in the largest of the eight numbers that a hit is written with.
+spec fn bits_of(hit: Hit) -> Int {
+  leaving = max(largest_in(hit.leaving.origin), extent(heading(hit.leaving.direction)))
+  big.bit_size(max(largest_in(hit.point), leaving))
+}
+
+// The next hit, in the numbers that `trace` would return for it. Any hit can be written in numbers
+// that are too large, so a claim about just some way of writing it would say nothing.
+spec fn Room.hit_after(self, ray: Ray) -> Hit? {
+  touch = try ray.first_touch(@walls)
+  Hit {
+    wall: touch.wall,
+    point: touch.point,
+    leaving: @bounce(touch.wall, touch.point, ray.direction),
+  }
+}
+
+// There's a wall ahead, and the ball won't meet it at a corner.
+spec fn Room.goes_on(self, ray: Ray) -> Bool {
+  any point: Point {
+    @is_first_touch(ray, point) and not is_at_corner(point, @walls)
+  }
+}

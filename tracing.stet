@@ -19,6 +19,13 @@ pub data Hit { wall: Size, point: Point, leaving: Ray }
 
 // Returns the size of the hit's largest number, which is what Limits.bits limits.
 pub fn Hit.bits(self) -> Int {
+  claim result == bits_of(self)
+
+  proof larger_has_more_bits(largest_in(@leaving.origin), extent(heading(@leaving.direction)))
+  proof larger_has_more_bits(
+    largest_in(@point),
+    max(largest_in(@leaving.origin), extent(heading(@leaving.direction))),
+  )
   max(@point.bits(), max(@leaving.origin.bits(), @leaving.direction.bits()))
 }
 
@@ -66,7 +73,7 @@ pub fn Room.trace(self, start: Ray, limits: Limits = Limits {}) -> Orbit {
 
   // The path keeps within the limits.
   claim result.hits.size <= limits.bounces
-  claim every hit in result.hits { hit.bits() <= limits.bits }
+  claim every hit in result.hits { bits_of(hit) <= limits.bits }
 
   // An orbit is called closed the first time that it comes back, unless it's at a corner by then.
   spec last = ray_before(start, result.hits, result.hits.size)
@@ -80,8 +87,12 @@ pub fn Room.trace(self, start: Ray, limits: Limits = Limits {}) -> Orbit {
     :corner(point) => is_at_corner(point, @walls)
       and (@is_first_touch(last, point) or (result.hits.size > 0 and point == last.origin))
     :escaped => every wall in @walls { is_reached_first(none, wall, last) }
-    :bounce_limit => result.hits.size == limits.bounces
-    :fraction_limit => any hit: Hit { @is_next_hit(last, hit) and hit.bits() > limits.bits }
+    :bounce_limit => @goes_on(last) and result.hits.size == limits.bounces
+    :fraction_limit => @goes_on(last)
+      and result.hits.size < limits.bounces
+      and @hit_after(last) is some(hit)
+      and @is_next_hit(last, hit)
+      and bits_of(hit) > limits.bits
   }
 
   var hits = List<Hit>(), ray = start

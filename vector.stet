@@ -3,7 +3,7 @@
 
 import big { Integer }
 import ./fraction { common_factor, divide_exactly }
-import ./meaning { arrow, cross, dot, scaled }
+import ./meaning { arrow, cross, dot, extent, larger_has_more_bits, scaled }
 
 internal data Vector { x: Integer, y: Integer }
 
@@ -49,4 +49,9 @@ internal fn Vector.divide_exactly(self, factor: Integer) -> Vector {
   Vector { x: divide_exactly(@x, factor), y: divide_exactly(@y, factor) }
 }
 
-internal fn Vector.bits(self) -> Int { max(@x.magnitude.bit_length(), @y.magnitude.bit_length()) }
+internal fn Vector.bits(self) -> Int {
+  claim result == big.bit_size(extent(arrow(self)))
+
+  proof larger_has_more_bits(@x.value().abs(), @y.value().abs())
+  max(@x.magnitude.bit_length(), @y.magnitude.bit_length())
+}

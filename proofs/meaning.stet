@@ -252,3 +252,10 @@ internal proof fn share_is_kept(
 
   prove scaled(gap(target.from, b), divisor) == scaled(offset, weight(b))
 }
+
+internal proof fn larger_has_more_bits(a: Int, b: Int) {
+  claim big.bit_size(max(a, b)) == max(big.bit_size(a), big.bit_size(b))
+
+  big.bit_size_is_monotonic(a, b)
+  big.bit_size_is_monotonic(b, a)
+}
