@@ -62,6 +62,7 @@ pub fn Room.trace(self, start: Ray, limits: Limits = Limits {}) -> Orbit {
 
   // Each hit follows from the one before.
   claim every i, hit in result.hits { @is_next_hit(ray_before(start, result.hits, i), hit) }
+  claim every i, hit in result.hits { @hit_after(ray_before(start, result.hits, i)) == hit }
 
   // The ball never bounces on from a corner, and it stops if a portal puts it out at one.
   claim every hit in result.hits { not is_at_corner(hit.point, @walls) }
@@ -134,6 +135,17 @@ pub fn Room.trace(self, start: Ray, limits: Limits = Limits {}) -> Orbit {
   }
 }
 
+// A limit only cuts a path short. Under any two limits, the hits are the same as far as both go.
+pub proof fn limits_change_no_hit(room: Room, start: Ray, limits: Limits, others: Limits) {
+  claim if room.trace(start, limits) returns a and room.trace(start, others) returns b {
+    every i in 0..min(a.hits.size, b.hits.size) { a.hits[i] == b.hits[i] }
+  }
+
+  if room.trace(start, limits) returns a and room.trace(start, others) returns b {
+    room.paths_agree(start, a.hits, b.hits, min(a.hits.size, b.hits.size))
+  }
+}
+
 // Returns true if the ball is in its starting state somewhere on its way to the next wall. At that
 // wall itself it's about to turn, so arriving there doesn't count.
 //
@@ -144,16 +156,42 @@ fn repeats(start: Ray, ray: Ray, next_touch: Point) -> Bool {
 }
 
 // Returns the walls that were hit, in order.
-pub fn Orbit.walls(self) -> List<Int> { @hits.map(hit => hit.wall) }
+pub fn Orbit.walls(self) -> List<Int> {
+  claim result.size == @hits.size and every i, hit in @hits { result[i] == hit.wall }
+
+  @hits.map(hit => hit.wall)
+}
 
 // Returns the ball as it left its last hit. If a limit ended the path, tracing from here goes on.
-pub fn Orbit.last_ray(self) -> Ray { @hits.last()?.leaving else @start }
+pub fn Orbit.last_ray(self) -> Ray {
+  claim result == ray_before(@start, @hits, @hits.size)
+
+  @hits.last()?.leaving else @start
+}
 
 // Returns the straight stretches of the path, for drawing. They end at the start if the orbit is
 // closed, at the corner if it hit one, and otherwise at the last hit.
 pub fn Orbit.legs(self) -> List<Segment> {
+  spec last = ray_before(@start, @hits, @hits.size).origin
+  spec end = if @ending is :corner(point) {
+    point
+  } else if @ending is :closed {
+    @start.origin
+  } else {
+    last
+  }
+
+  claim result.size == @hits.size + Int(end != last)
+  claim every i, hit in @hits {
+    result[i] == Segment { from: ray_before(@start, @hits, i).origin, to: hit.point }
+  }
+
+  claim if end != last { result[@hits.size] == Segment { from: last, to: end } }
+
   var legs = List<Segment>(), from = @start.origin
-  for hit in @hits {
+  for done, hit in @hits {
+    invariant from == ray_before(@start, @hits, done).origin
+
     legs.push(Segment { from, to: hit.point })
     from = hit.leaving.origin
   }

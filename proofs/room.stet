@@ -13,3 +13,12 @@ proof fn Room.cannot_escape(self, ray: Ray, start: Ray, first_hit: Point) {
     stays_in_the_way(first_hit, wall, start, ray)
   }
 }
+
+proof fn Room.paths_agree(self, start: Ray, first: [Hit], second: [Hit], count: Int) {
+  require 0 <= count <= min(first.size, second.size)
+  require every i, hit in first { @hit_after(ray_before(start, first, i)) == hit }
+  require every i, hit in second { @hit_after(ray_before(start, second, i)) == hit }
+  claim every i in 0..count { first[i] == second[i] }
+
+  if count > 0 { @paths_agree(start, first, second, count - 1) }
+}
