@@ -1,7 +1,10 @@
 // Ranges of directions, each of which is less than a half turn wide.
 
+part aim_rules, proofs/aim_range
+
 import big { Integer }
 import ./direction { Direction }
+import ./meaning { Arrow, adds_up, cross, heading, turns_left, weighted_sum }
 import ./vector { Vector }
 
 // The directions that are counterclockwise of `from` and clockwise of `to`. Those two are left out,
@@ -16,6 +19,8 @@ pub AimRange is Shown {
 internal data Shadow { from: Direction, to: Direction }
 
 pub fn AimRange.has(self, direction: Direction) -> Bool {
+  claim result == @includes(direction)
+
   @from.is_before(direction) and direction.is_before(@to)
 }
 
@@ -49,28 +54,67 @@ fn quotient(dividend: Integer, divisor: Integer) -> Integer {
 // Returns the parts of the range that no shadow falls on, in order. No shadow may reach past the
 // range's edges.
 internal fn AimRange.without(self, take shadows: List<Shadow>) -> List<AimRange> {
-  shadows.sort_with((a, b) => a.from.is_before(b.from))
-
-  var lit = List<AimRange>(), from = @from
-  for shadow in shadows {
-    if from.is_before(shadow.from) { lit.push(AimRange { from, to: shadow.from }) }
-    if from.is_before(shadow.to) { from = shadow.to }
+  spec are_inside = every shadow in old shadows { @spans_shadow(shadow) }
+  claim if are_inside { @spans_in_order(result) }
+  claim if are_inside {
+    every aim: Direction {
+      is_among(aim, result) == (@includes(aim) and not is_shaded(aim, old shadows))
+    }
   }
 
+  sort_by_start(edit shadows)
+  var lit = List<AimRange>(), from = @from
+  for done, shadow in shadows {
+    invariant if are_inside { @is_swept(shadows, done, lit, from) }
+
+    spec before = (lit, from)
+    if from.is_before(shadow.from) { lit.push(AimRange { from, to: shadow.from }) }
+    if from.is_before(shadow.to) { from = shadow.to }
+    proof if are_inside { @sweep_step(shadows, done, before.0, before.1, lit, from) }
+  }
+
+  spec swept = (lit, from)
   if from.is_before(@to) { lit.push(AimRange { from, to: @to }) }
+  proof if are_inside { @extend(swept.0, swept.1, @to, lit) }
   lit
+}
+
+// A proof can't follow a sort that compares big numbers, so this checks the order afterward.
+fn sort_by_start(edit shadows: List<Shadow>) {
+  claim is_permutation(shadows, old shadows) and are_sorted(shadows)
+
+  shadows.sort_with((a, b) => a.from.is_before(b.from))
+  for i in 1..shadows.size {
+    if shadows[i].from.is_before(shadows[i - 1].from) {
+      panic("the shadows are in one range, so they have an order")
+    }
+  }
 }
 
 // Returns what two lists of ranges have in common. Each has to be in order, and together they have
 // to span less than a half turn.
 internal fn intersection(first: [AimRange], second: [AimRange]) -> List<AimRange> {
+  claim every whole: AimRange {
+    if whole.spans_in_order(first) and whole.spans_in_order(second) {
+      whole.spans_in_order(result) and every aim: Direction {
+        is_among(aim, result) == (is_among(aim, first) and is_among(aim, second))
+      }
+    }
+  }
+
   var common = List<AimRange>(), i = 0, j = 0
   while i < first.size and j < second.size {
+    invariant every whole: AimRange { whole.is_merged(first, second, i, j, common) }
+
+    spec before = (i, j, common)
     from = if first[i].from.is_before(second[j].from) { second[j].from } else { first[i].from }
     first_ends_sooner = first[i].to.is_before(second[j].to)
     to = if first_ends_sooner { first[i].to } else { second[j].to }
     if from.is_before(to) { common.push(AimRange { from, to }) }
     if first_ends_sooner { i += 1 } else { j += 1 }
+    prove every whole: AimRange { whole.is_merged(first, second, i, j, common) } by {
+      whole.merge_step(first, second, before.0, before.1, before.2, common)
+    }
   }
 
   common

@@ -1,7 +1,7 @@
 // Directions in the plane, with exact slopes.
 
 import big { Integer }
-import ./meaning { arrow, extent, heading, same_way, scaled }
+import ./meaning { arrow, extent, heading, same_way, scaled, turns_left }
 import ./point { Point }
 import ./vector { Vector }
 
@@ -68,7 +68,11 @@ pub fn Direction.angle(self) -> F64 {
 }
 
 // Returns true if `other` is counterclockwise of this direction, by less than a half turn.
-pub fn Direction.is_before(self, other: Direction) -> Bool { @step.cross(other.step).sign() > 0 }
+pub fn Direction.is_before(self, other: Direction) -> Bool {
+  claim result == turns_left(self, other)
+
+  @step.cross(other.step).sign() > 0
+}
 
 // This gives the same answer as `==`, but a proof can use it without trusting the library's gcd.
 internal fn Direction.is_same_way(self, other: Direction) -> Bool {

@@ -76,6 +76,12 @@ internal spec fn is_at_corner(point: Point, walls: [Segment]) -> Bool {
 // The two point the same way, whatever their lengths.
 internal spec fn same_way(u: Arrow, v: Arrow) -> Bool { cross(u, v) == 0 and dot(u, v) > 0 }
 
+// b is counterclockwise of a, by less than a half turn.
+internal spec fn turns_left(a: Direction, b: Direction) -> Bool {
+  opaque
+  cross(heading(a), heading(b)) > 0
+}
+
 internal spec fn is_in_line(point: Point, ray: Ray) -> Bool {
   cross(heading(ray.direction), gap(ray.origin, point)) == 0
 }

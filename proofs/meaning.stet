@@ -49,7 +49,7 @@ internal spec fn adds_up(sum: Int, a: Int, b: Int) -> Bool {
   a.sign() * b.sign() < 0 or sum.sign() == (a.sign() + b.sign()).sign()
 }
 
-proof fn weighted_sum(sum: Int, w: Int, a: Int, m: Int, b: Int, n: Int) {
+internal proof fn weighted_sum(sum: Int, w: Int, a: Int, m: Int, b: Int, n: Int) {
   require w > 0, m > 0, n > 0, sum * w == a * m + b * n
   claim adds_up(sum, a, b)
 }
@@ -258,4 +258,9 @@ internal proof fn larger_has_more_bits(a: Int, b: Int) {
 
   big.bit_size_is_monotonic(a, b)
   big.bit_size_is_monotonic(b, a)
+}
+
+internal proof fn turns_one_way(a: Direction, b: Direction) {
+  about turns_left(a, b)
+  claim not (turns_left(a, b) and turns_left(b, a))
 }

@@ -1,0 +1,35 @@
+// The terms that the claims on ranges use.
+
+part of aim_range
+
+internal spec fn AimRange.includes(self, aim: Direction) -> Bool {
+  turns_left(@from, aim) and turns_left(aim, @to)
+}
+
+// The aim is in the range, or is one of its edges.
+internal spec fn AimRange.spans(self, aim: Direction) -> Bool {
+  not turns_left(aim, @from) and not turns_left(@to, aim)
+}
+
+internal spec fn AimRange.spans_shadow(self, shadow: Shadow) -> Bool {
+  @spans(shadow.from) and @spans(shadow.to) and not turns_left(shadow.to, shadow.from)
+}
+
+// The parts are inside this range, in counterclockwise order, and no two overlap.
+internal spec fn AimRange.spans_in_order(self, parts: [AimRange]) -> Bool {
+  (every part in parts { @spans(part.from) and @spans(part.to) }) and every j in 0..parts.size {
+    every i in 0..j { not turns_left(parts[j].from, parts[i].to) }
+  }
+}
+
+internal spec fn is_among(aim: Direction, ranges: [AimRange]) -> Bool {
+  any range in ranges { range.includes(aim) }
+}
+
+internal spec fn Shadow.shades(self, aim: Direction) -> Bool {
+  not turns_left(aim, @from) and not turns_left(@to, aim)
+}
+
+internal spec fn is_shaded(aim: Direction, shadows: [Shadow]) -> Bool {
+  any shadow in shadows { shadow.shades(aim) }
+}
