@@ -1,10 +1,12 @@
 // Ranges of directions, each of which is less than a half turn wide.
 
-part aim_rules, proofs/aim_range
+part aim_rules, proofs/aim_range, proofs/simplest
 
 import big { Integer }
 import ./direction { Direction }
-import ./meaning { Arrow, adds_up, cross, heading, turns_left, weighted_sum }
+import ./meaning {
+  Arrow, adds_up, arrow, cross, dot, scaled, sum, heading, turns_left, weighted_sum,
+}
 import ./vector { Vector }
 
 // The directions that are counterclockwise of `from` and clockwise of `to`. Those two are left out,
@@ -26,27 +28,60 @@ pub fn AimRange.has(self, direction: Direction) -> Bool {
 
 // Returns the direction in the range that has the smallest numbers, which is a good one to trace.
 pub fn AimRange.simplest(self) -> Direction {
+  claim terminates
+  claim @includes(result)
+  claim every aim: Direction {
+    if @includes(aim) { is_no_larger(heading(result), heading(aim)) }
+  }
+
+  step = @simplest_step()
+  best = Direction.reduced(step)
+  proof @stays_simplest(arrow(step), best, step.common_factor().value())
+  best
+}
+
+fn AimRange.simplest_step(self) -> Vector {
+  claim terminates
+  claim @has_simplest(arrow(result))
+
   // Start with the quadrant that `from` is in, counting its first axis as part of it.
   var low = Vector(1, 0)
-  while low.cross(@from.step).sign() < 0 or low.dot(@from.step).sign() <= 0 { low = low.left() }
+  while low.cross(@from.step).sign() < 0 or low.dot(@from.step).sign() <= 0 {
+    decreases quarter_turns(arrow(low), heading(@from))
+    invariant is_axis(arrow(low))
+
+    proof turn_gets_closer(arrow(low), heading(@from))
+    low = low.left()
+  }
+
   var high = low.left()
-  if high.cross(@to.step).sign() > 0 { return Direction.reduced(high) }
+  if high.cross(@to.step).sign() > 0 { return high }
 
   // The simplest direction between two such bounds is their sum. If that's outside the range, it
   // replaces one of them, as many times over as it can. This is a descent of the Stern-Brocot tree.
   loop {
+    decreases @slack(arrow(low), arrow(high))
+    invariant @is_bounded_by(arrow(low), arrow(high))
+
     middle = low.add(high)
     if @from.step.cross(middle).sign() <= 0 {
-      low = low.add(high.times(quotient(low.cross(@from.step), @from.step.cross(high))))
+      times = quotient(low.cross(@from.step), @from.step.cross(high))
+      proof @raise_low(arrow(low), arrow(high), times.value())
+      low = low.add(high.times(times))
     } else if middle.cross(@to.step).sign() <= 0 {
-      high = high.add(low.times(quotient(@to.step.cross(high), low.cross(@to.step))))
+      times = quotient(@to.step.cross(high), low.cross(@to.step))
+      proof @lower_high(arrow(low), arrow(high), times.value())
+      high = high.add(low.times(times))
     } else {
-      return Direction.reduced(middle)
+      proof @middle_is_simplest(arrow(low), arrow(high))
+      return middle
     }
   }
 }
 
 fn quotient(dividend: Integer, divisor: Integer) -> Integer {
+  claim is_quotient(result.value(), dividend.value(), divisor.value())
+
   division = dividend.div_rem_floor(divisor) else panic("the range lies between the bounds")
   division.quotient
 }

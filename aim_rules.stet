@@ -33,3 +33,9 @@ internal spec fn Shadow.shades(self, aim: Direction) -> Bool {
 internal spec fn is_shaded(aim: Direction, shadows: [Shadow]) -> Bool {
   any shadow in shadows { shadow.shades(aim) }
 }
+
+// Without their signs, the larger of u's numbers is no larger than v's, and nor is their sum.
+spec fn is_no_larger(u: Arrow, v: Arrow) -> Bool {
+  max(u.x.abs(), u.y.abs()) <= max(v.x.abs(), v.y.abs())
+    and u.x.abs() + u.y.abs() <= v.x.abs() + v.y.abs()
+}

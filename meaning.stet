@@ -36,6 +36,8 @@ internal spec fn gap(a: Point, b: Point) -> Arrow {
   }
 }
 
+internal spec fn sum(u: Arrow, v: Arrow) -> Arrow { Arrow { x: u.x + v.x, y: u.y + v.y } }
+
 internal spec fn scaled(u: Arrow, factor: Int) -> Arrow {
   Arrow { x: u.x * factor, y: u.y * factor }
 }

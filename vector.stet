@@ -3,7 +3,7 @@
 
 import big { Integer }
 import ./fraction { common_factor, divide_exactly }
-import ./meaning { arrow, cross, dot, extent, larger_has_more_bits, scaled }
+import ./meaning { arrow, cross, sum, dot, extent, larger_has_more_bits, scaled }
 
 internal data Vector { x: Integer, y: Integer }
 
@@ -14,6 +14,8 @@ internal fn Vector.new(x: Int, y: Int) -> Vector {
 internal fn Vector.is_zero(self) -> Bool { @x.is_zero() and @y.is_zero() }
 
 internal fn Vector.add(self, other: Vector) -> Vector {
+  claim arrow(result) == sum(arrow(self), arrow(other))
+
   Vector { x: @x.add(other.x), y: @y.add(other.y) }
 }
 
