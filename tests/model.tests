@@ -144,3 +144,30 @@ fn fly(
 fn whole(number: big.Integer) -> Fraction {
   Fraction.of(number, big.Integer.from_int(1)) else panic("1 isn't zero")
 }
+
+// Returns the copy of a room that lies behind one of its walls. Unlike the package, this works from
+// the copy before, and not from the room itself.
+pub fn model_copy(walls: [Segment], portals: [Portal], wall: Int) -> List<Segment> {
+  portal = portals.first_where(each => each.first == wall or each.second == wall)
+    else Portal { first: wall, second: wall, is_flipped: true }
+  exit = walls[portal.first + portal.second - wall]
+  walls.map(other => Segment {
+    from: laid_behind(walls[wall], exit, portal.is_flipped, other.from),
+    to: laid_behind(walls[wall], exit, portal.is_flipped, other.to),
+  })
+}
+
+fn laid_behind(entrance: Segment, exit: Segment, is_flipped: Bool, point: Point) -> Point {
+  share = pair(point).sub(pair(exit.from)).div(extent(exit))
+  if is_flipped {
+    pair(entrance.from).add(extent(entrance).mul(share.conjugate())).point()
+  } else {
+    pair(entrance.to).sub(extent(entrance).mul(share)).point()
+  }
+}
+
+// Two walls overlap if they share more than one point. Then two of their ends are among those.
+pub fn model_overlap(a: Segment, b: Segment) -> Bool {
+  shared_ends = [a.from, a.to, b.from, b.to].filter(end => walls_at([a, b], pair(end)).size == 2)
+  Set.of(shared_ends).size > 1
+}

@@ -1,4 +1,6 @@
 import bounces { Point, Room, Segment }
+import random
+import ./model { model_overlap }
 import ./shapes { polygon, square, wall }
 
 expect square(2) == [wall(0, 0, 2, 0), wall(2, 0, 2, 2), wall(2, 2, 0, 2), wall(0, 2, 0, 0)]
@@ -18,6 +20,37 @@ test "level walls overlap whichever way they run" {
 test "walls may touch, cross or continue each other" {
   other = each(wall(4, 0, 6, 0), wall(5, 0, 6, 0), wall(2, 0, 2, 2), wall(2, -2, 2, 2))
   expect Room([wall(0, 0, 4, 0), other]) succeeds
+}
+
+// Returns a wall on one of five lines, so that several often share one.
+fn wall_on_few_lines(edit rng: random.Rng) -> Segment {
+  (x, y, dx, dy) =
+    [(0, 0, 1, 0), (0, 1, 1, 0), (1, 0, 0, 1), (0, 1, 2, 1), (0, 1, 1, -3)][rng.below(5)]
+  over = 1 + rng.below(3)
+  from = rng.below(12) - 6
+  to = from + [-5, -2, -1, 1, 2, 5][rng.below(6)]
+  Segment {
+    from: Point(x * over + from * dx, y * over + from * dy, over),
+    to: Point(x * over + to * dx, y * over + to * dy, over),
+  }
+}
+
+test "a room is refused exactly if two of its walls overlap, and the error names such a pair" {
+  var rng = random.new(4), refused = 0
+  for _ in 0..1000 {
+    walls = List.filled_by(2 + rng.below(9), _ => wall_on_few_lines(edit rng))
+    _ = Room(walls) catch problem {
+      expect problem is :overlap(i, j) and i < j and model_overlap(walls[i], walls[j])
+      refused += 1
+      continue
+    }
+
+    for j, later in walls {
+      expect not walls[..j].any(earlier => model_overlap(earlier, later))
+    }
+  }
+
+  expect 300 <= refused <= 700
 }
 
 test "a corner is a wall's end, or a point on two walls" {

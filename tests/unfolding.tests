@@ -1,5 +1,6 @@
-import bounces { Direction, Limits, Portal, Room }
+import bounces { Direction, Limits, Portal, Room, Segment }
 import random
+import ./model { model_copy }
 import ./scenes { random_scene }
 import ./shapes { polygon, square, wall }
 
@@ -24,15 +25,35 @@ test "unfolding fails at the first copy that outgrows the limit" {
   expect Room(square(4)).unfold([1, 3, 1, 3], bits: 4) fails :fraction_limit(3)
 }
 
-test "a traced path unfolds into a straight line through its walls" (seed: u64) {
+test "every wall of every copy is where the model lays it, even if no shot gets there" (seed: u64) {
   var rng = random.new(seed)
   scene = random_scene(edit rng)
-  sequence = scene.room.trace(scene.start, Limits { bounces: 10 }).walls()
+  if scene.room.walls.is_empty() { return }
+  sequence = List.filled_by(rng.below(20), _ => rng.below(scene.room.walls.size))
+
+  var expected: List<List<Segment>> = [scene.room.walls]
+  for step, index in sequence {
+    expected.push(model_copy(expected[step], scene.portals, index))
+  }
+
+  expect scene.room.unfold(sequence) == expected
+}
+
+test "a traced path unfolds into a straight line through its walls, in order" (seed: u64) {
+  var rng = random.new(seed)
+  scene = random_scene(edit rng)
+  sequence = scene.room.trace(scene.start, Limits { bounces: 40 }).walls()
   copies = scene.room.unfold(sequence)
 
-  // On its own, each wall's image is hit by the first shot, and not at an end.
+  var line = copy scene.start
   for step, index in sequence {
+    // On its own, each wall's image is hit by the first shot, and not at an end.
     alone = Room([copies[step][index]]).trace(scene.start)
     expect alone.walls() == [0]
+
+    // From where the line entered this copy, that's the first of all the copy's walls.
+    next = Room(copies[step]).trace(line, Limits { bounces: 1 })
+    expect next.walls() == [index] and next.hits[0].point == alone.hits[0].point
+    line.origin = next.hits[0].point
   }
 }
