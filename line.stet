@@ -2,7 +2,7 @@
 
 import big { Integer }
 import ./fraction { common_factor, divide_exactly }
-import ./meaning { arrow, blend_lies_between, is_blend, cross, dot, gap, lies_on, weight }
+import ./meaning { Spot, arrow, blend_lies_between, cross, dot, gap, is_blend, lies_on, spot }
 import ./point { Point }
 import ./segment { Segment }
 import ./vector { Vector }
@@ -10,14 +10,14 @@ import ./vector { Vector }
 // The points p for which normal . p = offset. The normal points to the left side.
 internal data Line { normal: Vector, offset: Integer }
 
-internal spec fn Line.height_of(self, point: Point) -> Int {
-  dot(arrow(@normal), arrow(point.numerators)) - @offset.value() * weight(point)
+internal spec fn Line.height_of(self, point: Spot) -> Int {
+  dot(arrow(@normal), point.numerators) - @offset.value() * point.weight
 }
 
 // Returns the line through a point, heading the way of `step`.
 internal fn Line.new(through: Point, step: Vector) -> Line {
-  claim every point: Point {
-    result.height_of(point) == cross(arrow(step), gap(through, point))
+  claim every place: Spot {
+    result.height_of(place) == cross(arrow(step), gap(spot(through), place))
   }
 
   left = step.left()
@@ -26,14 +26,14 @@ internal fn Line.new(through: Point, step: Vector) -> Line {
 
 // Returns how far a point is to the left, multiplied by its denominator and the normal's length.
 internal fn Line.height(self, point: Point) -> Integer {
-  claim result.value() == @height_of(point)
+  claim result.value() == @height_of(spot(point))
 
   @normal.dot(point.numerators).sub(@offset.mul(point.denominator))
 }
 
 // Returns 1 for a point on the left, -1 for one on the right and 0 for one on the line.
 internal fn Line.side(self, point: Point) -> Int {
-  claim result == @height_of(point).sign()
+  claim result == @height_of(spot(point)).sign()
 
   @height(point).sign()
 }
@@ -41,8 +41,8 @@ internal fn Line.side(self, point: Point) -> Int {
 // Returns the point between `a` and `b` that's on the line. One of them may be on it.
 internal fn Line.crossing(self, a: Point, b: Point) -> Point {
   proved require @side(a) != @side(b)
-  claim @height_of(result) == 0
-  claim lies_on(result, Segment { from: a, to: b })
+  claim @height_of(spot(result)) == 0
+  claim lies_on(spot(result), Segment { from: a, to: b })
 
   // The crossing is an average of the two, in which each weighs as much as the other's height.
   a_weight = @height(b).abs()
@@ -53,9 +53,9 @@ internal fn Line.crossing(self, a: Point, b: Point) -> Point {
   )
 
   proof {
-    prove is_blend(point, a, a_weight.value(), b, b_weight.value())
-    blend_lies_between(point, a, a_weight.value(), b, b_weight.value())
-    blend_is_on_line(self, point, a, a_weight.value(), b, b_weight.value())
+    prove is_blend(spot(point), spot(a), a_weight.value(), spot(b), b_weight.value())
+    blend_lies_between(spot(point), a, a_weight.value(), b, b_weight.value())
+    blend_is_on_line(self, spot(point), spot(a), a_weight.value(), spot(b), b_weight.value())
   }
 
   point
@@ -69,18 +69,11 @@ internal fn Line.reduced(self) -> Line {
   Line { normal: @normal.divide_exactly(factor), offset: divide_exactly(@offset, factor) }
 }
 
-proof fn blend_is_on_line(
-  line: Line,
-  point: Point,
-  a: Point,
-  a_weight: Int,
-  b: Point,
-  b_weight: Int,
-) {
+proof fn blend_is_on_line(line: Line, point: Spot, a: Spot, a_weight: Int, b: Spot, b_weight: Int) {
   require is_blend(point, a, a_weight, b, b_weight)
   require line.height_of(a) * a_weight + line.height_of(b) * b_weight == 0
   claim line.height_of(point) == 0
 
-  prove line.height_of(point) * (weight(a) * a_weight + weight(b) * b_weight)
-    == (line.height_of(a) * a_weight + line.height_of(b) * b_weight) * weight(point)
+  prove line.height_of(point) * (a.weight * a_weight + b.weight * b_weight)
+    == (line.height_of(a) * a_weight + line.height_of(b) * b_weight) * point.weight
 }

@@ -28,13 +28,22 @@ internal spec fn weight(point: Point) -> Int {
   point.denominator.value()
 }
 
+// Any point with fractions for coordinates, including those that the code never works out.
+internal spec data Spot { numerators: Arrow, weight: Int } where weight > 0
+
+internal spec fn spot(point: Point) -> Spot {
+  Spot { numerators: arrow(point.numerators), weight: weight(point) }
+}
+
 // b - a, multiplied by both points' denominators.
-internal spec fn gap(a: Point, b: Point) -> Arrow {
+internal spec fn gap(a: Spot, b: Spot) -> Arrow {
   Arrow {
-    x: b.numerators.x.value() * weight(a) - a.numerators.x.value() * weight(b),
-    y: b.numerators.y.value() * weight(a) - a.numerators.y.value() * weight(b),
+    x: b.numerators.x * a.weight - a.numerators.x * b.weight,
+    y: b.numerators.y * a.weight - a.numerators.y * b.weight,
   }
 }
+
+internal spec fn step_of(segment: Segment) -> Arrow { gap(spot(segment.from), spot(segment.to)) }
 
 internal spec fn sum(u: Arrow, v: Arrow) -> Arrow { Arrow { x: u.x + v.x, y: u.y + v.y } }
 
@@ -55,23 +64,23 @@ internal spec fn dot(u: Arrow, v: Arrow) -> Int { u.x * v.x + u.y * v.y }
 internal spec fn cross(u: Arrow, v: Arrow) -> Int { u.x * v.y - u.y * v.x }
 
 // The ways from the segment's start to the point, and from there to its end, agree.
-internal spec fn lies_on(point: Point, segment: Segment) -> Bool {
-  before = gap(segment.from, point)
-  after = gap(point, segment.to)
+internal spec fn lies_on(point: Spot, segment: Segment) -> Bool {
+  before = gap(spot(segment.from), point)
+  after = gap(point, spot(segment.to))
   cross(before, after) == 0 and dot(before, after) >= 0
 }
 
 // The two are at the same place, whether or not they're written in the same numbers.
-internal spec fn coincide(a: Point, b: Point) -> Bool { gap(a, b) == Arrow { x: 0, y: 0 } }
+internal spec fn coincide(a: Spot, b: Spot) -> Bool { gap(a, b) == Arrow { x: 0, y: 0 } }
 
-internal spec fn is_end(point: Point, segment: Segment) -> Bool {
-  coincide(segment.from, point) or coincide(point, segment.to)
+internal spec fn is_end(point: Spot, segment: Segment) -> Bool {
+  coincide(spot(segment.from), point) or coincide(point, spot(segment.to))
 }
 
 // A corner is an end of a wall, or a point on two walls.
 internal spec fn is_at_corner(point: Point, walls: [Segment]) -> Bool {
-  (any wall in walls { is_end(point, wall) }) or any j in 0..walls.size {
-    lies_on(point, walls[j]) and any i in 0..j { lies_on(point, walls[i]) }
+  (any wall in walls { is_end(spot(point), wall) }) or any j in 0..walls.size {
+    lies_on(spot(point), walls[j]) and any i in 0..j { lies_on(spot(point), walls[i]) }
   }
 }
 
@@ -84,51 +93,53 @@ internal spec fn turns_left(a: Direction, b: Direction) -> Bool {
   cross(heading(a), heading(b)) > 0
 }
 
-internal spec fn is_in_line(point: Point, ray: Ray) -> Bool {
-  cross(heading(ray.direction), gap(ray.origin, point)) == 0
+internal spec fn is_in_line(point: Spot, ray: Ray) -> Bool {
+  cross(heading(ray.direction), gap(spot(ray.origin), point)) == 0
 }
 
-internal spec fn comes_before(a: Point, b: Point, ray: Ray) -> Bool {
+internal spec fn comes_before(a: Spot, b: Spot, ray: Ray) -> Bool {
   dot(heading(ray.direction), gap(a, b)) > 0
 }
 
-internal spec fn is_ahead(point: Point, ray: Ray) -> Bool {
-  is_in_line(point, ray) and comes_before(ray.origin, point, ray)
+internal spec fn is_ahead(point: Spot, ray: Ray) -> Bool {
+  is_in_line(point, ray) and comes_before(spot(ray.origin), point, ray)
 }
 
 // The point is ahead, or is the ray's origin.
-internal spec fn is_on_course(point: Point, ray: Ray) -> Bool {
-  is_in_line(point, ray) and not comes_before(point, ray.origin, ray)
+internal spec fn is_on_course(point: Spot, ray: Ray) -> Bool {
+  is_in_line(point, ray) and not comes_before(point, spot(ray.origin), ray)
 }
 
 internal spec fn runs_along(ray: Ray, wall: Segment) -> Bool {
-  is_in_line(wall.from, ray) and is_in_line(wall.to, ray)
+  is_in_line(spot(wall.from), ray) and is_in_line(spot(wall.to), ray)
 }
 
 // The ball would touch the wall at this point, if nothing stopped it first.
-internal spec fn is_in_the_way(point: Point, wall: Segment, ray: Ray) -> Bool {
+internal spec fn is_in_the_way(point: Spot, wall: Segment, ray: Ray) -> Bool {
   is_ahead(point, ray)
     and lies_on(point, wall)
-    and (point == wall.from or point == wall.to or not runs_along(ray, wall))
+    and (is_end(point, wall) or not runs_along(ray, wall))
 }
 
 // The ball doesn't touch the wall before it gets to `stop`, or ever if there's no stop.
 internal spec fn is_reached_first(stop: Point?, wall: Segment, ray: Ray) -> Bool {
-  every point: Point {
-    if is_in_the_way(point, wall, ray) { stop is some(end) and not comes_before(point, end, ray) }
+  every place: Spot {
+    if is_in_the_way(place, wall, ray) {
+      stop is some(end) and not comes_before(place, spot(end), ray)
+    }
   }
 }
 
 // The ball doesn't touch the wall until it's past `stop`.
 internal spec fn is_clear_of(stop: Point, wall: Segment, ray: Ray) -> Bool {
-  every point: Point {
-    if is_in_the_way(point, wall, ray) { comes_before(stop, point, ray) }
+  every place: Spot {
+    if is_in_the_way(place, wall, ray) { comes_before(spot(stop), place, ray) }
   }
 }
 
 // The cosine and sine of the angle from a wall to a direction, both times some positive number.
 internal spec fn angle(wall: Segment, direction: Direction) -> Arrow {
-  along = gap(wall.from, wall.to)
+  along = step_of(wall)
   Arrow { x: dot(along, heading(direction)), y: cross(along, heading(direction)) }
 }
 
@@ -141,10 +152,10 @@ internal spec fn same_angle(a: Arrow, b: Arrow, is_mirrored: Bool) -> Bool {
 // If a is source.from + t * (source.to - source.from), then b is the same of target, for the same
 // t.
 internal spec fn same_share(a: Point, source: Segment, b: Point, target: Segment) -> Bool {
-  along = gap(source.from, source.to)
-  t_numerator = dot(along, gap(source.from, a)) * weight(source.to)
+  along = step_of(source)
+  t_numerator = dot(along, gap(spot(source.from), spot(a))) * weight(source.to)
   t_denominator = dot(along, along) * weight(a)
   t_denominator > 0
-    and scaled(gap(target.from, b), t_denominator * weight(target.to))
-      == scaled(gap(target.from, target.to), t_numerator * weight(b))
+    and scaled(gap(spot(target.from), spot(b)), t_denominator * weight(target.to))
+      == scaled(step_of(target), t_numerator * weight(b))
 }

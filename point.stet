@@ -2,7 +2,7 @@
 
 import big { Integer }
 import ./fraction { Fraction, common_factor, divide_exactly }
-import ./meaning { arrow, extent, gap, largest_in, larger_has_more_bits, weight }
+import ./meaning { arrow, extent, gap, larger_has_more_bits, largest_in, scaled, spot, weight }
 import ./vector { Vector }
 
 // The coordinates share their least common denominator, so `==` compares positions.
@@ -29,8 +29,8 @@ pub fn Point.of(x: Fraction, y: Fraction) -> Point {
 
 internal fn Point.reduced(numerators: Vector, denominator: Integer) -> Point {
   require denominator.sign() > 0
-  claim result.numerators.x.value() * denominator.value() == numerators.x.value() * weight(result)
-  claim result.numerators.y.value() * denominator.value() == numerators.y.value() * weight(result)
+  claim scaled(spot(result).numerators, denominator.value())
+    == scaled(arrow(numerators), weight(result))
 
   factor = common_factor(numerators.common_factor(), denominator)
   Point {
@@ -54,7 +54,7 @@ pub fn Point.bits(self) -> Int {
 
 // Returns `other` minus this point, multiplied by both denominators to make it whole.
 internal fn Point.toward(self, other: Point) -> Vector {
-  claim arrow(result) == gap(self, other)
+  claim arrow(result) == gap(spot(self), spot(other))
 
   other.numerators.times(@denominator).sub(@numerators.times(other.denominator))
 }

@@ -3,8 +3,9 @@
 import ./direction { Direction }
 import ./line { Line }
 import ./meaning {
-  arrow, comes_before, cross, cut_is_found, cut_is_unique, gap, gap_reverses, gaps_add, heading,
-  is_in_the_way, is_on_course, runs_along, is_in_line, is_reached_first, nearer_is_reached_first,
+  Spot, comes_before, cross, cut_is_found, cut_is_unique, gap, gap_reverses, heading, is_in_the_way,
+  is_on_course, is_reached_first, meets_only_ends, nearer_is_reached_first, runs_along, spot,
+  step_of,
 }
 import ./point { Point }
 import ./segment { Segment }
@@ -23,7 +24,7 @@ internal data Touch { wall: Size, point: Point }
 // ends.
 internal fn Ray.first_touch(self, walls: [Segment]) -> Touch? {
   claim if result is some(touch) {
-    touch.wall < walls.size and is_in_the_way(touch.point, walls[touch.wall], self)
+    touch.wall < walls.size and is_in_the_way(spot(touch.point), walls[touch.wall], self)
   }
 
   claim every wall in walls { is_reached_first(result?.point, wall, self) }
@@ -40,7 +41,7 @@ internal fn Ray.first_touch(self, walls: [Segment]) -> Touch? {
     }
 
     proof if nearest is some(found) {
-      gap_reverses(heading(@direction), point, found.point)
+      gap_reverses(heading(@direction), spot(point), spot(found.point))
       prove every earlier in walls[..wall] { is_reached_first(point, earlier, self) } by {
         nearer_is_reached_first(point, found.point, earlier, self)
       }
@@ -54,7 +55,7 @@ internal fn Ray.first_touch(self, walls: [Segment]) -> Touch? {
 
 // Returns true if the ball is at the point at some time before it gets to `end`, now included.
 internal fn Ray.passes(self, point: Point, end: Point) -> Bool {
-  claim result == (is_on_course(point, self) and comes_before(point, end, self))
+  claim result == (is_on_course(spot(point), self) and comes_before(spot(point), spot(end), self))
 
   @direction.step.cross(@origin.toward(point)).is_zero()
     and not @is_before(point, @origin)
@@ -63,30 +64,30 @@ internal fn Ray.passes(self, point: Point, end: Point) -> Bool {
 
 // `course` is the ray's own line, which is worked out once for all the walls.
 fn Ray.touch(self, course: Line, wall: Segment) -> Point? {
-  proved require every point: Point {
-    course.height_of(point) == cross(heading(@direction), gap(@origin, point))
+  proved require every place: Spot {
+    course.height_of(place) == cross(heading(@direction), gap(spot(@origin), place))
   }
 
-  claim if result is some(point) { is_in_the_way(point, wall, self) }
+  claim if result is some(point) { is_in_the_way(spot(point), wall, self) }
   claim is_reached_first(result, wall, self)
 
   from_side = course.side(wall.from)
   to_side = course.side(wall.to)
   if from_side == 0 and to_side == 0 { return @nearest_end(wall) }
   if from_side == to_side or not @approaches(wall) {
-    prove every point: Point { not is_in_the_way(point, wall, self) } by {
-      cut_is_found(point, wall, self)
+    prove every place: Spot { not is_in_the_way(place, wall, self) } by {
+      cut_is_found(place, wall, self)
     }
 
     return none
   }
 
   crossing = course.crossing(wall.from, wall.to)
-  proof cut_is_found(crossing, wall, self)
-  prove every point: Point {
-    if is_in_the_way(point, wall, self) { not comes_before(point, crossing, self) }
+  proof cut_is_found(spot(crossing), wall, self)
+  prove every place: Spot {
+    if is_in_the_way(place, wall, self) { not comes_before(place, spot(crossing), self) }
   } by {
-    cut_is_unique(point, crossing, wall, self)
+    cut_is_unique(place, spot(crossing), wall, self)
   }
 
   crossing
@@ -94,11 +95,11 @@ fn Ray.touch(self, course: Line, wall: Segment) -> Point? {
 
 fn Ray.nearest_end(self, wall: Segment) -> Point? {
   proved require runs_along(self, wall)
-  claim if result is some(point) { is_in_the_way(point, wall, self) }
+  claim if result is some(point) { is_in_the_way(spot(point), wall, self) }
   claim is_reached_first(result, wall, self)
 
-  proof gap_reverses(heading(@direction), wall.from, wall.to)
-  proof gap_reverses(heading(@direction), wall.from, wall.from)
+  proof gap_reverses(heading(@direction), spot(wall.from), spot(wall.to))
+  proof meets_only_ends(self, wall)
   if @is_before(wall.to, wall.from) {
     @first_ahead(wall.to, wall.from)
   } else {
@@ -112,9 +113,11 @@ fn Ray.first_ahead(self, near: Point, far: Point) -> Point? {
 
 // Returns true if the ray is heading toward the wall's line.
 fn Ray.approaches(self, wall: Segment) -> Bool {
-  spec along = gap(wall.from, wall.to)
+  spec along = step_of(wall)
   claim result
-    == (cross(along, gap(wall.from, @origin)).sign() * cross(along, heading(@direction)).sign() < 0)
+    == (cross(along, gap(spot(wall.from), spot(@origin))).sign()
+        * cross(along, heading(@direction)).sign()
+      < 0)
 
   step = wall.step()
   step.cross(wall.from.toward(@origin)).sign() * step.cross(@direction.step).sign() < 0
@@ -122,7 +125,7 @@ fn Ray.approaches(self, wall: Segment) -> Bool {
 
 // Returns true if `a` is less far along the ray than `b` is.
 fn Ray.is_before(self, a: Point, b: Point) -> Bool {
-  claim result == comes_before(a, b, self)
+  claim result == comes_before(spot(a), spot(b), self)
 
   @direction.step.dot(a.toward(b)).sign() > 0
 }

@@ -8,9 +8,9 @@ import ./beam { Beam }
 import ./direction { Direction }
 import ./line { Line }
 import ./meaning {
-  angle, comes_before, extent, largest_in, larger_has_more_bits, heading, same_way,
-  stays_in_the_way, earlier_is_clear, is_at_corner, is_clear_of, is_in_the_way, is_on_course,
-  is_reached_first, lies_on, same_angle, same_share,
+  angle, earlier_is_clear, extent, heading, is_at_corner, is_clear_of, is_in_the_way, is_on_course,
+  is_reached_first, larger_has_more_bits, largest_in, lies_on, same_angle, same_share, same_way,
+  spot, stays_in_the_way,
 }
 import ./point { Point }
 import ./ray { Ray }
@@ -104,7 +104,7 @@ pub fn Room.is_corner(self, point: Point) -> Bool {
 
   var is_on_a_wall = false
   for index, wall in @walls {
-    invariant is_on_a_wall == any i in 0..index { lies_on(point, @walls[i]) }
+    invariant is_on_a_wall == any i in 0..index { lies_on(spot(point), @walls[i]) }
     invariant not is_at_corner(point, @walls[..index])
 
     match wall.place_of(point) {
@@ -120,7 +120,7 @@ pub fn Room.is_corner(self, point: Point) -> Bool {
 
 // Returns how a ball leaves, after it arrives at a point of a wall.
 fn Room.bounce(self, wall: Size, point: Point, direction: Direction) -> Ray {
-  claim if wall < @walls.size and lies_on(point, @walls[wall]) {
+  claim if wall < @walls.size and lies_on(spot(point), @walls[wall]) {
     @is_bounce(wall, point, direction, result)
   }
 

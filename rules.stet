@@ -9,13 +9,13 @@ spec fn ray_before(start: Ray, hits: [Hit], index: Int) -> Ray {
 
 // The ball gets to a wall at this point, with no wall before it.
 spec fn Room.is_first_touch(self, ray: Ray, point: Point) -> Bool {
-  any wall in @walls { is_in_the_way(point, wall, ray) }
+  any wall in @walls { is_in_the_way(spot(point), wall, ray) }
     and every wall in @walls { is_reached_first(point, wall, ray) }
 }
 
 spec fn Room.is_next_hit(self, ray: Ray, hit: Hit) -> Bool {
   hit.wall < @walls.size
-    and lies_on(hit.point, @walls[hit.wall])
+    and lies_on(spot(hit.point), @walls[hit.wall])
     and @is_first_touch(ray, hit.point)
     and @is_bounce(hit.wall, hit.point, ray.direction, hit.leaving)
 }
@@ -23,7 +23,7 @@ spec fn Room.is_next_hit(self, ray: Ray, hit: Hit) -> Bool {
 // Before it touches any wall, the ball is exactly at the start, going exactly the same way.
 spec fn Room.comes_back(self, ray: Ray, start: Ray) -> Bool {
   same_way(heading(ray.direction), heading(start.direction))
-    and is_on_course(start.origin, ray)
+    and is_on_course(spot(start.origin), ray)
     and every wall in @walls { is_clear_of(start.origin, wall, ray) }
 }
 

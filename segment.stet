@@ -1,7 +1,7 @@
 // Straight segments, which are the shape of a wall and of one leg of a path.
 
 import ./line { Line }
-import ./meaning { is_end, lies_on }
+import ./meaning { is_end, lies_on, spot }
 import ./point { Point }
 import ./vector { Vector }
 
@@ -13,7 +13,7 @@ pub Segment is Shown {
 
 // Returns true if the point is on the segment, which includes both of its ends.
 pub fn Segment.has(self, point: Point) -> Bool {
-  claim result == lies_on(point, self)
+  claim result == lies_on(spot(point), self)
 
   @place_of(point) is not :off
 }
@@ -21,8 +21,8 @@ pub fn Segment.has(self, point: Point) -> Bool {
 internal type Place = at_end | inside | off
 
 internal fn Segment.place_of(self, point: Point) -> Place {
-  claim (result is :at_end) == is_end(point, self)
-  claim (result is :off) == not lies_on(point, self)
+  claim (result is :at_end) == is_end(spot(point), self)
+  claim (result is :off) == not lies_on(spot(point), self)
 
   before = @from.toward(point)
   after = point.toward(@to)

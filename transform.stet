@@ -3,8 +3,8 @@
 
 import ./direction { Direction }
 import ./meaning {
-  Arrow, angle, arrow, cross, dot, gap, heading, is_on_its_line, lies_on, parts_give_angle,
-  same_angle, same_share, scaled, share_is_kept, assembled, weight,
+  Arrow, angle, arrow, assembled, cross, dot, heading, is_on_its_line, lies_on, parts_give_angle,
+  same_angle, same_share, share_is_kept, spot, step_of,
 }
 import ./point { Point }
 import ./segment { Segment }
@@ -27,19 +27,14 @@ internal fn Transform.direction(self, direction: Direction) -> Direction {
   proof {
     spec before = angle(@source, direction)
     spec parts = if @is_mirrored { Arrow { x: before.x, y: -before.y } } else { before }
-    parts_give_angle(
-      gap(@target.from, @target.to),
-      parts,
-      heading(image),
-      step.common_factor().value(),
-    )
+    parts_give_angle(step_of(@target), parts, heading(image), step.common_factor().value())
   }
 
   image
 }
 
 internal fn Transform.point(self, point: Point) -> Point {
-  claim if lies_on(point, @source) { same_share(point, @source, result, @target) }
+  claim if lies_on(spot(point), @source) { same_share(point, @source, result, @target) }
 
   // The image is target.from + offset / (divisor * target.from.denominator). The denominators here
   // cancel those that `step` and `toward` multiply by.
@@ -52,8 +47,8 @@ internal fn Transform.point(self, point: Point) -> Point {
     @target.from.denominator.mul(divisor),
   )
 
-  proof if lies_on(point, @source) {
-    is_on_its_line(point, @source)
+  proof if lies_on(spot(point), @source) {
+    is_on_its_line(spot(point), @source)
     share_is_kept(point, @source, image, @target, arrow(turned), arrow(offset), divisor.value())
   }
 
@@ -67,10 +62,9 @@ internal fn Transform.segment(self, segment: Segment) -> Segment {
 // Splits a vector into its parts along and across the source, and puts them together again along
 // and across the target.
 fn Transform.turn(self, vector: Vector) -> Vector {
-  spec u = gap(@source.from, @source.to)
+  spec u = step_of(@source)
   spec left = if @is_mirrored { -cross(u, arrow(vector)) } else { cross(u, arrow(vector)) }
-  claim arrow(result)
-    == assembled(gap(@target.from, @target.to), Arrow { x: dot(u, arrow(vector)), y: left })
+  claim arrow(result) == assembled(step_of(@target), Arrow { x: dot(u, arrow(vector)), y: left })
 
   source = @source.step()
   target = @target.step()

@@ -1,7 +1,7 @@
 type Denominator = Int where 1 <= it <= 6
-data Spot { x: i8, y: i8, over: Denominator }
+data Place { x: i8, y: i8, over: Denominator }
 
-fn Spot.point(self) -> Point { Point(@x, @y, @over) }
+fn Place.point(self) -> Point { Point(@x, @y, @over) }
 
 test "a mirror takes a point and a direction to their reflections" {
   slope = Segment { from: Point(0, 1), to: Point(2, 2) }
@@ -19,15 +19,15 @@ test "a longer, turned target scales and turns the plane" {
 }
 
 test "a transform lays its source on its target, and can be undone" (
-  spots: [Spot; 5],
+  places: [Place; 5],
   is_mirrored: Bool,
 ) {
-  source = Segment { from: spots[0].point(), to: spots[1].point() }
-  target = Segment { from: spots[2].point(), to: spots[3].point() }
+  source = Segment { from: places[0].point(), to: places[1].point() }
+  target = Segment { from: places[2].point(), to: places[3].point() }
   if source.from == source.to or target.from == target.to { return }
 
   there = Transform { source, target, is_mirrored }
   back = Transform { source: target, target: source, is_mirrored }
   expect there.segment(source) == target
-  expect back.point(there.point(spots[4].point())) == spots[4].point()
+  expect back.point(there.point(places[4].point())) == places[4].point()
 }

@@ -9,30 +9,30 @@ internal proof fn products_scale(u: Arrow, m: Int, v: Arrow, n: Int) {
 }
 
 // The point is the average of a and b, with those weights on their numerators and denominators.
-internal spec fn is_blend(point: Point, a: Point, a_weight: Int, b: Point, b_weight: Int) -> Bool {
-  total = weight(a) * a_weight + weight(b) * b_weight
-  x = a.numerators.x.value() * a_weight + b.numerators.x.value() * b_weight
-  y = a.numerators.y.value() * a_weight + b.numerators.y.value() * b_weight
-  total > 0 and scaled(arrow(point.numerators), total) == scaled(Arrow { x, y }, weight(point))
+internal spec fn is_blend(point: Spot, a: Spot, a_weight: Int, b: Spot, b_weight: Int) -> Bool {
+  total = a.weight * a_weight + b.weight * b_weight
+  x = a.numerators.x * a_weight + b.numerators.x * b_weight
+  y = a.numerators.y * a_weight + b.numerators.y * b_weight
+  total > 0 and scaled(point.numerators, total) == scaled(Arrow { x, y }, point.weight)
 }
 
 internal proof fn blend_lies_between(
-  point: Point,
+  point: Spot,
   a: Point,
   a_weight: Int,
   b: Point,
   b_weight: Int,
 ) {
-  require a_weight >= 0, b_weight >= 0, is_blend(point, a, a_weight, b, b_weight)
+  require a_weight >= 0, b_weight >= 0, is_blend(point, spot(a), a_weight, spot(b), b_weight)
   claim lies_on(point, Segment { from: a, to: b })
 
   spec total = weight(a) * a_weight + weight(b) * b_weight
-  spec whole = gap(a, b)
-  spec before = b_weight * weight(point)
-  spec after = a_weight * weight(point)
-  prove scaled(gap(a, point), total) == scaled(whole, before)
-  prove scaled(gap(point, b), total) == scaled(whole, after)
-  multiples_agree(gap(a, point), gap(point, b), total, whole, before, after)
+  spec whole = gap(spot(a), spot(b))
+  spec before = b_weight * point.weight
+  spec after = a_weight * point.weight
+  prove scaled(gap(spot(a), point), total) == scaled(whole, before)
+  prove scaled(gap(point, spot(b)), total) == scaled(whole, after)
+  multiples_agree(gap(spot(a), point), gap(point, spot(b)), total, whole, before, after)
 }
 
 proof fn multiples_agree(u: Arrow, v: Arrow, total: Int, whole: Arrow, m: Int, n: Int) {
@@ -55,29 +55,29 @@ internal proof fn weighted_sum(sum: Int, w: Int, a: Int, m: Int, b: Int, n: Int)
 }
 
 // Measured along or across any arrow, the way from a to c is that from a to b and then from b to c.
-internal proof fn gaps_add(n: Arrow, a: Point, b: Point, c: Point) {
+internal proof fn gaps_add(n: Arrow, a: Spot, b: Spot, c: Spot) {
   claim adds_up(dot(n, gap(a, c)), dot(n, gap(a, b)), dot(n, gap(b, c)))
   claim adds_up(cross(n, gap(a, c)), cross(n, gap(a, b)), cross(n, gap(b, c)))
 
   weighted_sum(
     dot(n, gap(a, c)),
-    weight(b),
+    b.weight,
     dot(n, gap(a, b)),
-    weight(c),
+    c.weight,
     dot(n, gap(b, c)),
-    weight(a),
+    a.weight,
   )
   weighted_sum(
     cross(n, gap(a, c)),
-    weight(b),
+    b.weight,
     cross(n, gap(a, b)),
-    weight(c),
+    c.weight,
     cross(n, gap(b, c)),
-    weight(a),
+    a.weight,
   )
 }
 
-internal proof fn gap_reverses(n: Arrow, a: Point, b: Point) {
+internal proof fn gap_reverses(n: Arrow, a: Spot, b: Spot) {
   claim dot(n, gap(a, b)) == -dot(n, gap(b, a))
   claim cross(n, gap(a, b)) == -cross(n, gap(b, a))
 }
@@ -102,106 +102,152 @@ internal proof fn parallel_signs(n: Arrow, u: Arrow, v: Arrow) {
 }
 
 // Measured along or across any arrow, a point of a segment is between its ends.
-internal proof fn lies_between(n: Arrow, point: Point, segment: Segment) {
+internal proof fn lies_between(n: Arrow, point: Spot, segment: Segment) {
   require lies_on(point, segment)
 
-  spec before = gap(segment.from, point)
-  spec after = gap(point, segment.to)
+  spec before = gap(spot(segment.from), point)
+  spec after = gap(point, spot(segment.to))
   claim cross(n, before).sign() * cross(n, after).sign() >= 0
   claim dot(n, before).sign() * dot(n, after).sign() >= 0
 
   if before.x != 0 or before.y != 0 { parallel_signs(n, before, after) }
 }
 
-internal proof fn is_on_its_line(point: Point, segment: Segment) {
+internal proof fn is_on_its_line(point: Spot, segment: Segment) {
   require lies_on(point, segment)
-  claim cross(gap(segment.from, segment.to), gap(segment.from, point)) == 0
+  claim cross(step_of(segment), gap(spot(segment.from), point)) == 0
 
-  prove cross(gap(segment.from, segment.to), gap(segment.from, point)) * weight(point)
-    == -cross(gap(segment.from, point), gap(point, segment.to)) * weight(segment.from)
+  prove cross(step_of(segment), gap(spot(segment.from), point)) * point.weight
+    == -cross(gap(spot(segment.from), point), gap(point, spot(segment.to))) * weight(segment.from)
 }
 
 // If a ray's line cuts a wall, the wall's ends are on different sides of it, and the cut is ahead
 // exactly if the ray is heading toward the wall's line.
-internal proof fn cut_is_found(point: Point, wall: Segment, ray: Ray) {
+internal proof fn cut_is_found(point: Spot, wall: Segment, ray: Ray) {
   require lies_on(point, wall), is_in_line(point, ray), not runs_along(ray, wall)
 
   spec d = heading(ray.direction)
-  spec along = gap(wall.from, wall.to)
-  claim cross(d, gap(ray.origin, wall.from)).sign() != cross(d, gap(ray.origin, wall.to)).sign()
+  spec along = step_of(wall)
+  claim cross(d, gap(spot(ray.origin), spot(wall.from))).sign()
+    != cross(d, gap(spot(ray.origin), spot(wall.to))).sign()
   claim cross(along, d) != 0
   claim is_ahead(point, ray)
-    == (cross(along, gap(wall.from, ray.origin)).sign() * cross(along, d).sign() < 0)
+    == (cross(along, gap(spot(wall.from), spot(ray.origin))).sign() * cross(along, d).sign() < 0)
 
   lies_between(d, point, wall)
-  gaps_add(d, ray.origin, wall.from, point)
-  gaps_add(d, ray.origin, point, wall.to)
-  gaps_add(d, wall.from, point, wall.to)
+  gaps_add(d, spot(ray.origin), spot(wall.from), point)
+  gaps_add(d, spot(ray.origin), point, spot(wall.to))
+  gaps_add(d, spot(wall.from), point, spot(wall.to))
   is_on_its_line(point, wall)
-  gaps_add(along, wall.from, ray.origin, point)
-  parallel_signs(along, d, gap(ray.origin, point))
+  gaps_add(along, spot(wall.from), spot(ray.origin), point)
+  parallel_signs(along, d, gap(spot(ray.origin), point))
   prove cross(along, d) == -cross(d, along)
 }
 
-internal proof fn cut_is_unique(a: Point, b: Point, wall: Segment, ray: Ray) {
+internal proof fn cut_is_unique(a: Spot, b: Spot, wall: Segment, ray: Ray) {
   require lies_on(a, wall), is_in_line(a, ray), lies_on(b, wall), is_in_line(b, ray)
   require not runs_along(ray, wall)
   claim not comes_before(a, b, ray)
 
-  spec along = gap(wall.from, wall.to)
+  spec along = step_of(wall)
   cut_is_found(a, wall, ray)
   is_on_its_line(a, wall)
   is_on_its_line(b, wall)
-  gaps_add(along, wall.from, a, b)
-  gaps_add(heading(ray.direction), ray.origin, a, b)
+  gaps_add(along, spot(wall.from), a, b)
+  gaps_add(heading(ray.direction), spot(ray.origin), a, b)
   parallel_signs(along, heading(ray.direction), gap(a, b))
 }
 
+// A ball that runs along a wall only has that wall's ends in its way.
+internal proof fn meets_only_ends(ray: Ray, wall: Segment) {
+  require runs_along(ray, wall)
+
+  spec from = spot(wall.from)
+  spec to = spot(wall.to)
+  claim if not is_ahead(from, ray) and not is_ahead(to, ray) { is_reached_first(none, wall, ray) }
+  claim if not (is_ahead(to, ray) and comes_before(to, from, ray)) {
+    is_reached_first(wall.from, wall, ray)
+  }
+
+  claim if not (is_ahead(from, ray) and comes_before(from, to, ray)) {
+    is_reached_first(wall.to, wall, ray)
+  }
+
+  prove every place: Spot {
+    if is_in_the_way(place, wall, ray) {
+      is_level(place, from, wall, ray) or is_level(place, to, wall, ray)
+    }
+  } by {
+    gap_reverses(heading(ray.direction), from, place)
+    if coincide(from, place) {
+      stays_level(place, from, wall, ray)
+    } else {
+      stays_level(place, to, wall, ray)
+    }
+  }
+}
+
+// The two are on the same side of the ray's origin, and of each end of the wall.
+spec fn is_level(a: Spot, b: Spot, wall: Segment, ray: Ray) -> Bool {
+  comes_before(spot(ray.origin), a, ray) == comes_before(spot(ray.origin), b, ray)
+    and comes_before(a, spot(wall.from), ray) == comes_before(b, spot(wall.from), ray)
+    and comes_before(a, spot(wall.to), ray) == comes_before(b, spot(wall.to), ray)
+}
+
+proof fn stays_level(a: Spot, b: Spot, wall: Segment, ray: Ray) {
+  require dot(heading(ray.direction), gap(a, b)) == 0
+  claim is_level(a, b, wall, ray)
+
+  gaps_add(heading(ray.direction), spot(ray.origin), a, b)
+  gaps_add(heading(ray.direction), a, b, spot(wall.from))
+  gaps_add(heading(ray.direction), a, b, spot(wall.to))
+}
+
 internal proof fn nearer_is_reached_first(near: Point, far: Point, wall: Segment, ray: Ray) {
-  require is_reached_first(far, wall, ray), not comes_before(far, near, ray)
+  require is_reached_first(far, wall, ray), not comes_before(spot(far), spot(near), ray)
   claim is_reached_first(near, wall, ray)
 
-  prove every point: Point {
-    if is_in_the_way(point, wall, ray) { not comes_before(point, near, ray) }
+  prove every place: Spot {
+    if is_in_the_way(place, wall, ray) { not comes_before(place, spot(near), ray) }
   } by {
-    gaps_add(heading(ray.direction), point, far, near)
+    gaps_add(heading(ray.direction), place, spot(far), spot(near))
   }
 }
 
 internal proof fn earlier_is_clear(near: Point, far: Point, wall: Segment, ray: Ray) {
-  require is_reached_first(far, wall, ray), comes_before(near, far, ray)
+  require is_reached_first(far, wall, ray), comes_before(spot(near), spot(far), ray)
   claim is_clear_of(near, wall, ray)
 
-  prove every point: Point {
-    if is_in_the_way(point, wall, ray) { comes_before(near, point, ray) }
+  prove every place: Spot {
+    if is_in_the_way(place, wall, ray) { comes_before(spot(near), place, ray) }
   } by {
-    gap_reverses(heading(ray.direction), point, far)
-    gaps_add(heading(ray.direction), near, far, point)
+    gap_reverses(heading(ray.direction), place, spot(far))
+    gaps_add(heading(ray.direction), spot(near), spot(far), place)
   }
 }
 
 // What's in a ball's way is also in the way of one that's following it.
-internal proof fn stays_in_the_way(point: Point, wall: Segment, leader: Ray, follower: Ray) {
+internal proof fn stays_in_the_way(point: Spot, wall: Segment, leader: Ray, follower: Ray) {
   require same_way(heading(follower.direction), heading(leader.direction))
-  require is_on_course(leader.origin, follower), is_in_the_way(point, wall, leader)
+  require is_on_course(spot(leader.origin), follower), is_in_the_way(point, wall, leader)
   claim is_in_the_way(point, wall, follower)
 
   same_course(point, leader, follower)
-  same_course(wall.from, leader, follower)
-  same_course(wall.to, leader, follower)
+  same_course(spot(wall.from), leader, follower)
+  same_course(spot(wall.to), leader, follower)
 }
 
-proof fn same_course(point: Point, leader: Ray, follower: Ray) {
+proof fn same_course(point: Spot, leader: Ray, follower: Ray) {
   spec d = heading(follower.direction)
 
-  require same_way(d, heading(leader.direction)), is_on_course(leader.origin, follower)
+  require same_way(d, heading(leader.direction)), is_on_course(spot(leader.origin), follower)
 
   claim is_in_line(point, follower) == is_in_line(point, leader)
   claim if is_ahead(point, leader) { is_ahead(point, follower) }
 
-  same_way_signs(gap(leader.origin, point), d, heading(leader.direction))
-  gaps_add(d, follower.origin, leader.origin, point)
-  gap_reverses(d, follower.origin, leader.origin)
+  same_way_signs(gap(spot(leader.origin), point), d, heading(leader.direction))
+  gaps_add(d, spot(follower.origin), spot(leader.origin), point)
+  gap_reverses(d, spot(follower.origin), spot(leader.origin))
 }
 
 // Arrows that point the same way have any other on the same side.
@@ -238,9 +284,9 @@ internal proof fn share_is_kept(
   offset: Arrow,
   divisor: Int,
 ) {
-  spec u = gap(source.from, source.to)
-  spec v = gap(target.from, target.to)
-  spec along = dot(u, gap(source.from, a))
+  spec u = step_of(source)
+  spec v = step_of(target)
+  spec along = dot(u, gap(spot(source.from), spot(a)))
   spec start = scaled(arrow(target.from.numerators), divisor)
 
   require turned == scaled(v, along), offset == scaled(turned, weight(source.to))
@@ -250,7 +296,7 @@ internal proof fn share_is_kept(
 
   claim same_share(a, source, b, target)
 
-  prove scaled(gap(target.from, b), divisor) == scaled(offset, weight(b))
+  prove scaled(gap(spot(target.from), spot(b)), divisor) == scaled(offset, weight(b))
 }
 
 internal proof fn larger_has_more_bits(a: Int, b: Int) {

@@ -8,9 +8,9 @@ proof fn Room.cannot_escape(self, ray: Ray, start: Ray, first_hit: Point) {
   claim not every wall in @walls { is_reached_first(none, wall, ray) }
 
   prove every wall in @walls {
-    if is_in_the_way(first_hit, wall, start) { is_in_the_way(first_hit, wall, ray) }
+    if is_in_the_way(spot(first_hit), wall, start) { is_in_the_way(spot(first_hit), wall, ray) }
   } by {
-    stays_in_the_way(first_hit, wall, start, ray)
+    stays_in_the_way(spot(first_hit), wall, start, ray)
   }
 }
 
