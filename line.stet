@@ -1,8 +1,14 @@
 // Endless straight lines, each with a left side and a right side.
 
+part proofs/line
+
 import big { Integer }
 import ./fraction { common_factor, divide_exactly }
-import ./meaning { Spot, arrow, blend_lies_between, cross, dot, gap, is_blend, lies_on, spot }
+import ./meaning {
+  Spot, adds_up, arrow, blend_lies_between, cross, dot, gap, gap_reverses, gaps_add, is_blend,
+  is_end_or_inside, is_in_order, is_inside, lies_on, parallel_signs, same_way_signs, spot, step_of,
+  weighted_sum,
+}
 import ./point { Point }
 import ./segment { Segment }
 import ./vector { Vector }
@@ -12,6 +18,10 @@ internal data Line { normal: Vector, offset: Integer }
 
 internal spec fn Line.height_of(self, point: Spot) -> Int {
   dot(arrow(@normal), point.numerators) - @offset.value() * point.weight
+}
+
+internal spec fn Line.holds(self, segment: Segment) -> Bool {
+  @height_of(spot(segment.from)) == 0 and @height_of(spot(segment.to)) == 0
 }
 
 // Returns the line through a point, heading the way of `step`.
@@ -67,13 +77,4 @@ internal fn Line.reduced(self) -> Line {
 
   factor = common_factor(@normal.common_factor(), @offset)
   Line { normal: @normal.divide_exactly(factor), offset: divide_exactly(@offset, factor) }
-}
-
-proof fn blend_is_on_line(line: Line, point: Spot, a: Spot, a_weight: Int, b: Spot, b_weight: Int) {
-  require is_blend(point, a, a_weight, b, b_weight)
-  require line.height_of(a) * a_weight + line.height_of(b) * b_weight == 0
-  claim line.height_of(point) == 0
-
-  prove line.height_of(point) * (a.weight * a_weight + b.weight * b_weight)
-    == (line.height_of(a) * a_weight + line.height_of(b) * b_weight) * point.weight
 }

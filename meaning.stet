@@ -70,6 +70,11 @@ internal spec fn lies_on(point: Spot, segment: Segment) -> Bool {
   cross(before, after) == 0 and dot(before, after) >= 0
 }
 
+// The point is on the segment, and isn't one of its ends.
+internal spec fn is_inside(point: Spot, segment: Segment) -> Bool {
+  same_way(gap(spot(segment.from), point), gap(point, spot(segment.to)))
+}
+
 // The two are at the same place, whether or not they're written in the same numbers.
 internal spec fn coincide(a: Spot, b: Spot) -> Bool { gap(a, b) == Arrow { x: 0, y: 0 } }
 

@@ -1,7 +1,7 @@
 // Straight segments, which are the shape of a wall and of one leg of a path.
 
 import ./line { Line }
-import ./meaning { is_end, lies_on, spot }
+import ./meaning { Spot, is_end, lies_on, spot }
 import ./point { Point }
 import ./vector { Vector }
 
@@ -39,10 +39,26 @@ internal fn Segment.line(self) -> Line { Line(@from, @step()) }
 
 // Returns the part of the segment that's on the line or to its left, which may be a single point.
 internal fn Segment.left_of(take self, line: Line) -> Segment? {
-  match (line.side(@from) < 0, line.side(@to) < 0) {
+  claim every place: Spot { line.keeps(old self, result, place) }
+
+  spec whole = self
+  part: Segment? = match (line.side(@from) < 0, line.side(@to) < 0) {
     (false, false) => self
     (false, true) => Segment { from: @from, to: line.crossing(@from, @to) }
     (true, false) => Segment { from: line.crossing(@from, @to), to: @to }
     (true, true) => none
   }
+
+  prove every place: Spot { line.keeps(whole, part, place) } by {
+    line.is_between_heights(place, whole)
+    if part is some(kept) and line.height_of(spot(whole.from)) < 0 {
+      line.cuts(whole, kept.from, place)
+    }
+
+    if part is some(kept) and line.height_of(spot(whole.to)) < 0 {
+      line.cuts(whole, kept.to, place)
+    }
+  }
+
+  part
 }

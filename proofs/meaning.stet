@@ -113,6 +113,38 @@ internal proof fn lies_between(n: Arrow, point: Spot, segment: Segment) {
   if before.x != 0 or before.y != 0 { parallel_signs(n, before, after) }
 }
 
+internal proof fn is_end_or_inside(point: Spot, segment: Segment) {
+  claim lies_on(point, segment) == (is_end(point, segment) or is_inside(point, segment))
+  claim not (is_end(point, segment) and is_inside(point, segment))
+
+  has_cross_or_dot(gap(spot(segment.from), point), gap(point, spot(segment.to)))
+}
+
+internal proof fn has_cross_or_dot(u: Arrow, v: Arrow) {
+  claim (cross(u, v) == 0 and dot(u, v) == 0)
+    == (u == Arrow { x: 0, y: 0 } or v == Arrow { x: 0, y: 0 })
+
+  prove v.x * dot(u, u) == u.x * dot(u, v) - u.y * cross(u, v)
+  prove v.y * dot(u, u) == u.y * dot(u, v) + u.x * cross(u, v)
+
+  if u != Arrow { x: 0, y: 0 } { prove dot(u, u) > 0 }
+}
+
+// A segment along `n` has the points of its line that are between its ends, in the order of `n`.
+internal proof fn is_in_order(n: Arrow, point: Spot, segment: Segment) {
+  require n.x != 0 or n.y != 0, cross(n, step_of(segment)) == 0
+
+  spec before = gap(spot(segment.from), point)
+  spec after = gap(point, spot(segment.to))
+  spec order = dot(n, before).sign() * dot(n, after).sign()
+  claim lies_on(point, segment) == (cross(n, before) == 0 and order >= 0)
+  claim is_inside(point, segment) == (cross(n, before) == 0 and order > 0)
+
+  gaps_add(n, spot(segment.from), point, spot(segment.to))
+  if lies_on(point, segment) { lies_between(n, point, segment) }
+  if cross(n, before) == 0 { parallel_signs(before, n, after) }
+}
+
 internal proof fn is_on_its_line(point: Spot, segment: Segment) {
   require lies_on(point, segment)
   claim cross(step_of(segment), gap(spot(segment.from), point)) == 0
