@@ -1,9 +1,16 @@
 // All the straight shots from one point that have got through a series of unfolded walls.
 
-import ./aim_range { AimRange, Shadow, intersection }
+part beam_rules, proofs/beam
+
+import ./aim_range { AimRange, Shadow, intersection, is_among, is_shaded }
 import ./direction { Direction }
 import ./line { Line }
+import ./meaning {
+  Arrow, Spot, coincide, cross, cross_reverses, crosses, crosses_between_ends, gap, heading,
+  points_between, same_way, same_way_signs, spot, turns_left,
+}
 import ./point { Point }
+import ./ray { Ray }
 import ./segment { Segment }
 
 // `gate` is the line of the last wall that the beam went through, with the origin on its right.
@@ -66,12 +73,31 @@ fn Beam.sides(self, range: AimRange) -> List<Line> {
 
 // Returns the shots that hit a segment between its ends, or none if it's a single point.
 fn Beam.window(self, segment: Segment) -> AimRange? {
-  span = try @shadow(segment)
-  if span.from == span.to { none } else { AimRange { from: span.from, to: span.to } }
+  claim if result is some(range) { @is_shadow_of(range.from, range.to, segment) }
+  claim every aim: Direction {
+    (result is some(range) and range.includes(aim))
+      == any point: Spot { crosses(point, segment, @shot(aim)) }
+  }
+
+  span = @shadow(segment)
+  prove every aim: Direction {
+    (span is some(ends)
+        and turns_left(ends.from, ends.to)
+        and turns_left(ends.from, aim)
+        and turns_left(aim, ends.to))
+      == any point: Spot { crosses(point, segment, @shot(aim)) }
+  } by {
+    @crosses_within_shadow(span, segment, aim)
+  }
+
+  Shadow { from, to } = try span
+  if from == to { none } else { AimRange { from, to } }
 }
 
 // A wall that starts at the origin only blocks the shot that runs along it.
 fn Beam.shadow(self, segment: Segment) -> Shadow? {
+  claim @casts(segment, result)
+
   ends = [segment.from, segment.to].filter(end => end != @origin)
   a = Direction.reduced(@origin.toward(try ends.first()))
   b = Direction.reduced(@origin.toward(try ends.last()))

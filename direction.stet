@@ -39,6 +39,7 @@ internal fn Direction.reduced(step: Vector) -> Direction {
   require not step.is_zero()
   spec factor = step.common_factor().value()
   claim factor > 0 and scaled(heading(result), factor) == arrow(step)
+  claim same_way(heading(result), arrow(step))
 
   Direction { step: step.divide_exactly(step.common_factor()) }
 }

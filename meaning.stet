@@ -1,7 +1,7 @@
 // The geometry that claims are written in. It works on the values of the numbers, and calls none of
 // the code that it describes.
 
-part proofs/meaning
+part proofs/meaning, proofs/sight
 
 import big
 import ./direction { Direction }
@@ -117,6 +117,11 @@ internal spec fn is_on_course(point: Spot, ray: Ray) -> Bool {
 
 internal spec fn runs_along(ray: Ray, wall: Segment) -> Bool {
   is_in_line(spot(wall.from), ray) and is_in_line(spot(wall.to), ray)
+}
+
+// The ray cuts across the wall at this point, which is between the wall's ends.
+internal spec fn crosses(point: Spot, wall: Segment, ray: Ray) -> Bool {
+  is_inside(point, wall) and is_ahead(point, ray) and not runs_along(ray, wall)
 }
 
 // The ball would touch the wall at this point, if nothing stopped it first.
