@@ -6,8 +6,10 @@ import ./aim_range { AimRange, Shadow, intersection, is_among, is_shaded }
 import ./direction { Direction }
 import ./line { Line }
 import ./meaning {
-  Arrow, Spot, coincide, cross, cross_reverses, crosses, crosses_between_ends, gap, heading,
-  points_between, same_way, same_way_signs, spot, turns_left,
+  Arrow, Spot, coincide, comes_before, cross, cross_reverses, crosses, crosses_between_ends, cut,
+  cut_is_found, cut_is_inside, dot, gap, gap_reverses, gaps_add, has_cross_or_dot, heading,
+  is_ahead, is_in_line, is_inside, is_on_its_line, is_seen_between, lies_on, parallel_signs,
+  points_between, same_way, same_way_signs, scaled, sight, spot, step_of, straddles, turns_left,
 }
 import ./point { Point }
 import ./ray { Ray }
@@ -25,38 +27,118 @@ internal fn Beam.through(take self, walls: [Segment], target: Size) -> Beam? {
   wall = try @facing(walls[target])
   reached = try @clip(wall, @edges())
   window = try @window(reached)
-
-  // A shot fails if it touches any other wall between the gate and the target.
-  bounds = @sides(window) + [wall.line()]
-  var shadows = List<Shadow>()
-  for index, other in walls {
-    if index == target { continue }
-    obstacle = @clip(other, bounds) else continue
-    if @shadow(obstacle) is some(shadow) { shadows.push(shadow) }
-  }
-
-  lit = window.without(shadows)
+  lit = window.without(@shadows(walls, target, wall, window))
   ranges = if @gate is none { lit } else { intersection(@ranges, lit) }
   if ranges.is_empty() { return none }
   Beam { origin: @origin, gate: wall.reversed().line(), ranges }
 }
 
+// A shot fails if it touches any other wall between the gate and the target, which is `wall`.
+fn Beam.shadows(
+  self,
+  walls: [Segment],
+  target: Size,
+  wall: Segment,
+  window: AimRange,
+) -> List<Shadow> {
+  proved require @faces(wall)
+  claim every shadow in result { window.spans_shadow(shadow) }
+  claim every aim: Direction {
+    every end: Spot {
+      if window.includes(aim) and crosses(end, wall, @shot(aim)) {
+        is_shaded(aim, result) == @is_blocked(aim, end, walls, target)
+      }
+    }
+  }
+
+  bounds = @sides(window) + [wall.line()]
+  prove @are_bounds(bounds, window, wall)
+
+  var shadows = List<Shadow>()
+  for index, other in walls {
+    invariant every shadow in shadows { window.spans_shadow(shadow) }
+    invariant every aim: Direction {
+      every end: Spot {
+        if window.includes(aim) and crosses(end, wall, @shot(aim)) {
+          is_shaded(aim, shadows) == @is_blocked(aim, end, walls[..index], target)
+        }
+      }
+    }
+
+    if index == target { continue }
+    if @shadow_within(other, bounds, proof_only((window, wall))) is some(shadow) {
+      shadows.push(shadow)
+    }
+  }
+
+  shadows
+}
+
+// Returns the shadow of the part of `other` that's within the bounds of a window on a wall.
+fn Beam.shadow_within(
+  self,
+  other: Segment,
+  bounds: [Line],
+  view: ProofOnly<(AimRange, Segment)>,
+) -> Shadow? {
+  spec window = view.0
+  spec wall = view.1
+  proved require @faces(wall), @are_bounds(bounds, window, wall)
+  claim if result is some(shadow) { window.spans_shadow(shadow) }
+  claim every aim: Direction {
+    every end: Spot {
+      if window.includes(aim) and crosses(end, wall, @shot(aim)) {
+        (result is some(shadow) and shadow.shades(aim)) == @blocks(other, aim, end)
+      }
+    }
+  }
+
+  obstacle = @clip(other, bounds)
+  shadow = if obstacle is some(part) { @shadow(part) } else { none }
+  proof @shades_what_it_blocks(shadow, obstacle, other, bounds, window, wall)
+  shadow
+}
+
 // Returns the wall headed so that the origin is on its left, or none if it's seen edge on.
 fn Beam.facing(self, wall: Segment) -> Segment? {
+  claim if result is some(faced) {
+    @faces(faced) and (faced == wall or faced == wall.reversed())
+  }
+
+  claim if result is none {
+    every aim: Direction {
+      every point: Spot { not crosses(point, wall, @shot(aim)) }
+    }
+  }
+
   side = wall.line().side(@origin)
+  proof @sees_one_side(wall)
   if side > 0 { wall } else if side < 0 { wall.reversed() } else { none }
 }
 
 // Returns the part of a wall that's neither before the gate nor to the right of any bound.
 fn Beam.clip(self, wall: Segment, bounds: [Line]) -> Segment? {
+  claim every point: Spot { @clips(wall, bounds, result, point) }
+
   var part = wall
   if @gate is some(gate) {
+    prove every point: Spot {
+      if is_inside(point, wall) and gate.holds(wall) { gate.height_of(point) == 0 }
+    } by {
+      gate.is_between_heights(point, wall)
+    }
+
     // This is the gate itself or a wall in line with it, and the beam is already past those.
     if gate.side(wall.from) == 0 and gate.side(wall.to) == 0 { return none }
     part = try part.left_of(gate)
   }
 
-  for bound in bounds { part = try part.left_of(bound) }
+  for done, bound in bounds {
+    invariant every point: Spot { @clips(wall, bounds[..done], part, point) }
+
+    part = try part.left_of(bound)
+  }
+
   part
 }
 
@@ -68,6 +150,8 @@ fn Beam.edges(self) -> List<Line> {
 
 // Returns the two lines that a range's shots lie to the left of.
 fn Beam.sides(self, range: AimRange) -> List<Line> {
+  claim @are_sides(result, range)
+
   [Line(@origin, range.from.step), Line(@origin, range.to.reversed().step)]
 }
 

@@ -20,3 +20,63 @@ spec fn Beam.casts(self, segment: Segment, shadow: Shadow?) -> Bool {
   if shadow is some(cast) { return @is_shadow_of(cast.from, cast.to, segment) }
   coincide(spot(@origin), spot(segment.from)) and coincide(spot(@origin), spot(segment.to))
 }
+
+// The origin is on the wall's left.
+spec fn Beam.faces(self, wall: Segment) -> Bool {
+  cross(step_of(wall), gap(spot(wall.from), spot(@origin))) > 0
+}
+
+internal spec fn Beam.is_past_gate(self, point: Spot) -> Bool {
+  if @gate is some(gate) { gate.height_of(point) > 0 } else { true }
+}
+
+// The point is on a part of the wall that the beam hasn't yet passed. It may be right at the gate,
+// unless the whole wall is in line with that.
+internal spec fn Beam.is_exposed(self, point: Spot, wall: Segment) -> Bool {
+  lies_on(point, wall)
+    and if @gate is some(gate) { gate.height_of(point) >= 0 and not gate.holds(wall) } else { true }
+}
+
+// The shot touches the wall after it gets to the gate, and no later than it gets to `end`.
+internal spec fn Beam.blocks(self, wall: Segment, aim: Direction, end: Spot) -> Bool {
+  any point: Spot {
+    @is_exposed(point, wall)
+      and is_ahead(point, @shot(aim))
+      and not comes_before(end, point, @shot(aim))
+  }
+}
+
+internal spec fn Beam.is_blocked(
+  self,
+  aim: Direction,
+  end: Spot,
+  walls: [Segment],
+  target: Int,
+) -> Bool {
+  any i in 0..walls.size { i != target and @blocks(walls[i], aim, end) }
+}
+
+// The part has the wall's exposed points that aren't to the right of any bound. Those that are
+// clear of the gate, the bounds and the wall's ends aren't its ends either.
+spec fn Beam.clips(self, wall: Segment, bounds: [Line], part: Segment?, point: Spot) -> Bool {
+  is_on_part = part is some(kept) and lies_on(point, kept)
+  is_inside_part = part is some(kept) and is_inside(point, kept)
+  is_open = is_inside(point, wall) and @is_past_gate(point)
+  is_on_part == (@is_exposed(point, wall) and every bound in bounds { bound.height_of(point) >= 0 })
+    and (not is_inside_part or is_open)
+    and (is_inside_part or not is_open or any bound in bounds { bound.height_of(point) <= 0 })
+}
+
+spec fn Beam.are_sides(self, lines: [Line], range: AimRange) -> Bool {
+  lines.size == 2 and every point: Spot {
+    lines[0].height_of(point) == cross(heading(range.from), gap(spot(@origin), point))
+      and lines[1].height_of(point) == cross(gap(spot(@origin), point), heading(range.to))
+  }
+}
+
+// The lines enclose the triangle between the origin and a window on a wall.
+spec fn Beam.are_bounds(self, lines: [Line], window: AimRange, wall: Segment) -> Bool {
+  lines.size == 3 and @are_sides(lines[..2], window) and every point: Spot {
+    lines[2].height_of(point) == cross(step_of(wall), gap(spot(wall.from), point))
+  }
+}

@@ -49,6 +49,8 @@ pub fn Direction.x(self) -> Integer { @step.x }
 pub fn Direction.y(self) -> Integer { @step.y }
 
 pub fn Direction.reversed(self) -> Direction {
+  claim heading(result) == scaled(heading(self), -1)
+
   Direction { step: Vector { x: @step.x.neg(), y: @step.y.neg() } }
 }
 

@@ -5,11 +5,12 @@ part proofs/line
 import big { Integer }
 import ./fraction { common_factor, divide_exactly }
 import ./meaning {
-  Spot, adds_up, arrow, blend_lies_between, cross, dot, gap, gap_reverses, gaps_add, is_blend,
-  is_end_or_inside, is_in_order, is_inside, lies_on, parallel_signs, same_way_signs, spot, step_of,
-  weighted_sum,
+  Spot, adds_up, arrow, blend_lies_between, cross, dot, gap, gap_reverses, gaps_add, heading,
+  is_ahead, is_blend, is_end_or_inside, is_in_line, is_in_order, is_inside, lies_on, parallel_signs,
+  same_way_signs, sight, spot, step_of, weighted_sum,
 }
 import ./point { Point }
+import ./ray { Ray }
 import ./segment { Segment }
 import ./vector { Vector }
 

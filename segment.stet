@@ -1,7 +1,7 @@
 // Straight segments, which are the shape of a wall and of one leg of a path.
 
 import ./line { Line }
-import ./meaning { Spot, is_end, lies_on, spot }
+import ./meaning { Spot, cross, gap, is_end, lies_on, spot, step_of }
 import ./point { Point }
 import ./vector { Vector }
 
@@ -35,7 +35,13 @@ pub fn Segment.reversed(self) -> Segment { Segment { from: @to, to: @from } }
 // Returns a step that points along the segment. It isn't the segment's length.
 internal fn Segment.step(self) -> Vector { @from.toward(@to) }
 
-internal fn Segment.line(self) -> Line { Line(@from, @step()) }
+internal fn Segment.line(self) -> Line {
+  claim every place: Spot {
+    result.height_of(place) == cross(step_of(self), gap(spot(@from), place))
+  }
+
+  Line(@from, @step())
+}
 
 // Returns the part of the segment that's on the line or to its left, which may be a single point.
 internal fn Segment.left_of(take self, line: Line) -> Segment? {

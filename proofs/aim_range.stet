@@ -20,6 +20,17 @@ spec fn is_in_wedge(u: Arrow, from: Arrow, to: Arrow) -> Bool {
   cross(from, u) >= 0 and cross(u, to) >= 0 and (u.x != 0 or u.y != 0)
 }
 
+// Only the zero arrow is in line with both edges.
+internal proof fn AimRange.has_width(self, u: Arrow) {
+  claim if cross(heading(@from), u) == 0 and cross(u, heading(@to)) == 0 { u.x == 0 and u.y == 0 }
+
+  prove cross(heading(@from), heading(@to)) > 0
+
+  if is_in_wedge(u, heading(@from), heading(@to)) {
+    prove depth(u, heading(@from), heading(@to)) > 0
+  }
+}
+
 proof fn turns_add(from: Arrow, to: Arrow, a: Arrow, b: Arrow, c: Arrow) {
   require cross(from, to) > 0,
     is_in_wedge(a, from, to),
@@ -47,7 +58,7 @@ spec fn depth(u: Arrow, from: Arrow, to: Arrow) -> Int {
   cross(from, u) + cross(u, to)
 }
 
-proof fn AimRange.has_no_hole(self, a: Direction, b: Direction, c: Direction) {
+internal proof fn AimRange.has_no_hole(self, a: Direction, b: Direction, c: Direction) {
   claim if @spans(a)
       and @spans(c)
       and turns_left(a, b)

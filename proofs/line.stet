@@ -74,3 +74,18 @@ internal proof fn Line.cuts(self, segment: Segment, crossing: Point, point: Spot
   prove dot(n, n) > 0
   if cross(n, gap(c, point)) == 0 { parallel_signs(arrow(@normal), n, gap(c, point)) }
 }
+
+// A ray that meets the line is on its origin's side until then, and on the other side after.
+internal proof fn Line.divides(self, ray: Ray, meeting: Spot, point: Spot) {
+  require is_ahead(meeting, ray), @height_of(meeting) == 0, is_in_line(point, ray)
+
+  spec d = heading(ray.direction)
+  claim @height_of(point).sign()
+    == @height_of(spot(ray.origin)).sign() * dot(d, gap(point, meeting)).sign()
+
+  @climbs(spot(ray.origin), meeting)
+  @climbs(point, meeting)
+  gaps_add(d, spot(ray.origin), point, meeting)
+  parallel_signs(arrow(@normal), d, sight(ray, meeting))
+  parallel_signs(arrow(@normal), d, gap(point, meeting))
+}
