@@ -22,6 +22,11 @@ internal spec fn AimRange.spans_in_order(self, parts: [AimRange]) -> Bool {
   }
 }
 
+// The ranges are in counterclockwise order within less than a half turn, and no two overlap.
+internal spec fn are_in_order(ranges: [AimRange]) -> Bool {
+  any whole: AimRange { whole.spans_in_order(ranges) }
+}
+
 internal spec fn is_among(aim: Direction, ranges: [AimRange]) -> Bool {
   any range in ranges { range.includes(aim) }
 }

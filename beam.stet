@@ -2,14 +2,15 @@
 
 part beam_rules, proofs/beam
 
-import ./aim_range { AimRange, Shadow, intersection, is_among, is_shaded }
+import ./aim_range { AimRange, Shadow, are_in_order, intersection, is_among, is_shaded }
 import ./direction { Direction }
 import ./line { Line }
 import ./meaning {
-  Arrow, Spot, coincide, comes_before, cross, cross_reverses, crosses, crosses_between_ends, cut,
-  cut_is_found, cut_is_inside, dot, gap, gap_reverses, gaps_add, has_cross_or_dot, heading,
-  is_ahead, is_in_line, is_inside, is_on_its_line, is_seen_between, lies_on, parallel_signs,
-  points_between, same_way, same_way_signs, scaled, sight, spot, step_of, straddles, turns_left,
+  Arrow, Spot, coincide, comes_before, cross, cross_reverses, crosses, crosses_between_ends,
+  crosses_part, cut, cut_is_found, cut_is_inside, dot, gap, gap_reverses, gaps_add,
+  has_cross_or_dot, heading, is_ahead, is_in_line, is_inside, is_inside_either_way, is_on_its_line,
+  is_seen_between, lies_on, parallel_signs, points_between, same_way, same_way_signs, scaled, sight,
+  spot, step_of, straddles, turns_left,
 }
 import ./point { Point }
 import ./ray { Ray }
@@ -17,20 +18,83 @@ import ./segment { Segment }
 
 // `gate` is the line of the last wall that the beam went through, with the origin on its right.
 // Until there's a gate, the beam shines every way and `ranges` is empty.
-internal type Beam { origin: Point, gate: Line?, internal readonly ranges: List<AimRange> }
+internal type Beam {
+  internal readonly origin: Point,
+  internal readonly gate: Line?,
+  internal readonly ranges: List<AimRange>,
+}
+  claim @ranges.is_empty() == (@gate is none)
+  claim if @gate is some(gate) { gate.height_of(spot(@origin)) < 0 and are_in_order(@ranges) }
 
 internal fn Beam.new(origin: Point) -> Beam { Beam { origin, gate: none, ranges: [] } }
 
 // Returns the shots whose next hit is walls[target], or none if there aren't any. `walls` is the
 // copy of the room that lies behind the gate.
 internal fn Beam.through(take self, walls: [Segment], target: Size) -> Beam? {
+  proved require target < walls.size
+  claim every aim: Direction {
+    (result is some(beam) and beam.has(aim))
+      == ((old self).has(aim) and (old self).gets_to(aim, walls, target))
+  }
+
+  claim if result is some(beam) {
+    beam.origin == old @origin and beam.gate is some(gate) and gate.holds(walls[target])
+  }
+
   wall = try @facing(walls[target])
-  reached = try @clip(wall, @edges())
-  window = try @window(reached)
+  proof @crosses_either_way(wall, walls[target])
+  hull = @hull()
+  window = try @window_on(wall, hull)
   lit = window.without(@shadows(walls, target, wall, window))
+  prove every aim: Direction {
+    if @has(aim) { is_among(aim, lit) == @gets_to(aim, walls, target) }
+  }
+
+  proof if hull is some(whole) { whole.spans_all_in(window, lit) }
+
   ranges = if @gate is none { lit } else { intersection(@ranges, lit) }
+  prove are_in_order(ranges)
+  prove every aim: Direction {
+    is_among(aim, ranges) == (@has(aim) and @gets_to(aim, walls, target))
+  }
+
   if ranges.is_empty() { return none }
+
+  proof @sees_one_side(Segment { from: wall.to, to: wall.from })
   Beam { origin: @origin, gate: wall.reversed().line(), ranges }
+}
+
+// Returns the narrowest range that the whole beam lies in, or none if it shines every way.
+fn Beam.hull(self) -> AimRange? {
+  claim @is_in(result)
+
+  if @ranges.is_empty() { return none }
+  hull = AimRange { from: @ranges[0].from, to: @ranges[@ranges.size - 1].to }
+  proof hull.is_hull_of(@ranges)
+  hull
+}
+
+// Returns the shots of the beam's hull that cross a wall after the gate, whatever is in their way.
+fn Beam.window_on(self, wall: Segment, hull: AimRange?) -> AimRange? {
+  proved require @is_in(hull)
+  claim if result is some(window) and hull is some(whole) {
+    whole.spans(window.from) and whole.spans(window.to)
+  }
+
+  claim every aim: Direction {
+    if @has(aim) {
+      (result is some(window) and window.includes(aim))
+        == any point: Spot { crosses(point, wall, @shot(aim)) and @is_past_gate(point) }
+    }
+  }
+
+  edges = if hull is some(whole) { @sides(whole) } else { [] }
+  reached = @clip(wall, edges)
+  proof @reaches(reached, wall, hull, edges)
+  part = try reached
+  window = try @window(part)
+  proof if hull is some(whole) { @shadow_is_within(window.from, window.to, part, whole) }
+  window
 }
 
 // A shot fails if it touches any other wall between the gate and the target, which is `wall`.
@@ -140,12 +204,6 @@ fn Beam.clip(self, wall: Segment, bounds: [Line]) -> Segment? {
   }
 
   part
-}
-
-// Returns the lines that the whole beam lies to the left of.
-fn Beam.edges(self) -> List<Line> {
-  if @ranges.is_empty() { return [] }
-  @sides(AimRange { from: @ranges[0].from, to: @ranges[@ranges.size - 1].to })
 }
 
 // Returns the two lines that a range's shots lie to the left of.

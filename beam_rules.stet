@@ -4,6 +4,25 @@ part of beam
 
 internal spec fn Beam.shot(self, aim: Direction) -> Ray { Ray { origin: @origin, direction: aim } }
 
+internal spec fn Beam.has(self, aim: Direction) -> Bool { @gate is none or is_among(aim, @ranges) }
+
+// Past the gate, the shot crosses walls[target] before it touches any other wall.
+internal spec fn Beam.gets_to(self, aim: Direction, walls: [Segment], target: Int) -> Bool {
+  0 <= target < walls.size and any end: Spot {
+    crosses(end, walls[target], @shot(aim))
+      and @is_past_gate(end)
+      and not @is_blocked(aim, end, walls, target)
+  }
+}
+
+spec fn Beam.is_in(self, hull: AimRange?) -> Bool {
+  if hull is some(whole) {
+    @gate is not none and whole.spans_in_order(@ranges)
+  } else {
+    @gate is none
+  }
+}
+
 spec fn Beam.way_to(self, point: Point) -> Arrow { gap(spot(@origin), spot(point)) }
 
 // `from` and `to` point at the segment's ends, in counterclockwise order. An end that's at the

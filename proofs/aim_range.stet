@@ -348,3 +348,58 @@ proof fn AimRange.merge_step(
     @rest_is_past(second, j, to, aim)
   }
 }
+
+internal proof fn AimRange.includes_its_parts(self, parts: [AimRange], aim: Direction) {
+  require @spans_in_order(parts)
+  claim if is_among(aim, parts) { @includes(aim) }
+
+  prove every part in parts {
+    if part.includes(aim) { @includes(aim) }
+  } by {
+    @has_no_hole(part.from, aim, part.to)
+  }
+}
+
+// What's in order in a part of this range is in order in the whole of it.
+internal proof fn AimRange.spans_all_in(self, part: AimRange, ranges: [AimRange]) {
+  require @spans(part.from), @spans(part.to), part.spans_in_order(ranges)
+  claim @spans_in_order(ranges)
+
+  prove every range in ranges { @spans(range.from) and @spans(range.to) } by {
+    @spans_as_part_does(part, range.from)
+    @spans_as_part_does(part, range.to)
+  }
+}
+
+proof fn AimRange.spans_as_part_does(self, part: AimRange, aim: Direction) {
+  require @spans(part.from), @spans(part.to), part.spans(aim)
+  claim @spans(aim)
+
+  spec (a, b, c) = (heading(part.from), heading(aim), heading(part.to))
+  prove cross(a, c) > 0 and cross(a, b) >= 0 and cross(b, c) >= 0
+  splits(heading(@from), a, b, c)
+  splits(heading(@to), a, b, c)
+}
+
+// Ranges that are in order lie between the start of the first and the end of the last.
+internal proof fn AimRange.is_hull_of(self, ranges: [AimRange]) {
+  require are_in_order(ranges),
+    ranges.size > 0,
+    @from == ranges[0].from,
+    @to == ranges[ranges.size - 1].to
+  claim @spans_in_order(ranges)
+
+  prove every whole: AimRange {
+    if whole.spans_in_order(ranges) { @spans_in_order(ranges) }
+  } by {
+    prove every range in ranges { @spans(range.from) and @spans(range.to) } by {
+      prove not turns_left(range.from, @from) by { whole.orders(range.from, ranges[0].to, @from) }
+      prove not turns_left(@to, range.to) by {
+        whole.orders(@to, ranges[ranges.size - 1].from, range.to)
+      }
+
+      whole.orders(range.to, range.from, @from)
+      whole.orders(@to, range.to, range.from)
+    }
+  }
+}

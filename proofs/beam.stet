@@ -261,3 +261,52 @@ proof fn Beam.shades_what_it_blocks(
     if shadow is some(cast) { @shadow_is_within(cast.from, cast.to, part, window) }
   }
 }
+
+proof fn Beam.crosses_either_way(self, wall: Segment, other: Segment) {
+  require wall == other or wall == Segment { from: other.to, to: other.from }
+  claim every aim: Direction {
+    every point: Spot {
+      crosses(point, wall, @shot(aim)) == crosses(point, other, @shot(aim))
+    }
+  } by {
+    is_inside_either_way(point, other)
+  }
+}
+
+// The beam's shots cross the part of a wall that it reaches just where they cross the wall itself.
+proof fn Beam.reaches(self, reached: Segment?, wall: Segment, hull: AimRange?, edges: [Line]) {
+  require @is_in(hull), every point: Spot { @clips(wall, edges, reached, point) }
+  require if hull is some(whole) { @are_sides(edges, whole) } else { edges.is_empty() }
+  claim if reached is some(part) and hull is some(whole) {
+    @is_within(spot(part.from), whole) and @is_within(spot(part.to), whole)
+  }
+
+  claim every aim: Direction {
+    every point: Spot {
+      if @has(aim) {
+        (reached is some(part) and crosses(point, part, @shot(aim)))
+          == (crosses(point, wall, @shot(aim)) and @is_past_gate(point))
+      }
+    }
+  } by {
+    prove @clips(wall, edges, reached, point)
+    prove is_ahead(point, @shot(aim))
+    if hull is some(whole) {
+      whole.includes_its_parts(@ranges, aim)
+      @sees_ahead(point, whole, aim)
+      prove edges[0].height_of(point) > 0 and edges[1].height_of(point) > 0
+    }
+
+    if reached is some(part) and is_inside(point, part) {
+      crosses_part(point, part, wall, @shot(aim))
+    }
+  }
+
+  if reached is some(part) {
+    @ends_are_kept(wall, edges, part)
+    if hull is not none {
+      prove edges[0].height_of(spot(part.from)) >= 0 and edges[1].height_of(spot(part.from)) >= 0
+      prove edges[0].height_of(spot(part.to)) >= 0 and edges[1].height_of(spot(part.to)) >= 0
+    }
+  }
+}

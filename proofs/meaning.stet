@@ -120,6 +120,16 @@ internal proof fn is_end_or_inside(point: Spot, segment: Segment) {
   has_cross_or_dot(gap(spot(segment.from), point), gap(point, spot(segment.to)))
 }
 
+internal proof fn is_inside_either_way(point: Spot, segment: Segment) {
+  claim is_inside(point, segment)
+    == is_inside(point, Segment { from: segment.to, to: segment.from })
+
+  prove gap(spot(segment.to), point) == scaled(gap(point, spot(segment.to)), -1)
+  prove gap(point, spot(segment.from)) == scaled(gap(spot(segment.from), point), -1)
+
+  products_scale(gap(point, spot(segment.to)), -1, gap(spot(segment.from), point), -1)
+}
+
 internal proof fn has_cross_or_dot(u: Arrow, v: Arrow) {
   claim (cross(u, v) == 0 and dot(u, v) == 0)
     == (u == Arrow { x: 0, y: 0 } or v == Arrow { x: 0, y: 0 })
