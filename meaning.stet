@@ -1,7 +1,7 @@
 // The geometry that claims are written in. It works on the values of the numbers, and calls none of
 // the code that it describes.
 
-part proofs/meaning, proofs/sight
+part similarity, proofs/meaning, proofs/sight, proofs/similarity
 
 import big
 import ./direction { Direction }
@@ -155,17 +155,27 @@ internal spec fn angle(wall: Segment, direction: Direction) -> Arrow {
 
 // The two angles are equal, or if `is_mirrored`, equal and opposite.
 internal spec fn same_angle(a: Arrow, b: Arrow, is_mirrored: Bool) -> Bool {
-  turned = if is_mirrored { Arrow { x: a.x, y: -a.y } } else { a }
-  same_way(turned, b)
+  same_way(flipped(a, is_mirrored), b)
+}
+
+// The point is segment.from + (numerator / denominator) * (segment.to - segment.from).
+internal spec fn divides(point: Spot, segment: Segment, numerator: Int, denominator: Int) -> Bool {
+  denominator > 0
+    and scaled(gap(spot(segment.from), point), denominator * weight(segment.to))
+      == scaled(step_of(segment), numerator * point.weight)
+}
+
+// How far along a segment a point is, as the fraction x / y.
+internal spec fn share(point: Point, segment: Segment) -> Arrow {
+  along = step_of(segment)
+  Arrow {
+    x: dot(along, gap(spot(segment.from), spot(point))) * weight(segment.to),
+    y: dot(along, along) * weight(point),
+  }
 }
 
 // If a is source.from + t * (source.to - source.from), then b is the same of target, for the same
 // t.
 internal spec fn same_share(a: Point, source: Segment, b: Point, target: Segment) -> Bool {
-  along = step_of(source)
-  t_numerator = dot(along, gap(spot(source.from), spot(a))) * weight(source.to)
-  t_denominator = dot(along, along) * weight(a)
-  t_denominator > 0
-    and scaled(gap(spot(target.from), spot(b)), t_denominator * weight(target.to))
-      == scaled(step_of(target), t_numerator * weight(b))
+  divides(spot(b), target, share(a, source).x, share(a, source).y)
 }

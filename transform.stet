@@ -3,8 +3,9 @@
 
 import ./direction { Direction }
 import ./meaning {
-  Arrow, angle, arrow, assembled, cross, dot, heading, is_on_its_line, lies_on, parts_give_angle,
-  same_angle, same_share, share_is_kept, spot, step_of,
+  Arrow, Similarity, angle, arrow, assembled, cross, divides_at_its_share, dot, gap, heading,
+  is_offset, laying, laying_fits, laying_turns, lies_on, parts_give_angle, same_angle, same_share,
+  share, spot, step_of,
 }
 import ./point { Point }
 import ./segment { Segment }
@@ -13,6 +14,8 @@ import ./vector { Vector }
 // The map that lays `source` on `target`, end for end. It takes the left of one to the left of the
 // other, or to the right if it's mirrored.
 internal data Transform { source: Segment, target: Segment, is_mirrored: Bool }
+
+internal spec fn Transform.map(self) -> Similarity { laying(@source, @target, @is_mirrored) }
 
 internal fn Transform.identity() -> Transform {
   unit = Segment { from: Point(0, 0), to: Point(1, 0) }
@@ -34,6 +37,7 @@ internal fn Transform.direction(self, direction: Direction) -> Direction {
 }
 
 internal fn Transform.point(self, point: Point) -> Point {
+  claim @map().maps(spot(point), spot(result))
   claim if lies_on(spot(point), @source) { same_share(point, @source, result, @target) }
 
   // The image is target.from + offset / (divisor * target.from.denominator). The denominators here
@@ -47,15 +51,31 @@ internal fn Transform.point(self, point: Point) -> Point {
     @target.from.denominator.mul(divisor),
   )
 
-  proof if lies_on(spot(point), @source) {
-    is_on_its_line(spot(point), @source)
-    share_is_kept(point, @source, image, @target, arrow(turned), arrow(offset), divisor.value())
+  proof {
+    is_offset(spot(image), spot(@target.from), arrow(offset), divisor.value())
+    laying_turns(@source, @target, @is_mirrored, gap(spot(@source.from), spot(point)))
+    prove @map().maps(spot(point), spot(image)) by { unfold @map().maps(spot(point), spot(image)) }
+    if lies_on(spot(point), @source) {
+      prove dot(step_of(@source), step_of(@source)) > 0
+      divides_at_its_share(point, @source)
+      laying_fits(@source, @target, @is_mirrored)
+      @map().keeps_share(
+        @source,
+        @target,
+        spot(point),
+        spot(image),
+        share(point, @source).x,
+        share(point, @source).y,
+      )
+    }
   }
 
   image
 }
 
 internal fn Transform.segment(self, segment: Segment) -> Segment {
+  claim @map().maps_wall(segment, result)
+
   Segment { from: @point(segment.from), to: @point(segment.to) }
 }
 

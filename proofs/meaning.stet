@@ -301,11 +301,6 @@ internal proof fn same_way_signs(n: Arrow, u: Arrow, v: Arrow) {
   parallel_signs(n, u, v)
 }
 
-// The arrow that has parts.x along v, and parts.y across it to the left.
-internal spec fn assembled(v: Arrow, parts: Arrow) -> Arrow {
-  Arrow { x: v.x * parts.x - v.y * parts.y, y: v.y * parts.x + v.x * parts.y }
-}
-
 internal proof fn parts_give_angle(v: Arrow, parts: Arrow, built: Arrow, factor: Int) {
   require factor > 0, built.x != 0 or built.y != 0, scaled(built, factor) == assembled(v, parts)
 
@@ -314,31 +309,6 @@ internal proof fn parts_give_angle(v: Arrow, parts: Arrow, built: Arrow, factor:
 
   prove scaled(seen, factor) == scaled(parts, dot(v, v))
   prove dot(parts, seen) * factor == dot(parts, parts) * dot(v, v)
-}
-
-// The steps of Transform.point, for a point on the source's line.
-internal proof fn share_is_kept(
-  a: Point,
-  source: Segment,
-  b: Point,
-  target: Segment,
-  turned: Arrow,
-  offset: Arrow,
-  divisor: Int,
-) {
-  spec u = step_of(source)
-  spec v = step_of(target)
-  spec along = dot(u, gap(spot(source.from), spot(a)))
-  spec start = scaled(arrow(target.from.numerators), divisor)
-
-  require turned == scaled(v, along), offset == scaled(turned, weight(source.to))
-  require divisor > 0, divisor == dot(u, u) * weight(target.to) * weight(a)
-  require scaled(arrow(b.numerators), weight(target.from) * divisor)
-    == scaled(Arrow { x: start.x + offset.x, y: start.y + offset.y }, weight(b))
-
-  claim same_share(a, source, b, target)
-
-  prove scaled(gap(spot(target.from), spot(b)), divisor) == scaled(offset, weight(b))
 }
 
 internal proof fn larger_has_more_bits(a: Int, b: Int) {
