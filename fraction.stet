@@ -68,6 +68,8 @@ pub fn Fraction.to_float(self) -> F64? { @numerator.divide_to_float(@denominator
 
 internal fn Fraction.reduced(numerator: Integer, denominator: Integer) -> Fraction {
   require not denominator.is_zero()
+  claim result.numerator.value() * denominator.value()
+    == numerator.value() * result.denominator.value()
 
   factor = common_factor(numerator, denominator).mul_int(denominator.sign())
   Fraction {

@@ -78,6 +78,10 @@ internal spec fn is_inside(point: Spot, segment: Segment) -> Bool {
 // The two are at the same place, whether or not they're written in the same numbers.
 internal spec fn coincide(a: Spot, b: Spot) -> Bool { gap(a, b) == Arrow { x: 0, y: 0 } }
 
+internal spec fn has_length(segment: Segment) -> Bool {
+  not coincide(spot(segment.from), spot(segment.to))
+}
+
 internal spec fn is_end(point: Spot, segment: Segment) -> Bool {
   coincide(spot(segment.from), point) or coincide(point, spot(segment.to))
 }

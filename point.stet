@@ -2,7 +2,9 @@
 
 import big { Integer }
 import ./fraction { Fraction, common_factor, divide_exactly }
-import ./meaning { arrow, extent, gap, larger_has_more_bits, largest_in, scaled, spot, weight }
+import ./meaning {
+  Arrow, arrow, cancel, extent, gap, larger_has_more_bits, largest_in, scaled, spot, weight,
+}
 import ./vector { Vector }
 
 // The coordinates share their least common denominator, so `==` compares positions.
@@ -18,13 +20,31 @@ pub Point is Shown {
 // Returns the point (x / over, y / over).
 pub fn Point.new(x: Int, y: Int, over: Int = 1) -> Point {
   require over != 0
+  claim scaled(spot(result).numerators, over) == scaled(Arrow { x, y }, weight(result))
 
   Point.of(Fraction(x, over), Fraction(y, over))
 }
 
 pub fn Point.of(x: Fraction, y: Fraction) -> Point {
+  claim result.numerators.x.value() * x.denominator.value() == x.numerator.value() * weight(result)
+  claim result.numerators.y.value() * y.denominator.value() == y.numerator.value() * weight(result)
+
   numerators = Vector { x: x.numerator.mul(y.denominator), y: y.numerator.mul(x.denominator) }
-  Point.reduced(numerators, x.denominator.mul(y.denominator))
+  point = Point.reduced(numerators, x.denominator.mul(y.denominator))
+  proof {
+    cancel(
+      point.numerators.x.value() * x.denominator.value(),
+      x.numerator.value() * weight(point),
+      y.denominator.value(),
+    )
+    cancel(
+      point.numerators.y.value() * y.denominator.value(),
+      y.numerator.value() * weight(point),
+      x.denominator.value(),
+    )
+  }
+
+  point
 }
 
 internal fn Point.reduced(numerators: Vector, denominator: Integer) -> Point {

@@ -1,6 +1,6 @@
 // A room's walls, and what they do to a ball.
 
-part rules, tracing, unfolding, proofs/room
+part rules, unfolding_rules, tracing, unfolding, proofs/room, proofs/unfolding
 
 import big
 import ./aim_range { AimRange }
@@ -8,9 +8,10 @@ import ./beam { Beam }
 import ./direction { Direction }
 import ./line { Line }
 import ./meaning {
-  angle, earlier_is_clear, extent, heading, is_at_corner, is_clear_of, is_in_the_way, is_on_course,
-  is_reached_first, larger_has_more_bits, largest_in, lies_on, same_angle, same_share, same_way,
-  spot, stays_in_the_way,
+  Similarity, angle, coincide, earlier_is_clear, extent, has_length, heading, is_at_corner,
+  is_clear_of, is_in_the_way, is_on_course, is_reached_first, larger_has_more_bits, largest_in,
+  laying_fits, laying_is_proper, lies_on, same_angle, same_share, same_way, spot, stays_in_the_way,
+  step_of,
 }
 import ./point { Point }
 import ./ray { Ray }
@@ -20,6 +21,11 @@ import ./transform { Transform }
 // A wall is known by its position in the list. It's a mirror on both sides, unless a portal pairs
 // it with another. Walls may touch and cross, and needn't enclose anything.
 pub type Room { pub readonly walls: List<Segment>, exits: List<Exit> }
+  claim every wall in @walls { has_length(wall) }
+  claim @exits.size == @walls.size
+  claim every wall, exit in @exits {
+    exit.wall < @walls.size and (exit.wall != wall or exit.is_flipped)
+  }
 
 // Joins two walls, so that a ball which goes into the left side of either comes out of the left
 // side of the other, and likewise for the right. In a polygon, it therefore stays inside.
@@ -54,7 +60,7 @@ pub fn Room.new(take walls: List<Segment>, portals: [Portal] = []) -> Room fails
     result.walls == old walls and are_exits_of(result.exits, result.walls.size, portals)
   }
 
-  if walls.find_where(wall => wall.from == wall.to) is some(wall) { fail :zero_length(wall) }
+  if walls.find_where(wall => wall.step().is_zero()) is some(wall) { fail :zero_length(wall) }
   if find_overlap(walls) is some((first, second)) { fail :overlap(first, second) }
   exits = exits_of(walls.size, portals)
   Room { walls, exits }
@@ -134,14 +140,20 @@ fn Room.bounce(self, wall: Size, point: Point, direction: Direction) -> Ray {
 spec fn Room.is_bounce(self, wall: Size, point: Point, arriving: Direction, leaving: Ray) -> Bool {
   entrance = @walls.get(wall) else return false
   exit = @exits.get(wall) else return false
-  other = @walls.get(exit.wall) else return false
-  joined = if exit.is_flipped { other } else { Segment { from: other.to, to: other.from } }
+  joined = @exit_among(@walls, wall) else return false
   same_angle(angle(entrance, arriving), angle(joined, leaving.direction), exit.is_flipped)
     and if exit.wall == wall {
       leaving.origin == point
     } else {
       same_share(point, entrance, leaving.origin, joined)
     }
+}
+
+// A wall's exit, in the room or a copy of it, headed so that the two are joined end for end.
+spec fn Room.exit_among(self, walls: [Segment], wall: Int) -> Segment? {
+  exit = try @exits.get(wall)
+  other = try walls.get(exit.wall)
+  if exit.is_flipped { other } else { Segment { from: other.to, to: other.from } }
 }
 
 // Returns the map that takes what lies behind a wall to what lies in front of its exit.

@@ -11,6 +11,11 @@ internal spec fn Similarity.is_proper(self) -> Bool {
   @scale > 0 and @rotor != Arrow { x: 0, y: 0 }
 }
 
+// It leaves everything where it is.
+internal spec fn Similarity.is_identity(self) -> Bool {
+  @scale > 0 and @rotor == Arrow { x: @scale, y: 0 } and @from == @to and not @is_mirrored
+}
+
 internal spec fn flipped(u: Arrow, is_mirrored: Bool) -> Arrow {
   if is_mirrored { Arrow { x: u.x, y: -u.y } } else { u }
 }

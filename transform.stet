@@ -3,9 +3,9 @@
 
 import ./direction { Direction }
 import ./meaning {
-  Arrow, Similarity, angle, arrow, assembled, cross, divides_at_its_share, dot, gap, heading,
-  is_offset, laying, laying_fits, laying_turns, lies_on, parts_give_angle, same_angle, same_share,
-  share, spot, step_of,
+  Arrow, Similarity, angle, arrow, assembled, cross, divides_at_its_share, dot, gap, has_length,
+  heading, is_offset, laying, laying_fits, laying_is_identity, laying_turns, lies_on,
+  parts_give_angle, same_angle, same_share, share, spot, step_of,
 }
 import ./point { Point }
 import ./segment { Segment }
@@ -18,7 +18,11 @@ internal data Transform { source: Segment, target: Segment, is_mirrored: Bool }
 internal spec fn Transform.map(self) -> Similarity { laying(@source, @target, @is_mirrored) }
 
 internal fn Transform.identity() -> Transform {
+  claim result.map().is_identity()
+
   unit = Segment { from: Point(0, 0), to: Point(1, 0) }
+  prove has_length(unit)
+  proof laying_is_identity(unit)
   Transform { source: unit, target: unit, is_mirrored: false }
 }
 

@@ -23,13 +23,40 @@ pub UnfoldError is Shown {
 // wall of the copy before. A shot that hits those walls is a straight line through the copies.
 pub fn Room.unfold(self, sequence: [Int], bits: Size = default_bits) -> List<List<Segment>>
     fails UnfoldError {
+  claim (fails :no_such_wall(_)) == not @has_walls(sequence)
+  claim never fails :empty_sequence
+
+  // Each copy has the room's shape, within the limit, and is joined to the one before.
+  claim if succeeds {
+    result.size == sequence.size + 1
+      and (every i, wall in @walls { is_laid_on(result[0][i], wall) })
+      and (every step, walls in result {
+        @is_copy(walls, @is_mirrored_after(sequence, step)) and fit_in(walls, bits)
+      })
+      and every step, wall in sequence { @is_joined(result[step], wall, result[step + 1]) }
+  }
+
   @check_sequence(sequence)
 
   var unfolding = Unfolding()
   var copies: List<List<Segment>> = [unfolding.walls(self, bits)]
-  for wall in sequence {
+  proof @starts_in_place(unfolding.placement.map(), copies[0])
+  for done, wall in sequence {
+    invariant copies.size == done + 1
+    invariant unfolding.placement.map().is_proper()
+      and unfolding.placement.map().maps_walls(@walls, copies[done])
+    invariant unfolding.placement.is_mirrored == @is_mirrored_after(sequence, done)
+    invariant every i, first in @walls { is_laid_on(copies[0][i], first) }
+    invariant every step, walls in copies {
+      @is_copy(walls, @is_mirrored_after(sequence, step)) and fit_in(walls, bits)
+    }
+
+    invariant every step in 0..done { @is_joined(copies[step], sequence[step], copies[step + 1]) }
+
+    spec before = unfolding.placement.map()
     unfolding.cross(self, wall)
     copies.push(unfolding.walls(self, bits))
+    proof @copies_join(before, copies[done], wall, unfolding.placement, copies[done + 1])
   }
 
   copies
@@ -44,6 +71,8 @@ pub fn Room.aims(self, origin: Point, sequence: [Int], bits: Size = default_bits
 
   var unfolding = Unfolding(), beam = Beam(origin)
   for wall in sequence {
+    invariant unfolding.placement.map().is_proper()
+
     beam = beam.through(unfolding.walls(self, bits), wall) else return []
     unfolding.cross(self, wall)
   }
@@ -52,6 +81,8 @@ pub fn Room.aims(self, origin: Point, sequence: [Int], bits: Size = default_bits
 }
 
 fn Room.check_sequence(self, sequence: [Int]) fails UnfoldError {
+  claim if @has_walls(sequence) { succeeds } else { fails :no_such_wall(_) }
+
   if sequence.first_where(wall => not (0 <= wall < @walls.size)) is some(wall) {
     fail :no_such_wall(wall)
   }
@@ -60,10 +91,18 @@ fn Room.check_sequence(self, sequence: [Int]) fails UnfoldError {
 // Where the room's latest copy lies, after some number of walls have been crossed.
 data Unfolding { placement: Transform, crossed: Int }
 
-fn Unfolding.new() -> Unfolding { Unfolding { placement: Transform.identity(), crossed: 0 } }
+fn Unfolding.new() -> Unfolding {
+  claim result.placement.map().is_identity()
+
+  Unfolding { placement: Transform.identity(), crossed: 0 }
+}
 
 // Moves on to the next copy, whose exit lies on this copy's wall.
 fn Unfolding.cross(edit self, room: Room, wall: Size) {
+  proved require @placement.map().is_proper(), wall < room.walls.size
+  claim room.is_behind(old @placement.map(), wall, @placement) and @placement.map().is_proper()
+
+  spec before = @placement.map()
   passage = room.passage(wall)
   @placement = Transform {
     source: passage.target,
@@ -71,10 +110,17 @@ fn Unfolding.cross(edit self, room: Room, wall: Size) {
     is_mirrored: @placement.is_mirrored != passage.is_mirrored,
   }
 
+  proof room.stays_proper(before, wall, @placement)
   @crossed += 1
 }
 
 fn Unfolding.walls(self, room: Room, bits: Size) -> List<Segment> fails UnfoldError {
+  claim if succeeds {
+    @placement.map().maps_walls(room.walls, result) and fit_in(result, bits)
+  } else {
+    fails :fraction_limit(_)
+  }
+
   walls = room.walls.map(wall => @placement.segment(wall))
   if walls.any(wall => max(wall.from.bits(), wall.to.bits()) > bits) {
     fail :fraction_limit(@crossed)

@@ -172,7 +172,7 @@ proof fn shares_balance(
   cancel(p * (n * b_image.weight), q * (m * a_image.weight), k * a.weight * b.weight)
 }
 
-proof fn cancel(a: Int, b: Int, factor: Int) {
+internal proof fn cancel(a: Int, b: Int, factor: Int) {
   require factor > 0, a * factor == b * factor
   claim a == b
 }
@@ -186,4 +186,130 @@ internal proof fn is_offset(point: Spot, base: Spot, offset: Arrow, divisor: Int
     point.weight,
   )
   claim balance(gap(base, point), divisor, offset, point.weight)
+}
+
+// The two point the same way, or are both zero.
+internal spec fn is_multiple(u: Arrow, v: Arrow) -> Bool {
+  same_way(u, v) or (u == Arrow { x: 0, y: 0 } and v == Arrow { x: 0, y: 0 })
+}
+
+proof fn balanced_is_multiple(u: Arrow, m: Int, v: Arrow, n: Int) {
+  require m > 0, n > 0, balance(u, m, v, n)
+  claim is_multiple(v, u)
+
+  products_scale(v, 1, u, m)
+  products_scale(v, 1, v, n)
+  if v != Arrow { x: 0, y: 0 } { has_square(v) }
+}
+
+internal proof fn has_square(u: Arrow) {
+  claim (dot(u, u) > 0) == (u != Arrow { x: 0, y: 0 }) and dot(u, u) >= 0
+}
+
+// The map takes the way that u points to the way that `image` does.
+internal spec fn Similarity.turns(self, u: Arrow, image: Arrow) -> Bool {
+  is_multiple(@turned(u), image)
+}
+
+internal proof fn Similarity.turns_gap(self, a: Spot, a_image: Spot, b: Spot, b_image: Spot) {
+  require @is_proper(), @maps(a, a_image), @maps(b, b_image)
+  claim @turns(gap(a, b), gap(a_image, b_image))
+  claim coincide(a, b) == coincide(a_image, b_image)
+
+  @turns_gap_exactly(a, a_image, b, b_image)
+  balanced_is_multiple(
+    gap(a_image, b_image),
+    @scale * @to.weight * a.weight * b.weight,
+    @turned(gap(a, b)),
+    @from.weight * a_image.weight * b_image.weight,
+  )
+  @keeps_signs(gap(a, b), gap(a_image, b_image), gap(a, b), gap(a_image, b_image))
+  has_square(gap(a, b))
+  has_square(gap(a_image, b_image))
+}
+
+proof fn Similarity.scales_products(self, u: Arrow, v: Arrow) {
+  claim parts_of(@turned(v), @turned(u))
+    == scaled(flipped(parts_of(v, u), @is_mirrored), dot(@rotor, @rotor))
+
+  cases @is_mirrored
+}
+
+proof fn multiples_keep_signs(a: Arrow, u: Arrow, b: Arrow, v: Arrow) {
+  require is_multiple(a, u), is_multiple(b, v)
+  claim dot(a, b).sign() == dot(u, v).sign() and cross(a, b).sign() == cross(u, v).sign()
+
+  if same_way(a, u) and same_way(b, v) {
+    same_way_signs(b, a, u)
+    same_way_signs(u, b, v)
+  }
+}
+
+// Arrows that are parallel stay so, and an acute, right or obtuse angle stays that.
+internal proof fn Similarity.keeps_signs(self, u: Arrow, u_image: Arrow, v: Arrow, v_image: Arrow) {
+  require @is_proper(), @turns(u, u_image), @turns(v, v_image)
+  claim dot(u, v).sign() == dot(u_image, v_image).sign()
+  claim (cross(u, v) == 0) == (cross(u_image, v_image) == 0)
+
+  has_square(@rotor)
+  @scales_products(u, v)
+  multiples_keep_signs(@turned(u), u_image, @turned(v), v_image)
+}
+
+internal proof fn laying_is_proper(source: Segment, target: Segment, is_mirrored: Bool) {
+  require has_length(source), has_length(target)
+  claim laying(source, target, is_mirrored).is_proper()
+
+  spec u = flipped(step_of(source), not is_mirrored)
+  has_square(step_of(source))
+  product_is_not_zero(step_of(target), u)
+}
+
+proof fn product_is_not_zero(u: Arrow, v: Arrow) {
+  require u != Arrow { x: 0, y: 0 }, v != Arrow { x: 0, y: 0 }
+  claim assembled(u, v) != Arrow { x: 0, y: 0 }
+
+  has_cross_or_dot(flipped(u, true), v)
+}
+
+internal proof fn Similarity.image_is_unique(self, point: Spot, a: Spot, b: Spot) {
+  require @is_proper(), @maps(point, a), @maps(point, b)
+  claim coincide(a, b)
+
+  @turns_gap(point, a, point, b)
+}
+
+internal proof fn laying_is_identity(segment: Segment) {
+  require has_length(segment)
+  claim laying(segment, segment, false).is_identity()
+
+  has_square(step_of(segment))
+}
+
+internal proof fn Similarity.leaves_alone(self, point: Spot, u: Arrow) {
+  require @is_identity()
+  claim @maps(point, point) and @turns(u, u)
+
+  unfold @maps(point, point)
+  balanced_is_multiple(u, @scale, @turned(u), 1)
+}
+
+// It doesn't matter what numbers an image is written in.
+internal proof fn Similarity.maps_alike(self, point: Spot, a: Spot, b: Spot) {
+  require @maps(point, a), coincide(a, b)
+  claim @maps(point, b)
+
+  unfold @maps(point, a)
+  unfold @maps(point, b)
+  gap_through(@to, a, b)
+  spec (u, k) = (@turned(gap(@from, point)), @scale * point.weight)
+  rescale(gap(@to, a).x, a.weight, gap(@to, b).x, b.weight, u.x, k)
+  rescale(gap(@to, a).y, a.weight, gap(@to, b).y, b.weight, u.y, k)
+}
+
+proof fn rescale(a: Int, m: Int, b: Int, n: Int, u: Int, k: Int) {
+  require m > 0, b * m == a * n, a * k == u * m
+  claim b * k == u * n
+
+  cancel(b * k, u * n, m)
 }
