@@ -8,9 +8,9 @@ import ./line { Line }
 import ./meaning {
   Arrow, Spot, coincide, comes_before, cross, cross_reverses, crosses, crosses_between_ends,
   crosses_part, cut, cut_is_found, cut_is_inside, dot, gap, gap_reverses, gaps_add,
-  has_cross_or_dot, heading, is_ahead, is_in_line, is_inside, is_inside_either_way, is_on_its_line,
-  is_seen_between, lies_on, parallel_signs, points_between, same_way, same_way_signs, scaled, sight,
-  spot, step_of, straddles, turns_left,
+  has_cross_or_dot, heading, is_ahead, is_in_line, is_in_line_either_way, is_inside,
+  is_inside_either_way, is_on_its_line, is_seen_between, lies_on, parallel_signs, points_between,
+  same_way, same_way_signs, scaled, sight, spot, step_of, straddles, turns_left,
 }
 import ./point { Point }
 import ./ray { Ray }
@@ -37,9 +37,7 @@ internal fn Beam.through(take self, walls: [Segment], target: Size) -> Beam? {
       == ((old self).has(aim) and (old self).gets_to(aim, walls, target))
   }
 
-  claim if result is some(beam) {
-    beam.origin == old @origin and beam.gate is some(gate) and gate.holds(walls[target])
-  }
+  claim if result is some(beam) { beam.is_after(old self, walls[target]) }
 
   wall = try @facing(walls[target])
   proof @crosses_either_way(wall, walls[target])
@@ -61,6 +59,7 @@ internal fn Beam.through(take self, walls: [Segment], target: Size) -> Beam? {
   if ranges.is_empty() { return none }
 
   proof @sees_one_side(Segment { from: wall.to, to: wall.from })
+  proof is_in_line_either_way(wall)
   Beam { origin: @origin, gate: wall.reversed().line(), ranges }
 }
 

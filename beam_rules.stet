@@ -6,13 +6,27 @@ internal spec fn Beam.shot(self, aim: Direction) -> Ray { Ray { origin: @origin,
 
 internal spec fn Beam.has(self, aim: Direction) -> Bool { @gate is none or is_among(aim, @ranges) }
 
-// Past the gate, the shot crosses walls[target] before it touches any other wall.
+// Past the gate, the shot crosses walls[target] at `end`, before it touches any other wall.
+internal spec fn Beam.is_next_hit(
+  self,
+  aim: Direction,
+  walls: [Segment],
+  target: Int,
+  end: Spot,
+) -> Bool {
+  0 <= target < walls.size
+    and crosses(end, walls[target], @shot(aim))
+    and @is_past_gate(end)
+    and not @is_blocked(aim, end, walls, target)
+}
+
 internal spec fn Beam.gets_to(self, aim: Direction, walls: [Segment], target: Int) -> Bool {
-  0 <= target < walls.size and any end: Spot {
-    crosses(end, walls[target], @shot(aim))
-      and @is_past_gate(end)
-      and not @is_blocked(aim, end, walls, target)
-  }
+  any end: Spot { @is_next_hit(aim, walls, target, end) }
+}
+
+// This beam has the same origin as the earlier one, and its gate is that wall's line.
+internal spec fn Beam.is_after(self, earlier: Beam, wall: Segment) -> Bool {
+  @origin == earlier.origin and @gate is some(gate) and gate.runs_through(wall)
 }
 
 spec fn Beam.is_in(self, hull: AimRange?) -> Bool {

@@ -6,8 +6,8 @@ import big { Integer }
 import ./fraction { common_factor, divide_exactly }
 import ./meaning {
   Spot, adds_up, arrow, blend_lies_between, cross, dot, gap, gap_reverses, gaps_add, heading,
-  is_ahead, is_blend, is_end_or_inside, is_in_line, is_in_order, is_inside, lies_on, parallel_signs,
-  same_way_signs, sight, spot, step_of, weighted_sum,
+  is_ahead, is_blend, is_end_or_inside, is_in_line, is_in_line_with, is_in_order, is_inside,
+  lies_on, parallel_signs, same_way_signs, sight, spot, step_of, weighted_sum,
 }
 import ./point { Point }
 import ./ray { Ray }
@@ -23,6 +23,11 @@ internal spec fn Line.height_of(self, point: Spot) -> Int {
 
 internal spec fn Line.holds(self, segment: Segment) -> Bool {
   @height_of(spot(segment.from)) == 0 and @height_of(spot(segment.to)) == 0
+}
+
+// This is the line that the segment is a part of.
+internal spec fn Line.runs_through(self, segment: Segment) -> Bool {
+  every point: Spot { (@height_of(point) == 0) == is_in_line_with(point, segment) }
 }
 
 // Returns the line through a point, heading the way of `step`.

@@ -82,6 +82,11 @@ internal spec fn has_length(segment: Segment) -> Bool {
   not coincide(spot(segment.from), spot(segment.to))
 }
 
+// The point is on the endless line that the segment is a part of.
+internal spec fn is_in_line_with(point: Spot, segment: Segment) -> Bool {
+  cross(step_of(segment), gap(spot(segment.from), point)) == 0
+}
+
 internal spec fn is_end(point: Spot, segment: Segment) -> Bool {
   coincide(spot(segment.from), point) or coincide(point, spot(segment.to))
 }

@@ -66,17 +66,32 @@ pub fn Room.unfold(self, sequence: [Int], bits: Size = default_bits) -> List<Lis
 // sequence. The ranges are in counterclockwise order, and there are none if the shot can't be made.
 pub fn Room.aims(self, origin: Point, sequence: [Int], bits: Size = default_bits) -> List<AimRange>
     fails UnfoldError {
+  claim (fails :empty_sequence) == sequence.is_empty()
+  claim (fails :no_such_wall(_)) == not @has_walls(sequence)
+  claim if succeeds { @are_aims(result, origin, sequence) }
+  claim if succeeds { result.is_empty() or are_in_order(result) }
+
   if sequence.is_empty() { fail :empty_sequence }
   @check_sequence(sequence)
 
   var unfolding = Unfolding(), beam = Beam(origin)
-  for wall in sequence {
-    invariant unfolding.placement.map().is_proper()
+  proof @tracks_at_first(beam, unfolding.placement.map(), sequence)
+  for done, wall in sequence {
+    invariant unfolding.placement.map().is_proper() and beam.origin == origin
+    invariant @tracks_all(beam, unfolding.placement.map(), sequence, done)
 
-    beam = beam.through(unfolding.walls(self, bits), wall) else return []
+    spec (before, map) = (beam, unfolding.placement.map())
+    walls = unfolding.walls(self, bits)
+    beam = beam.through(walls, wall) else {
+      proof @has_no_aims(before, map, sequence, done, walls)
+      return []
+    }
+
     unfolding.cross(self, wall)
+    proof @tracks_one_more(before, map, sequence, done, walls, beam, unfolding.placement)
   }
 
+  proof @has_all_aims(beam, unfolding.placement.map(), sequence)
   beam.ranges
 }
 

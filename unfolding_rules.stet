@@ -36,3 +36,87 @@ spec fn fit_in(walls: [Segment], bits: Int) -> Bool {
     big.bit_size(largest_in(wall.from)) <= bits and big.bit_size(largest_in(wall.to)) <= bits
   }
 }
+
+// No wall that's in line with another has a point between that one's ends.
+spec fn Room.has_no_overlap(self) -> Bool {
+  every i, wall in @walls {
+    every j, other in @walls {
+      i == j
+        or not is_in_line_with(spot(other.from), wall)
+        or not is_in_line_with(spot(other.to), wall)
+        or every point: Spot { not (is_inside(point, wall) and lies_on(point, other)) }
+    }
+  }
+}
+
+// The ball touches the wall no later than it gets to `end`.
+spec fn obstructs(wall: Segment, ball: Ray, end: Spot) -> Bool {
+  any point: Spot {
+    lies_on(point, wall) and is_ahead(point, ball) and not comes_before(end, point, ball)
+  }
+}
+
+spec fn Room.is_clear_shot(self, ball: Ray, target: Int, end: Spot) -> Bool {
+  0 <= target < @walls.size
+    and crosses(end, @walls[target], ball)
+    and every i, wall in @walls { i == target or not obstructs(wall, ball, end) }
+}
+
+// The ball meets that wall next, and not at a corner.
+spec fn Room.is_headed_for(self, ball: Ray, target: Int) -> Bool {
+  any end: Spot { @is_clear_shot(ball, target, end) }
+}
+
+// These are a ball's first hits, by the rules that `trace` is proved to follow. They may go round a
+// closed orbit any number of times.
+spec fn Room.is_path(self, start: Ray, hits: [Hit]) -> Bool {
+  every i, hit in hits {
+    @is_next_hit(ray_before(start, hits, i), hit)
+      and not is_at_corner(hit.point, @walls)
+      and @is_under_way(start, hits, i)
+  }
+}
+
+// After that many hits, no portal has put the ball out at a corner.
+spec fn Room.is_under_way(self, start: Ray, hits: [Hit], count: Int) -> Bool {
+  count == 0 or not is_at_corner(ray_before(start, hits, count).origin, @walls)
+}
+
+// The path begins with the first `count` walls of the sequence.
+spec fn begins_with(hits: [Hit], sequence: [Int], count: Int) -> Bool {
+  count <= min(hits.size, sequence.size) and every i in 0..count { hits[i].wall == sequence[i] }
+}
+
+// The path has the first `count` walls of the sequence as far as it goes. If it doesn't go that
+// far, then the ball is on its way to the next of them.
+spec fn Room.keeps_to(self, start: Ray, hits: [Hit], sequence: [Int], count: Int) -> Bool {
+  if hits.size >= count { return begins_with(hits, sequence, count) }
+  begins_with(hits, sequence, hits.size)
+    and @is_under_way(start, hits, hits.size)
+    and sequence.get(hits.size) is some(next)
+    and @is_headed_for(ray_before(start, hits, hits.size), next)
+}
+
+// A shot in the ranges keeps to the sequence, and one that hits the whole sequence is in them.
+spec fn Room.is_judged_right(
+  self,
+  ranges: [AimRange],
+  shot: Ray,
+  hits: [Hit],
+  sequence: [Int],
+) -> Bool {
+  if not (@has_no_overlap() and @is_path(shot, hits)) { return true }
+  if is_among(shot.direction, ranges) {
+    @keeps_to(shot, hits, sequence, sequence.size)
+  } else {
+    not begins_with(hits, sequence, sequence.size)
+  }
+}
+
+spec fn Room.are_aims(self, ranges: [AimRange], origin: Point, sequence: [Int]) -> Bool {
+  every direction: Direction {
+    every hits: List<Hit> {
+      @is_judged_right(ranges, Ray { origin, direction }, hits, sequence)
+    }
+  }
+}

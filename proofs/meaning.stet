@@ -130,6 +130,16 @@ internal proof fn is_inside_either_way(point: Spot, segment: Segment) {
   products_scale(gap(point, spot(segment.to)), -1, gap(spot(segment.from), point), -1)
 }
 
+internal proof fn is_in_line_either_way(segment: Segment) {
+  spec reversed = Segment { from: segment.to, to: segment.from }
+  claim every point: Spot {
+    is_in_line_with(point, segment) == is_in_line_with(point, reversed)
+  } by {
+    gaps_add(step_of(segment), spot(segment.from), spot(segment.to), point)
+    prove step_of(reversed) == scaled(step_of(segment), -1)
+  }
+}
+
 internal proof fn has_cross_or_dot(u: Arrow, v: Arrow) {
   claim (cross(u, v) == 0 and dot(u, v) == 0)
     == (u == Arrow { x: 0, y: 0 } or v == Arrow { x: 0, y: 0 })

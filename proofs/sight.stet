@@ -154,3 +154,44 @@ internal proof fn level_points_coincide(a: Spot, b: Spot, ray: Ray) {
   gaps_add(heading(ray.direction), spot(ray.origin), a, b)
   has_cross_or_dot(heading(ray.direction), gap(a, b))
 }
+
+// If a ball gets to `stop` before a wall is in its way, it can only have met that wall at `stop`.
+internal proof fn stop_is_on_wall(stop: Point, point: Spot, wall: Segment, ray: Ray) {
+  spec end = spot(stop)
+
+  require is_reached_first(stop, wall, ray), is_ahead(end, ray)
+  require lies_on(point, wall), is_ahead(point, ray), not comes_before(end, point, ray)
+
+  claim lies_on(end, wall)
+
+  spec d = heading(ray.direction)
+  spec (o, a, b) = (spot(ray.origin), spot(wall.from), spot(wall.to))
+  if runs_along(ray, wall) {
+    // The wall's far end is in the way, so it's no nearer than the stop.
+    prove is_ahead(a, ray) == is_in_the_way(a, wall, ray)
+      and is_ahead(b, ray) == is_in_the_way(b, wall, ray)
+    prove not (is_ahead(a, ray) and comes_before(a, end, ray))
+      and not (is_ahead(b, ray) and comes_before(b, end, ray))
+    gaps_add(d, o, a, b)
+    gaps_add(d, o, a, end)
+    is_in_order(d, point, wall)
+    is_in_order(d, end, wall)
+    gaps_add(d, o, a, point)
+    gaps_add(d, o, point, b)
+    gaps_add(d, a, point, end)
+    gaps_add(d, end, point, b)
+    gap_reverses(d, point, end)
+    gap_reverses(d, b, end)
+  } else {
+    prove is_in_the_way(point, wall, ray)
+    level_points_coincide(point, end, ray)
+    lie_alike(point, end, wall)
+  }
+}
+
+internal proof fn is_off_what_it_crosses(point: Spot, wall: Segment, ray: Ray) {
+  require crosses(point, wall, ray)
+  claim not lies_on(spot(ray.origin), wall)
+
+  if lies_on(spot(ray.origin), wall) { cut_is_unique(spot(ray.origin), point, wall, ray) }
+}

@@ -313,3 +313,227 @@ proof fn rescale(a: Int, m: Int, b: Int, n: Int, u: Int, k: Int) {
 
   cancel(b * k, u * n, m)
 }
+
+internal spec fn Similarity.image(self, point: Spot) -> Spot {
+  opaque
+
+  claim if @scale > 0 { @maps(point, result) } by { unfold @maps(point, result) }
+
+  if @scale > 0 {
+    offset_from(@to, @turned(gap(@from, point)), @scale * point.weight)
+  } else {
+    point
+  }
+}
+
+spec fn offset_from(base: Spot, offset: Arrow, divisor: Int) -> Spot {
+  require divisor > 0
+  claim balance(gap(base, result), divisor, offset, result.weight)
+
+  Spot { numerators: sum(scaled(base.numerators, divisor), offset), weight: base.weight * divisor }
+}
+
+spec fn Similarity.inverse(self) -> Similarity {
+  Similarity {
+    from: @to,
+    to: @from,
+    rotor: scaled(flipped(@rotor, not @is_mirrored), @scale),
+    scale: dot(@rotor, @rotor),
+    is_mirrored: @is_mirrored,
+  }
+}
+
+internal spec fn Similarity.source_of(self, image: Spot) -> Spot { @inverse().image(image) }
+
+internal proof fn Similarity.has_source(self, image: Spot) {
+  require @is_proper()
+  claim @maps(@source_of(image), image)
+
+  spec point = @source_of(image)
+  spec (u, v) = (gap(@from, point), gap(@to, image))
+  spec square = dot(@rotor, @rotor)
+  has_square(@rotor)
+  prove @inverse().maps(image, point)
+  prove balance(u, square * image.weight, @inverse().turned(v), point.weight) by {
+    unfold @inverse().maps(image, point)
+  }
+
+  @undoes(v)
+  @scales(u, square * image.weight)
+  @scales(@inverse().turned(v), point.weight)
+  cancel(v.x * (@scale * point.weight), @turned(u).x * image.weight, square)
+  cancel(v.y * (@scale * point.weight), @turned(u).y * image.weight, square)
+  unfold @maps(point, image)
+}
+
+proof fn Similarity.undoes(self, u: Arrow) {
+  claim @turned(@inverse().turned(u)) == scaled(u, @scale * dot(@rotor, @rotor))
+
+  cases @is_mirrored
+}
+
+// A point and its image lie alike on a wall and its image.
+internal proof fn Similarity.keeps_place(
+  self,
+  wall: Segment,
+  wall_image: Segment,
+  point: Spot,
+  image: Spot,
+) {
+  require @is_proper(), @maps_wall(wall, wall_image), @maps(point, image)
+  claim lies_on(point, wall) == lies_on(image, wall_image)
+  claim is_inside(point, wall) == is_inside(image, wall_image)
+  claim is_in_line_with(point, wall) == is_in_line_with(image, wall_image)
+
+  spec (from, to) = (spot(wall.from), spot(wall.to))
+  spec (from_image, to_image) = (spot(wall_image.from), spot(wall_image.to))
+  @turns_gap(from, from_image, point, image)
+  @turns_gap(point, image, to, to_image)
+  @turns_gap(from, from_image, to, to_image)
+  @keeps_signs(gap(from, point), gap(from_image, image), gap(point, to), gap(image, to_image))
+  @keeps_signs(step_of(wall), step_of(wall_image), gap(from, point), gap(from_image, image))
+}
+
+// So do two points that are at the same place.
+internal proof fn lie_alike(a: Spot, b: Spot, wall: Segment) {
+  require coincide(a, b)
+  claim lies_on(a, wall) == lies_on(b, wall) and is_inside(a, wall) == is_inside(b, wall)
+
+  spec still = Similarity {
+    from: a,
+    to: a,
+    rotor: Arrow { x: 1, y: 0 },
+    scale: 1,
+    is_mirrored: false,
+  }
+
+  still.leaves_alone(spot(wall.from), step_of(wall))
+  still.leaves_alone(spot(wall.to), step_of(wall))
+  still.leaves_alone(a, step_of(wall))
+  still.maps_alike(a, a, b)
+  still.keeps_place(wall, wall, a, b)
+}
+
+internal proof fn share_is_unique(a: Spot, b: Spot, wall: Segment, m: Int, n: Int) {
+  require divides(a, wall, m, n), divides(b, wall, m, n)
+  claim coincide(a, b)
+
+  spec from = spot(wall.from)
+  spec (u, v, k) = (gap(from, a), gap(from, b), n * weight(wall.to))
+  gap_through(from, a, b)
+  cancel(v.x * a.weight, u.x * b.weight, k)
+  cancel(v.y * a.weight, u.y * b.weight, k)
+}
+
+proof fn same_way_is_transitive(u: Arrow, v: Arrow, w: Arrow) {
+  require same_way(u, v), same_way(v, w)
+  claim same_way(u, w)
+
+  same_way_signs(w, u, v)
+}
+
+proof fn products_agree(r: Arrow, u: Arrow, v: Arrow) {
+  require r != Arrow { x: 0, y: 0 }, same_way(u, v)
+  claim same_way(assembled(r, u), assembled(r, v))
+
+  spec turn = Similarity { from: origin(), to: origin(), rotor: r, scale: 1, is_mirrored: false }
+  has_square(r)
+  turn.scales_products(u, v)
+}
+
+spec fn origin() -> Spot { Spot { numerators: Arrow { x: 0, y: 0 }, weight: 1 } }
+
+proof fn flips_agree(u: Arrow, v: Arrow, is_mirrored: Bool) {
+  claim same_way(flipped(u, is_mirrored), flipped(v, is_mirrored)) == same_way(u, v)
+  claim same_way(v, u) == same_way(u, v)
+
+  cases is_mirrored
+}
+
+proof fn parts_agree(a: Arrow, u: Arrow, b: Arrow, v: Arrow) {
+  require same_way(a, u), same_way(b, v)
+  claim same_way(parts_of(b, a), parts_of(v, u))
+
+  flips_agree(a, u, true)
+  products_agree(flipped(a, true), b, v)
+  products_agree(v, flipped(a, true), flipped(u, true))
+  prove parts_of(b, a) == assembled(flipped(a, true), b)
+  prove parts_of(v, a) == assembled(flipped(a, true), v)
+    and parts_of(v, a) == assembled(v, flipped(a, true))
+  prove parts_of(v, u) == assembled(v, flipped(u, true))
+  same_way_is_transitive(parts_of(b, a), parts_of(v, a), parts_of(v, u))
+}
+
+proof fn scaling_agrees(u: Arrow, factor: Int, v: Arrow) {
+  require factor > 0
+  claim same_way(scaled(u, factor), v) == same_way(u, v)
+    and same_way(v, scaled(u, factor)) == same_way(v, u)
+
+  products_scale(u, factor, v, 1)
+  products_scale(v, 1, u, factor)
+}
+
+internal proof fn Similarity.keeps_angle(
+  self,
+  wall: Segment,
+  wall_image: Segment,
+  direction: Direction,
+  image: Direction,
+) {
+  require @is_proper(),
+    has_length(wall),
+    @maps_wall(wall, wall_image),
+    @turns(heading(direction), heading(image))
+  claim same_angle(angle(wall, direction), angle(wall_image, image), @is_mirrored)
+
+  spec (u, d) = (step_of(wall), heading(direction))
+  @turns_gap(spot(wall.from), spot(wall_image.from), spot(wall.to), spot(wall_image.to))
+  parts_agree(@turned(u), step_of(wall_image), @turned(d), heading(image))
+  @scales_products(u, d)
+  has_square(@rotor)
+  scaling_agrees(
+    flipped(parts_of(d, u), @is_mirrored),
+    dot(@rotor, @rotor),
+    angle(wall_image, image),
+  )
+}
+
+// Two angles that each match a third also match each other.
+internal proof fn angles_match(
+  a: Arrow,
+  b: Arrow,
+  c: Arrow,
+  is_b_mirrored: Bool,
+  is_c_mirrored: Bool,
+) {
+  require same_angle(a, b, is_b_mirrored), same_angle(a, c, is_c_mirrored)
+  claim same_angle(b, c, is_b_mirrored != is_c_mirrored)
+
+  spec is_mirrored = is_b_mirrored != is_c_mirrored
+  flips_agree(flipped(a, is_b_mirrored), b, is_mirrored)
+  prove flipped(flipped(a, is_b_mirrored), is_mirrored) == flipped(a, is_c_mirrored)
+  flips_agree(flipped(a, is_c_mirrored), flipped(b, is_mirrored), false)
+  same_way_is_transitive(flipped(b, is_mirrored), flipped(a, is_c_mirrored), c)
+}
+
+// Laying one segment on another takes a direction to the one that's at the same angle.
+internal proof fn laying_keeps_angle(
+  source: Segment,
+  target: Segment,
+  is_mirrored: Bool,
+  direction: Direction,
+  image: Direction,
+) {
+  require has_length(target),
+    same_angle(angle(source, direction), angle(target, image), is_mirrored)
+  claim laying(source, target, is_mirrored).turns(heading(direction), heading(image))
+
+  spec (v, d) = (step_of(target), heading(image))
+  spec parts = flipped(angle(source, direction), is_mirrored)
+  laying_turns(source, target, is_mirrored, heading(direction))
+  products_agree(v, parts, parts_of(d, v))
+  prove assembled(v, parts_of(d, v)) == scaled(d, dot(v, v))
+  has_square(v)
+  scaling_agrees(d, dot(v, v), assembled(v, parts))
+  scaling_agrees(assembled(v, parts), weight(source.to), d)
+}

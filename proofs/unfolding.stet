@@ -13,6 +13,7 @@ spec fn Room.is_behind(self, map: Similarity, wall: Int, next: Transform) -> Boo
 proof fn Room.stays_proper(self, map: Similarity, wall: Int, next: Transform) {
   require map.is_proper(), @is_behind(map, wall, next)
   claim next.map().is_proper() and next.map().maps_wall(next.source, next.target)
+  claim has_length(next.target)
 
   spec exit = @walls[@exits[wall].wall]
   prove has_length(exit) and has_length(@walls[wall])
