@@ -95,6 +95,40 @@ pub fn Room.aims(self, origin: Point, sequence: [Int], bits: Size = default_bits
   beam.ranges
 }
 
+// Aiming and tracing agree. A shot that's traced through all the walls is in a range, and one
+// that's in a range hits no other wall first, and neither escapes nor stops at a corner on the way.
+pub proof fn aims_agree_with_trace(
+  room: Room,
+  shot: Ray,
+  sequence: [Int],
+  bits: Size,
+  limits: Limits,
+) {
+  require room.has_no_overlap()
+  claim if room.aims(shot.origin, sequence, bits) returns ranges
+      and room.trace(shot, limits) returns orbit {
+    if is_among(shot.direction, ranges) {
+      begins_with(orbit.hits, sequence, min(orbit.hits.size, sequence.size))
+        and (orbit.hits.size >= sequence.size
+          or orbit.ending is :closed | :bounce_limit | :fraction_limit)
+    } else {
+      not begins_with(orbit.hits, sequence, sequence.size)
+    }
+  }
+
+  if room.aims(shot.origin, sequence, bits) returns ranges
+      and room.trace(shot, limits) returns orbit {
+    prove room.is_path(shot, orbit.hits)
+    prove room.is_judged_right(ranges, shot, orbit.hits, sequence)
+    if is_among(shot.direction, ranges) and orbit.hits.size < sequence.size {
+      room.neither_escapes_nor_stops(
+        ray_before(shot, orbit.hits, orbit.hits.size),
+        sequence[orbit.hits.size],
+      )
+    }
+  }
+}
+
 fn Room.check_sequence(self, sequence: [Int]) fails UnfoldError {
   claim if @has_walls(sequence) { succeeds } else { fails :no_such_wall(_) }
 

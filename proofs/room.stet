@@ -73,3 +73,17 @@ proof fn Room.clear_shot_is_hit(self, ball: Ray, target: Int, point: Point) {
 
   prove every wall in @walls { not is_end(touch, wall) } by { is_end_or_inside(touch, wall) }
 }
+
+proof fn Room.neither_escapes_nor_stops(self, ball: Ray, target: Int) {
+  require @is_headed_for(ball, target)
+  claim not is_reached_first(none, @walls[target], ball)
+  claim every point: Point {
+    if @is_first_touch(ball, point) { not is_at_corner(point, @walls) }
+  } by {
+    @clear_shot_is_hit(ball, target, point)
+  }
+
+  prove every end: Spot {
+    if crosses(end, @walls[target], ball) { is_in_the_way(end, @walls[target], ball) }
+  }
+}
