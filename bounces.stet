@@ -28,6 +28,11 @@ pub type AimRange = aim_range.AimRange
 
 // Returns the sides of a polygon. Side i starts at corner i, and the last side closes the shape.
 pub fn outline(corners: [Point]) -> List<Segment> {
+  claim result.size == corners.size
+  claim every i, side in result {
+    side.from == corners[i] and side.to == corners[if i + 1 < corners.size { i + 1 } else { 0 }]
+  }
+
   List.filled_by(corners.size, i => Segment {
     from: corners[i],
     to: corners[(i + 1) % corners.size],

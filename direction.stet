@@ -1,7 +1,9 @@
 // Directions in the plane, with exact slopes.
 
 import big { Integer }
-import ./meaning { arrow, extent, heading, same_way, scaled, turns_left }
+import ./meaning {
+  Arrow, arrow, coincide, extent, gap, heading, same_way, scaled, spot, turns_left,
+}
 import ./point { Point }
 import ./vector { Vector }
 
@@ -21,16 +23,28 @@ pub NoDirection is Shown {
 }
 
 pub fn Direction.new(x: Int, y: Int) -> Direction fails NoDirection {
+  claim if x == 0 and y == 0 {
+    fails
+  } else {
+    succeeds and same_way(heading(result), Arrow { x, y })
+  }
+
   Direction.of(Integer.from_int(x), Integer.from_int(y))
 }
 
 pub fn Direction.of(x: Integer, y: Integer) -> Direction fails NoDirection {
+  spec way = Arrow { x: x.value(), y: y.value() }
+  claim if way.x == 0 and way.y == 0 { fails } else { succeeds and same_way(heading(result), way) }
+
   step = Vector { x, y }
   if step.is_zero() { fail NoDirection {} }
   Direction.reduced(step)
 }
 
 pub fn Direction.between(from: Point, to: Point) -> Direction fails NoDirection {
+  claim fails == coincide(spot(from), spot(to))
+  claim if succeeds { same_way(heading(result), gap(spot(from), spot(to))) }
+
   step = from.toward(to)
   Direction.of(step.x, step.y)
 }

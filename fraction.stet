@@ -14,14 +14,27 @@ pub Fraction is Shown {
   }
 }
 
+// The fraction's value is above / below.
+internal spec fn Fraction.equals(self, above: Int, below: Int) -> Bool {
+  @numerator.value() * below == above * @denominator.value()
+}
+
+spec fn Fraction.above(self) -> Int { @numerator.value() }
+
+spec fn Fraction.below(self) -> Int { @denominator.value() }
+
 pub fn Fraction.new(numerator: Int, denominator: Int = 1) -> Fraction {
   require denominator != 0
+  claim result.equals(numerator, denominator)
 
   Fraction.reduced(Integer.from_int(numerator), Integer.from_int(denominator))
 }
 
 // Returns none if the denominator is zero.
 pub fn Fraction.of(numerator: Integer, denominator: Integer) -> Fraction? {
+  claim (result is none) == (denominator.value() == 0)
+  claim if result is some(fraction) { fraction.equals(numerator.value(), denominator.value()) }
+
   if denominator.is_zero() { none } else { Fraction.reduced(numerator, denominator) }
 }
 
@@ -41,25 +54,39 @@ pub fn Fraction.parse(text: Str, max_digits: Size = big.max_decimal_digits) -> F
 }
 
 pub fn Fraction.add(self, other: Fraction) -> Fraction {
+  claim result.equals(@above() * other.below() + other.above() * @below(), @below() * other.below())
+
   numerator = @numerator.mul(other.denominator).add(other.numerator.mul(@denominator))
   Fraction.reduced(numerator, @denominator.mul(other.denominator))
 }
 
 pub fn Fraction.sub(self, other: Fraction) -> Fraction {
+  claim result.equals(@above() * other.below() - other.above() * @below(), @below() * other.below())
+
   @add(Fraction { numerator: other.numerator.neg(), denominator: other.denominator })
 }
 
 pub fn Fraction.mul(self, other: Fraction) -> Fraction {
+  claim result.equals(@above() * other.above(), @below() * other.below())
+
   Fraction.reduced(@numerator.mul(other.numerator), @denominator.mul(other.denominator))
 }
 
 // Returns none if the divisor is zero.
 pub fn Fraction.div(self, divisor: Fraction) -> Fraction? {
+  claim if result is some(quotient) {
+    divisor.above() != 0 and quotient.equals(@above() * divisor.below(), @below() * divisor.above())
+  } else {
+    divisor.above() == 0
+  }
+
   Fraction.of(@numerator.mul(divisor.denominator), @denominator.mul(divisor.numerator))
 }
 
 // Returns -1, 0 or 1, as this fraction is less than, equal to or greater than the other.
 pub fn Fraction.compare(self, other: Fraction) -> Int {
+  claim result == (@above() * other.below() - other.above() * @below()).sign()
+
   @numerator.mul(other.denominator).compare(other.numerator.mul(@denominator))
 }
 
@@ -68,8 +95,7 @@ pub fn Fraction.to_float(self) -> F64? { @numerator.divide_to_float(@denominator
 
 internal fn Fraction.reduced(numerator: Integer, denominator: Integer) -> Fraction {
   require not denominator.is_zero()
-  claim result.numerator.value() * denominator.value()
-    == numerator.value() * result.denominator.value()
+  claim result.equals(numerator.value(), denominator.value())
 
   factor = common_factor(numerator, denominator).mul_int(denominator.sign())
   Fraction {

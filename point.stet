@@ -26,8 +26,8 @@ pub fn Point.new(x: Int, y: Int, over: Int = 1) -> Point {
 }
 
 pub fn Point.of(x: Fraction, y: Fraction) -> Point {
-  claim result.numerators.x.value() * x.denominator.value() == x.numerator.value() * weight(result)
-  claim result.numerators.y.value() * y.denominator.value() == y.numerator.value() * weight(result)
+  claim x.equals(result.numerators.x.value(), weight(result))
+  claim y.equals(result.numerators.y.value(), weight(result))
 
   numerators = Vector { x: x.numerator.mul(y.denominator), y: y.numerator.mul(x.denominator) }
   point = Point.reduced(numerators, x.denominator.mul(y.denominator))
@@ -59,9 +59,17 @@ internal fn Point.reduced(numerators: Vector, denominator: Integer) -> Point {
   }
 }
 
-pub fn Point.x(self) -> Fraction { Fraction.reduced(@numerators.x, @denominator) }
+pub fn Point.x(self) -> Fraction {
+  claim result.equals(@numerators.x.value(), weight(self))
 
-pub fn Point.y(self) -> Fraction { Fraction.reduced(@numerators.y, @denominator) }
+  Fraction.reduced(@numerators.x, @denominator)
+}
+
+pub fn Point.y(self) -> Fraction {
+  claim result.equals(@numerators.y.value(), weight(self))
+
+  Fraction.reduced(@numerators.y, @denominator)
+}
 
 // Returns the size of the largest number in the coordinates, when they're written over their least
 // common denominator.
