@@ -20,6 +20,20 @@ spec fn Room.is_next_hit(self, ray: Ray, hit: Hit) -> Bool {
     and @is_bounce(hit.wall, hit.point, ray.direction, hit.leaving)
 }
 
+// The ball touches the wall no later than it gets to `end`.
+spec fn obstructs(wall: Segment, ball: Ray, end: Spot) -> Bool {
+  any point: Spot {
+    lies_on(point, wall) and is_ahead(point, ball) and not comes_before(end, point, ball)
+  }
+}
+
+// The ball crosses that wall at `end`, and touches no other until then.
+spec fn Room.is_clear_shot(self, ball: Ray, target: Int, end: Spot) -> Bool {
+  0 <= target < @walls.size
+    and crosses(end, @walls[target], ball)
+    and every i, wall in @walls { i == target or not obstructs(wall, ball, end) }
+}
+
 // Before it touches any wall, the ball is exactly at the start, going exactly the same way.
 spec fn Room.comes_back(self, ray: Ray, start: Ray) -> Bool {
   same_way(heading(ray.direction), heading(start.direction))

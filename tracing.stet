@@ -64,6 +64,11 @@ pub fn Room.trace(self, start: Ray, limits: Limits = Limits {}) -> Orbit {
   claim every i, hit in result.hits { @is_next_hit(ray_before(start, result.hits, i), hit) }
   claim every i, hit in result.hits { @hit_after(ray_before(start, result.hits, i)) == hit }
 
+  // On its way to a hit, the ball touches no other wall at all, not even by running along it.
+  claim every i, hit in result.hits {
+    @is_clear_shot(ray_before(start, result.hits, i), hit.wall, spot(hit.point))
+  }
+
   // The ball never bounces on from a corner, and it stops if a portal puts it out at one.
   claim every hit in result.hits { not is_at_corner(hit.point, @walls) }
   claim every i, hit in result.hits {
@@ -124,6 +129,7 @@ pub fn Room.trace(self, start: Ray, limits: Limits = Limits {}) -> Orbit {
     leaving = @bounce(touch.wall, touch.point, ray.direction)
     hit = Hit { wall: touch.wall, point: touch.point, leaving }
     prove @is_next_hit(ray, hit)
+    proof @hit_is_clear_shot(ray, hit)
     if hit.bits() > limits.bits { return Orbit { start, hits, ending: :fraction_limit } }
     ray = hit.leaving
     hits.push(hit)

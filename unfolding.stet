@@ -66,8 +66,11 @@ pub fn Room.unfold(self, sequence: [Int], bits: Size = default_bits) -> List<Lis
 // sequence. The ranges are in counterclockwise order, and there are none if the shot can't be made.
 pub fn Room.aims(self, origin: Point, sequence: [Int], bits: Size = default_bits) -> List<AimRange>
     fails UnfoldError {
+  claim terminates
   claim (fails :empty_sequence) == sequence.is_empty()
   claim (fails :no_such_wall(_)) == not @has_walls(sequence)
+
+  // If no walls overlap, every aim in a range hits those walls, and no aim that does is left out.
   claim if succeeds { @are_aims(result, origin, sequence) }
   claim if succeeds { result.is_empty() or are_in_order(result) }
 

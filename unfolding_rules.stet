@@ -49,19 +49,6 @@ spec fn Room.has_no_overlap(self) -> Bool {
   }
 }
 
-// The ball touches the wall no later than it gets to `end`.
-spec fn obstructs(wall: Segment, ball: Ray, end: Spot) -> Bool {
-  any point: Spot {
-    lies_on(point, wall) and is_ahead(point, ball) and not comes_before(end, point, ball)
-  }
-}
-
-spec fn Room.is_clear_shot(self, ball: Ray, target: Int, end: Spot) -> Bool {
-  0 <= target < @walls.size
-    and crosses(end, @walls[target], ball)
-    and every i, wall in @walls { i == target or not obstructs(wall, ball, end) }
-}
-
 // The ball meets that wall next, and not at a corner.
 spec fn Room.is_headed_for(self, ball: Ray, target: Int) -> Bool {
   any end: Spot { @is_clear_shot(ball, target, end) }
