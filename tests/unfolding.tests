@@ -57,3 +57,31 @@ test "a traced path unfolds into a straight line through its walls, in order" (s
     line.origin = next.hits[0].point
   }
 }
+
+// A call that always gave up would meet the claims, so this pins down when it does.
+test "unfolding and aiming give up at just the first copy that's over the limit" (seed: u64) {
+  var rng = random.new(seed)
+  scene = random_scene(edit rng)
+  sequence = scene.room.trace(scene.start, Limits { bounces: 20 }).walls()
+  if sequence.is_empty() { return }
+  copies = scene.room.unfold(sequence)
+  sizes =
+    copies.map(walls => walls.flat_map(each => [each.from.bits(), each.to.bits()]).max() else 0)
+  bits = max(sizes[rng.below(sizes.size)] - rng.below(2), 0)
+  first_over = sizes.find_where(size => size > bits)
+
+  if first_over is some(count) {
+    expect scene.room.unfold(sequence, bits) fails :fraction_limit(crossed) and crossed == count
+  } else {
+    expect scene.room.unfold(sequence, bits) == copies
+  }
+
+  // Aiming doesn't need the copy behind the last wall.
+  origin = scene.start.origin
+  if first_over is some(count) and count < sequence.size {
+    expect scene.room.aims(origin, sequence, bits) fails :fraction_limit(crossed)
+      and crossed == count
+  } else {
+    expect scene.room.aims(origin, sequence, bits) == scene.room.aims(origin, sequence)
+  }
+}
