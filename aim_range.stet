@@ -139,6 +139,7 @@ internal fn intersection(first: [AimRange], second: [AimRange]) -> List<AimRange
 
   var common = List<AimRange>(), i = 0, j = 0
   while i < first.size and j < second.size {
+    // All that the lists share is in `common`, or in what's left of both.
     invariant every whole: AimRange { whole.is_merged(first, second, i, j, common) }
 
     spec before = (i, j, common)

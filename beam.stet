@@ -8,9 +8,9 @@ import ./line { Line }
 import ./meaning {
   Arrow, Spot, coincide, comes_before, cross, cross_reverses, crosses, crosses_between_ends,
   crosses_part, cut, cut_is_found, cut_is_inside, dot, gap, gap_reverses, gaps_add,
-  has_cross_or_dot, heading, is_ahead, is_in_line, is_in_line_either_way, is_inside,
-  is_inside_either_way, is_on_its_line, is_seen_between, lies_on, parallel_signs, points_between,
-  same_way, same_way_signs, scaled, sight, spot, step_of, straddles, turns_left,
+  has_cross_or_dot, heading, is_ahead, is_in_line, is_in_line_either_way, is_inside, is_on_its_line,
+  is_seen_between, lies_on, parallel_signs, points_between, same_way, same_way_signs, scaled, sight,
+  spot, step_of, straddles, turns_left,
 }
 import ./point { Point }
 import ./ray { Ray }
@@ -44,6 +44,8 @@ internal fn Beam.through(take self, walls: [Segment], target: Size) -> Beam? {
   hull = @hull()
   window = try @window_on(wall, hull)
   lit = window.without(@shadows(walls, target, wall, window))
+
+  // Of the beam's shots, those that are lit are the ones that get to the target.
   prove every aim: Direction {
     if @has(aim) { is_among(aim, lit) == @gets_to(aim, walls, target) }
   }
@@ -51,10 +53,6 @@ internal fn Beam.through(take self, walls: [Segment], target: Size) -> Beam? {
   proof if hull is some(whole) { whole.spans_all_in(window, lit) }
 
   ranges = if @gate is none { lit } else { intersection(@ranges, lit) }
-  prove are_in_order(ranges)
-  prove every aim: Direction {
-    is_among(aim, ranges) == (@has(aim) and @gets_to(aim, walls, target))
-  }
 
   if ranges.is_empty() { return none }
 
@@ -115,19 +113,9 @@ fn Beam.shadows(
   }
 
   bounds = @sides(window) + [wall.line()]
-  prove @are_bounds(bounds, window, wall)
 
   var shadows = List<Shadow>()
   for index, other in walls {
-    invariant every shadow in shadows { window.spans_shadow(shadow) }
-    invariant every aim: Direction {
-      every end: Spot {
-        if window.includes(aim) and crosses(end, wall, @shot(aim)) {
-          is_shaded(aim, shadows) == @is_blocked(aim, end, walls[..index], target)
-        }
-      }
-    }
-
     if index == target { continue }
     if @shadow_within(other, bounds, proof_only((window, wall))) is some(shadow) {
       shadows.push(shadow)

@@ -69,7 +69,6 @@ internal fn Line.crossing(self, a: Point, b: Point) -> Point {
   )
 
   proof {
-    prove is_blend(spot(point), spot(a), a_weight.value(), spot(b), b_weight.value())
     blend_lies_between(spot(point), a, a_weight.value(), b, b_weight.value())
     blend_is_on_line(self, spot(point), spot(a), a_weight.value(), spot(b), b_weight.value())
   }

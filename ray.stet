@@ -98,7 +98,6 @@ fn Ray.nearest_end(self, wall: Segment) -> Point? {
   claim if result is some(point) { is_in_the_way(spot(point), wall, self) }
   claim is_reached_first(result, wall, self)
 
-  proof gap_reverses(heading(@direction), spot(wall.from), spot(wall.to))
   proof meets_only_ends(self, wall)
   if @is_before(wall.to, wall.from) {
     @first_ahead(wall.to, wall.from)

@@ -8,14 +8,14 @@ import ./beam { Beam }
 import ./direction { Direction }
 import ./line { Line }
 import ./meaning {
-  Similarity, Spot, angle, angles_match, coincide, comes_before, crosses, cuts_coincide, divides,
+  Similarity, Spot, angle, angles_match, coincide, comes_before, crosses, cuts_coincide,
   divides_at_its_share, earlier_is_clear, extent, gap, gap_reverses, gaps_add, has_cross_or_dot,
-  has_length, has_square, heading, is_ahead, is_at_corner, is_clear_of, is_end, is_end_or_inside,
-  is_in_line, is_in_line_either_way, is_in_line_with, is_in_the_way, is_inside,
-  is_inside_either_way, is_off_what_it_crosses, is_on_course, is_on_its_line, is_reached_first,
-  larger_has_more_bits, largest_in, laying_fits, laying_is_proper, laying_keeps_angle, lie_alike,
-  lies_on, same_angle, same_share, same_way, share, share_is_unique, sight, spot, stays_in_the_way,
-  step_of, stop_is_on_wall,
+  has_length, heading, is_ahead, is_at_corner, is_clear_of, is_end, is_end_or_inside, is_in_line,
+  is_in_line_either_way, is_in_line_with, is_in_the_way, is_inside, is_inside_either_way,
+  is_off_what_it_crosses, is_on_course, is_on_its_line, is_reached_first, larger_has_more_bits,
+  largest_in, laying_fits, laying_is_proper, laying_keeps_angle, lie_alike, lies_on, same_angle,
+  same_share, same_way, share, share_is_unique, sight, spot, stays_in_the_way, step_of,
+  stop_is_on_wall,
 }
 import ./point { Point }
 import ./ray { Ray }
@@ -115,7 +115,6 @@ pub fn Room.is_corner(self, point: Point) -> Bool {
   var is_on_a_wall = false
   for index, wall in @walls {
     invariant is_on_a_wall == any i in 0..index { lies_on(spot(point), @walls[i]) }
-    invariant not is_at_corner(point, @walls[..index])
 
     match wall.place_of(point) {
       :at_end => return true

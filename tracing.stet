@@ -22,10 +22,6 @@ pub fn Hit.bits(self) -> Int {
   claim result == bits_of(self)
 
   proof larger_has_more_bits(largest_in(@leaving.origin), extent(heading(@leaving.direction)))
-  proof larger_has_more_bits(
-    largest_in(@point),
-    max(largest_in(@leaving.origin), extent(heading(@leaving.direction))),
-  )
   max(@point.bits(), max(@leaving.origin.bits(), @leaving.direction.bits()))
 }
 
@@ -105,7 +101,6 @@ pub fn Room.trace(self, start: Ray, limits: Limits = Limits {}) -> Orbit {
   loop {
     decreases limits.bounces - hits.size
     invariant ray == ray_before(start, hits, hits.size)
-    invariant every hit in hits { not is_at_corner(hit.leaving.origin, @walls) }
     invariant every i in 1..hits.size { not @comes_back(hits[i - 1].leaving, start) }
 
     touch = ray.first_touch(@walls) else {
@@ -128,7 +123,6 @@ pub fn Room.trace(self, start: Ray, limits: Limits = Limits {}) -> Orbit {
     if hits.size == limits.bounces { return Orbit { start, hits, ending: :bounce_limit } }
     leaving = @bounce(touch.wall, touch.point, ray.direction)
     hit = Hit { wall: touch.wall, point: touch.point, leaving }
-    prove @is_next_hit(ray, hit)
     proof @hit_is_clear_shot(ray, hit)
     if hit.bits() > limits.bits { return Orbit { start, hits, ending: :fraction_limit } }
     ray = hit.leaving
@@ -195,9 +189,7 @@ pub fn Orbit.legs(self) -> List<Segment> {
   claim if end != last { result[@hits.size] == Segment { from: last, to: end } }
 
   var legs = List<Segment>(), from = @start.origin
-  for done, hit in @hits {
-    invariant from == ray_before(@start, @hits, done).origin
-
+  for hit in @hits {
     legs.push(Segment { from, to: hit.point })
     from = hit.leaving.origin
   }

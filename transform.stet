@@ -3,9 +3,9 @@
 
 import ./direction { Direction }
 import ./meaning {
-  Arrow, Similarity, angle, arrow, assembled, cross, divides_at_its_share, dot, gap, has_length,
-  heading, is_offset, laying, laying_fits, laying_is_identity, laying_turns, lies_on,
-  parts_give_angle, same_angle, same_share, share, spot, step_of,
+  Arrow, Similarity, angle, arrow, assembled, cross, divides_at_its_share, dot, gap, heading,
+  is_offset, laying, laying_fits, laying_is_identity, laying_turns, lies_on, parts_give_angle,
+  same_angle, same_share, share, spot, step_of,
 }
 import ./point { Point }
 import ./segment { Segment }
@@ -21,7 +21,6 @@ internal fn Transform.identity() -> Transform {
   claim result.map().is_identity()
 
   unit = Segment { from: Point(0, 0), to: Point(1, 0) }
-  prove has_length(unit)
   proof laying_is_identity(unit)
   Transform { source: unit, target: unit, is_mirrored: false }
 }
@@ -58,9 +57,8 @@ internal fn Transform.point(self, point: Point) -> Point {
   proof {
     is_offset(spot(image), spot(@target.from), arrow(offset), divisor.value())
     laying_turns(@source, @target, @is_mirrored, gap(spot(@source.from), spot(point)))
-    prove @map().maps(spot(point), spot(image)) by { unfold @map().maps(spot(point), spot(image)) }
+    prove @map().maps(spot(point), spot(image))
     if lies_on(spot(point), @source) {
-      prove dot(step_of(@source), step_of(@source)) > 0
       divides_at_its_share(point, @source)
       laying_fits(@source, @target, @is_mirrored)
       @map().keeps_share(

@@ -42,16 +42,13 @@ pub fn Room.unfold(self, sequence: [Int], bits: Size = default_bits) -> List<Lis
   var copies: List<List<Segment>> = [unfolding.walls(self, bits)]
   proof @starts_in_place(unfolding.placement.map(), copies[0])
   for done, wall in sequence {
-    invariant copies.size == done + 1
-    invariant unfolding.placement.map().is_proper()
-      and unfolding.placement.map().maps_walls(@walls, copies[done])
     invariant unfolding.placement.is_mirrored == @is_mirrored_after(sequence, done)
-    invariant every i, first in @walls { is_laid_on(copies[0][i], first) }
     invariant every step, walls in copies {
       @is_copy(walls, @is_mirrored_after(sequence, step)) and fit_in(walls, bits)
     }
 
-    invariant every step in 0..done { @is_joined(copies[step], sequence[step], copies[step + 1]) }
+    // The latest copy is the room, as the placement lays it.
+    invariant unfolding.placement.map().maps_walls(@walls, copies[done])
 
     spec before = unfolding.placement.map()
     unfolding.cross(self, wall)
@@ -81,6 +78,8 @@ pub fn Room.aims(self, origin: Point, sequence: [Int], bits: Size = default_bits
   proof @tracks_at_first(beam, unfolding.placement.map(), sequence)
   for done, wall in sequence {
     invariant unfolding.placement.map().is_proper() and beam.origin == origin
+
+    // The beam has just the shots that hit the walls so far, and each is in step with its ball.
     invariant @tracks_all(beam, unfolding.placement.map(), sequence, done)
 
     spec (before, map) = (beam, unfolding.placement.map())

@@ -24,8 +24,6 @@ spec fn is_in_wedge(u: Arrow, from: Arrow, to: Arrow) -> Bool {
 internal proof fn AimRange.has_width(self, u: Arrow) {
   claim if cross(heading(@from), u) == 0 and cross(u, heading(@to)) == 0 { u.x == 0 and u.y == 0 }
 
-  prove cross(heading(@from), heading(@to)) > 0
-
   if is_in_wedge(u, heading(@from), heading(@to)) {
     prove depth(u, heading(@from), heading(@to)) > 0
   }
@@ -82,10 +80,7 @@ proof fn stays_in_wedge(from: Arrow, to: Arrow, a: Arrow, b: Arrow, c: Arrow) {
   prove cross(a, c) > 0
 
   splits(from, a, b, c)
-  splits(to, a, b, c)
   splits(a, from, c, to)
-  prove cross(a, c) * cross(from, to)
-    == cross(from, c) * cross(a, to) - cross(from, a) * cross(c, to)
   prove cross(from, c) > 0 and cross(a, to) > 0
 }
 
@@ -173,7 +168,6 @@ proof fn AimRange.sweep_step(
   claim @is_swept(shadows, done + 1, next_lit, next_from)
 
   @extend(lit, from, shadow.from, next_lit)
-  prove every part in next_lit { not turns_left(shadow.from, part.to) }
   prove every part in next_lit { not turns_left(next_from, part.to) } by {
     @orders(next_from, shadow.from, part.to)
     @orders(next_from, shadow.to, shadow.from)
@@ -189,8 +183,6 @@ proof fn AimRange.sweep_step(
     (is_among(aim, next_lit) or is_between(next_from, aim, @to))
       == (@includes(aim) and not is_shaded(aim, shadows[..done + 1]))
   } by {
-    prove is_shaded(aim, shadows[..done + 1])
-      == (is_shaded(aim, shadows[..done]) or shadow.shades(aim))
     @ends_before(lit, aim, shadow.from)
     @cuts_in_two(from, shadow, aim)
   }
@@ -221,7 +213,6 @@ proof fn AimRange.cuts_in_two(self, from: Direction, shadow: Shadow, aim: Direct
   @has_no_hole(shadow.to, aim, @to)
   @orders(from, aim, shadow.from)
   @orders(from, aim, shadow.to)
-  @orders(aim, shadow.from, shadow.to)
   @orders(from, aim, @to)
   @orders(shadow.to, aim, @to)
 }
@@ -262,11 +253,6 @@ proof fn AimRange.rest_is_past(self, ranges: [AimRange], at: Int, end: Direction
     @orders(ranges[k].from, end, ranges[at].to)
     @orders(ranges[k].from, aim, end)
   }
-}
-
-proof fn first_or_rest(ranges: [AimRange], at: Int, aim: Direction) {
-  require 0 <= at < ranges.size
-  claim is_among(aim, ranges[at..]) == (ranges[at].includes(aim) or is_among(aim, ranges[at + 1..]))
 }
 
 // `common` has all that the lists share, except for what their remainders do, and comes before
@@ -341,8 +327,6 @@ proof fn AimRange.merge_step(
       == (is_between(from, aim, to)
         or (is_among(aim, first[next_i..]) and is_among(aim, second[next_j..])))
   } by {
-    first_or_rest(first, i, aim)
-    first_or_rest(second, j, aim)
     @overlap(first[i], second[j], aim)
     @rest_is_past(first, i, to, aim)
     @rest_is_past(second, j, to, aim)
@@ -367,7 +351,6 @@ internal proof fn AimRange.spans_all_in(self, part: AimRange, ranges: [AimRange]
 
   prove every range in ranges { @spans(range.from) and @spans(range.to) } by {
     @spans_as_part_does(part, range.from)
-    @spans_as_part_does(part, range.to)
   }
 }
 

@@ -161,7 +161,6 @@ proof fn Room.finds_corner_at_gate(self, shot: Shot, walls: [Segment]) {
       prove every i, wall in @walls {
         shot.is_met_at_gate(wall, walls[i]) == (i != exit and lies_on(here, wall))
       } by {
-        prove shot.map.maps_wall(wall, walls[i])
         prove gate.holds(walls[i])
           == (is_in_line_with(spot(wall.from), left) and is_in_line_with(spot(wall.to), left))
         prove is_in_line_with(spot(left.from), left) and is_in_line_with(spot(left.to), left)
@@ -176,13 +175,6 @@ proof fn Room.is_corner_if_on_another(self, point: Point, wall: Int) {
   require 0 <= wall < @walls.size, is_inside(spot(point), @walls[wall])
   claim is_at_corner(point, @walls)
     == any i in 0..@walls.size { i != wall and lies_on(spot(point), @walls[i]) }
-
-  is_end_or_inside(spot(point), @walls[wall])
-  prove every other in @walls {
-    if is_end(spot(point), other) { lies_on(spot(point), other) }
-  } by {
-    is_end_or_inside(spot(point), other)
-  }
 }
 
 // The ball has started, or has come out of its last wall, and isn't stopped at a corner there.
@@ -256,9 +248,7 @@ proof fn Room.bounces_straight_on(self, shot: Shot, walls: [Segment], hit: Hit, 
   spec (point, origin) = (spot(hit.point), spot(hit.leaving.origin))
   spec part = share(hit.point, entrance)
   @stays_proper(shot.map, hit.wall, next)
-  has_square(step_of(entrance))
   divides_at_its_share(hit.point, entrance)
-  prove divides(origin, next.source, part.x, part.y)
   shot.map.keeps_share(entrance, next.target, point, shot.map.image(point), part.x, part.y)
   next.map().keeps_share(next.source, next.target, origin, next.map().image(origin), part.x, part.y)
   share_is_unique(next.map().image(origin), shot.map.image(point), next.target, part.x, part.y)
@@ -297,7 +287,6 @@ proof fn Room.stays_in_step(
   @bounces_straight_on(shot, walls, hit, next)
   shot.crosses_alike(@walls[hit.wall], image, spot(hit.point), entry)
   is_on_its_line(entry, image)
-  prove after.is_in_step()
 
   next.map().keeps_place(next.source, image, spot(hit.leaving.origin), entry)
   is_inside_either_way(spot(hit.leaving.origin), exit)
@@ -355,7 +344,6 @@ proof fn Room.tracks_at_first(self, beam: Beam, map: Similarity, sequence: [Int]
   } by {
     map.leaves_alone(spot(beam.origin), heading(aim))
     prove @has_shot(Shot { ball: beam.shot(aim), map, beam, aim, entry: spot(beam.origin) })
-    unfold @tracks(beam, map, aim, hits, sequence, 0)
   }
 }
 
@@ -385,7 +373,6 @@ proof fn Room.keeps_to_one_more(
 
   spec ball = ray_before(start, hits, count)
   spec goes_on = @is_under_way(start, hits, count) and @is_headed_for(ball, target)
-  unfold @tracks(beam, map, aim, hits, sequence, count)
   if begins_with(hits, sequence, count) {
     prove every entry: Spot {
       if @has_shot(Shot { ball, map, beam, aim, entry }) { gets_through == goes_on }
@@ -393,11 +380,9 @@ proof fn Room.keeps_to_one_more(
       @gets_there_alike(Shot { ball, map, beam, aim, entry }, walls, target)
     }
 
-    prove gets_through == goes_on
     if count < hits.size {
       @hit_is_clear_shot(ball, hits[count])
       if goes_on { @clear_shot_is_hit(ball, target, hits[count].point) }
-      prove goes_on == (hits[count].wall == target)
     }
   }
 }
@@ -429,9 +414,6 @@ proof fn Room.tracks_one_more(
     }
   } by {
     spec start = beam.shot(aim)
-    prove @tracks(beam, map, aim, hits, sequence, count)
-    unfold @tracks(next_beam, next.map(), aim, hits, sequence, count + 1)
-    unfold @tracks(beam, map, aim, hits, sequence, count)
     @keeps_to_one_more(beam, map, aim, hits, sequence, count, walls)
     if begins_with(hits, sequence, count + 1) {
       spec (ball, hit) = (ray_before(start, hits, count), hits[count])
@@ -450,7 +432,6 @@ proof fn Room.tracks_one_more(
         @stays_in_step(Shot { ball, map, beam, aim, entry }, walls, hit, next, next_beam)
       }
 
-      prove begins_with(hits, sequence, count)
       prove @has_shot(after)
     }
   }
@@ -496,6 +477,5 @@ proof fn Room.has_all_aims(self, beam: Beam, map: Similarity, sequence: [Int]) {
     }
   } by {
     prove @tracks(beam, map, aim, hits, sequence, sequence.size)
-    unfold @tracks(beam, map, aim, hits, sequence, sequence.size)
   }
 }

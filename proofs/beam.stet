@@ -105,8 +105,6 @@ proof fn Beam.points_within(self, aim: Direction, point: Spot, range: AimRange) 
   if same_way(heading(aim), way) {
     same_way_signs(heading(range.from), heading(aim), way)
     same_way_signs(heading(range.to), heading(aim), way)
-    cross_reverses(heading(aim), heading(range.from))
-    cross_reverses(heading(aim), heading(range.to))
   }
 }
 
@@ -124,7 +122,6 @@ proof fn Beam.shades_what_it_touches(
   spec shot = @shot(aim)
   spec a = spot(segment.from)
   spec b = spot(segment.to)
-  spec is_touched = straddles(segment, shot) or is_ahead(a, shot) or is_ahead(b, shot)
   claim (shadow is some(cast) and cast.shades(aim))
     == any point: Spot { lies_on(point, segment) and is_ahead(point, shot) }
 
@@ -137,13 +134,10 @@ proof fn Beam.shades_what_it_touches(
     spec v = if coincide(spot(@origin), b) { sight(shot, a) } else { sight(shot, b) }
     @shadow_is_within(cast.from, cast.to, segment, range)
     range.orders(cast.to, aim, cast.from)
-    cross_reverses(d, heading(cast.from))
-    cross_reverses(d, heading(cast.to))
     if same_way(heading(cast.from), u) { same_way_signs(d, heading(cast.from), u) }
     if same_way(heading(cast.from), v) { same_way_signs(d, heading(cast.from), v) }
     if same_way(heading(cast.to), u) { same_way_signs(d, heading(cast.to), u) }
     if same_way(heading(cast.to), v) { same_way_signs(d, heading(cast.to), v) }
-    prove cast.shades(aim) == is_touched
   }
 }
 
@@ -175,8 +169,6 @@ proof fn Beam.touches_within(self, segment: Segment, range: AimRange, aim: Direc
     is_seen_between(heading(range.from), spot(@origin), point, segment)
     is_seen_between(heading(range.to), spot(@origin), point, segment)
     cross_reverses(heading(range.to), sight(shot, a))
-    cross_reverses(heading(range.to), sight(shot, point))
-    cross_reverses(heading(range.to), sight(shot, b))
     range.has_width(sight(shot, a))
     prove lies_on(point, segment) and is_ahead(point, shot)
   }
@@ -217,7 +209,6 @@ proof fn Beam.ends_are_kept(self, wall: Segment, bounds: [Line], part: Segment) 
   }
 
   prove lies_on(spot(part.from), part) and lies_on(spot(part.to), part)
-  prove @clips(wall, bounds, part, spot(part.from)) and @clips(wall, bounds, part, spot(part.to))
 }
 
 proof fn Beam.shades_what_it_blocks(
@@ -247,7 +238,6 @@ proof fn Beam.shades_what_it_blocks(
       }
     } by {
       @leaves_bounds(bounds, window, wall, aim, end, point)
-      prove @clips(other, bounds, obstacle, point)
     }
 
     if obstacle is some(part) { @shades_what_it_touches(shadow, part, window, aim) }
@@ -256,8 +246,6 @@ proof fn Beam.shades_what_it_blocks(
   if obstacle is some(part) {
     @ends_are_kept(other, bounds, part)
     prove bounds[0].height_of(spot(part.from)) >= 0 and bounds[1].height_of(spot(part.from)) >= 0
-    prove bounds[0].height_of(spot(part.to)) >= 0 and bounds[1].height_of(spot(part.to)) >= 0
-    prove @is_within(spot(part.from), window) and @is_within(spot(part.to), window)
     if shadow is some(cast) { @shadow_is_within(cast.from, cast.to, part, window) }
   }
 }
@@ -268,8 +256,6 @@ proof fn Beam.crosses_either_way(self, wall: Segment, other: Segment) {
     every point: Spot {
       crosses(point, wall, @shot(aim)) == crosses(point, other, @shot(aim))
     }
-  } by {
-    is_inside_either_way(point, other)
   }
 }
 
@@ -289,7 +275,6 @@ proof fn Beam.reaches(self, reached: Segment?, wall: Segment, hull: AimRange?, e
       }
     }
   } by {
-    prove @clips(wall, edges, reached, point)
     prove is_ahead(point, @shot(aim))
     if hull is some(whole) {
       whole.includes_its_parts(@ranges, aim)
@@ -302,11 +287,5 @@ proof fn Beam.reaches(self, reached: Segment?, wall: Segment, hull: AimRange?, e
     }
   }
 
-  if reached is some(part) {
-    @ends_are_kept(wall, edges, part)
-    if hull is not none {
-      prove edges[0].height_of(spot(part.from)) >= 0 and edges[1].height_of(spot(part.from)) >= 0
-      prove edges[0].height_of(spot(part.to)) >= 0 and edges[1].height_of(spot(part.to)) >= 0
-    }
-  }
+  if reached is some(part) { @ends_are_kept(wall, edges, part) }
 }

@@ -16,7 +16,6 @@ internal proof fn Line.climbs(self, a: Spot, b: Spot) {
   claim adds_up(dot(arrow(@normal), gap(a, b)), @height_of(b), -@height_of(a))
 
   weighted_sum(@height_of(b), a.weight, @height_of(a), b.weight, dot(arrow(@normal), gap(a, b)), 1)
-  weighted_sum(dot(arrow(@normal), gap(a, b)), 1, @height_of(b), a.weight, -@height_of(a), b.weight)
 }
 
 // A point of a segment is no higher than both ends, and no lower.
@@ -61,13 +60,11 @@ internal proof fn Line.cuts(self, segment: Segment, crossing: Point, point: Spot
 
   spec n = step_of(segment)
   @climbs(a, b)
-  prove n.x != 0 or n.y != 0
   is_in_order(n, c, segment)
   gaps_add(n, a, c, b)
   gaps_add(n, a, c, point)
   gaps_add(n, point, c, b)
   gap_reverses(n, c, point)
-  prove cross(n, step_of(part)) == 0
   is_in_order(n, point, segment)
   is_in_order(n, point, part)
   @climbs(c, point)

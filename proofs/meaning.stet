@@ -98,6 +98,8 @@ internal proof fn parallel_signs(n: Arrow, u: Arrow, v: Arrow) {
   prove dot(n, v) * dot(u, u) == dot(n, u) * dot(u, v) - cross(n, u) * cross(u, v)
 
   sign_of_product(cross(n, v), dot(u, u), cross(n, u), dot(u, v))
+
+  // The same goes for the dot product.
   sign_of_product(dot(n, v), dot(u, u), dot(n, u), dot(u, v))
 }
 
@@ -116,18 +118,11 @@ internal proof fn lies_between(n: Arrow, point: Spot, segment: Segment) {
 internal proof fn is_end_or_inside(point: Spot, segment: Segment) {
   claim lies_on(point, segment) == (is_end(point, segment) or is_inside(point, segment))
   claim not (is_end(point, segment) and is_inside(point, segment))
-
-  has_cross_or_dot(gap(spot(segment.from), point), gap(point, spot(segment.to)))
 }
 
 internal proof fn is_inside_either_way(point: Spot, segment: Segment) {
   claim is_inside(point, segment)
     == is_inside(point, Segment { from: segment.to, to: segment.from })
-
-  prove gap(spot(segment.to), point) == scaled(gap(point, spot(segment.to)), -1)
-  prove gap(point, spot(segment.from)) == scaled(gap(spot(segment.from), point), -1)
-
-  products_scale(gap(point, spot(segment.to)), -1, gap(spot(segment.from), point), -1)
 }
 
 internal proof fn is_in_line_either_way(segment: Segment) {
@@ -136,18 +131,12 @@ internal proof fn is_in_line_either_way(segment: Segment) {
     is_in_line_with(point, segment) == is_in_line_with(point, reversed)
   } by {
     gaps_add(step_of(segment), spot(segment.from), spot(segment.to), point)
-    prove step_of(reversed) == scaled(step_of(segment), -1)
   }
 }
 
 internal proof fn has_cross_or_dot(u: Arrow, v: Arrow) {
   claim (cross(u, v) == 0 and dot(u, v) == 0)
     == (u == Arrow { x: 0, y: 0 } or v == Arrow { x: 0, y: 0 })
-
-  prove v.x * dot(u, u) == u.x * dot(u, v) - u.y * cross(u, v)
-  prove v.y * dot(u, u) == u.y * dot(u, v) + u.x * cross(u, v)
-
-  if u != Arrow { x: 0, y: 0 } { prove dot(u, u) > 0 }
 }
 
 // A segment along `n` has the points of its line that are between its ends, in the order of `n`.
@@ -231,6 +220,8 @@ internal proof fn meets_only_ends(ray: Ray, wall: Segment) {
     }
   } by {
     gap_reverses(heading(ray.direction), from, place)
+
+    // It's level with whichever end it's at.
     if coincide(from, place) {
       stays_level(place, from, wall, ray)
     } else {
@@ -316,16 +307,10 @@ internal proof fn parts_give_angle(v: Arrow, parts: Arrow, built: Arrow, factor:
 
   spec seen = Arrow { x: dot(v, built), y: cross(v, built) }
   claim cross(parts, seen) == 0 and dot(parts, seen) > 0
-
-  prove scaled(seen, factor) == scaled(parts, dot(v, v))
-  prove dot(parts, seen) * factor == dot(parts, parts) * dot(v, v)
 }
 
 internal proof fn larger_has_more_bits(a: Int, b: Int) {
   claim big.bit_size(max(a, b)) == max(big.bit_size(a), big.bit_size(b))
-
-  big.bit_size_is_monotonic(a, b)
-  big.bit_size_is_monotonic(b, a)
 }
 
 internal proof fn turns_one_way(a: Direction, b: Direction) {

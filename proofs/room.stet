@@ -23,24 +23,13 @@ proof fn Room.paths_agree(self, start: Ray, first: [Hit], second: [Hit], count: 
   if count > 0 { @paths_agree(start, first, second, count - 1) }
 }
 
-proof fn Room.is_only_on(self, point: Point, wall: Int, other: Int) {
-  require not is_at_corner(point, @walls), 0 <= wall < @walls.size, 0 <= other < @walls.size
-  require lies_on(spot(point), @walls[wall])
-  claim lies_on(spot(point), @walls[other]) == (other == wall)
-}
-
 // A ball that has a next hit has a clear shot at that wall.
 proof fn Room.hit_is_clear_shot(self, ball: Ray, hit: Hit) {
   require @is_next_hit(ball, hit), not is_at_corner(hit.point, @walls)
   claim @is_clear_shot(ball, hit.wall, spot(hit.point))
 
   spec end = spot(hit.point)
-  prove every i, wall in @walls { lies_on(end, wall) == (i == hit.wall) } by {
-    @is_only_on(hit.point, hit.wall, i)
-  }
 
-  prove is_in_the_way(end, @walls[hit.wall], ball) and not is_end(end, @walls[hit.wall])
-  is_end_or_inside(end, @walls[hit.wall])
   prove every i, wall in @walls { i == hit.wall or not obstructs(wall, ball, end) } by {
     prove every point: Spot {
       not (lies_on(point, wall) and is_ahead(point, ball) and not comes_before(end, point, ball))
@@ -63,10 +52,6 @@ proof fn Room.clear_shot_is_hit(self, ball: Ray, target: Int, point: Point) {
     if @is_clear_shot(ball, target, end) { is_only_on_target }
   } by {
     is_end_or_inside(end, @walls[target])
-    prove is_in_the_way(end, @walls[target], ball) and is_ahead(touch, ball)
-    prove not comes_before(end, touch, ball)
-    prove every i, wall in @walls { i == target or not lies_on(touch, wall) }
-    prove lies_on(touch, @walls[target])
     cuts_coincide(end, touch, @walls[target], ball)
     lie_alike(end, touch, @walls[target])
   }
@@ -81,9 +66,5 @@ proof fn Room.neither_escapes_nor_stops(self, ball: Ray, target: Int) {
     if @is_first_touch(ball, point) { not is_at_corner(point, @walls) }
   } by {
     @clear_shot_is_hit(ball, target, point)
-  }
-
-  prove every end: Spot {
-    if crosses(end, @walls[target], ball) { is_in_the_way(end, @walls[target], ball) }
   }
 }

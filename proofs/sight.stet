@@ -66,7 +66,6 @@ internal proof fn cut_is_inside(segment: Segment, ray: Ray) {
   spec m = cross(d, sight(ray, spot(segment.to))).abs()
   spec n = cross(d, sight(ray, spot(segment.from))).abs()
   spec point = blend(spot(segment.from), m, spot(segment.to), n)
-  prove cut(segment, ray) == point by { unfold cut(segment, ray) }
   blend_is_seen(d, spot(ray.origin), spot(segment.from), m, spot(segment.to), n)
   blend_lies_between(point, segment.from, m, segment.to, n)
   prove is_in_line(point, ray)
@@ -95,7 +94,6 @@ internal proof fn crosses_between_ends(segment: Segment, ray: Ray) {
   if is_aimed {
     cut_is_inside(segment, ray)
     is_ahead_if_aimed(cut(segment, ray), segment, ray)
-    prove crosses(cut(segment, ray), segment, ray)
   }
 }
 
@@ -110,9 +108,6 @@ proof fn is_ahead_if_aimed(point: Spot, segment: Segment, ray: Ray) {
   is_seen_between(d, spot(ray.origin), point, segment)
   is_seen_between(a, spot(ray.origin), point, segment)
   parallel_signs(a, d, sight(ray, point))
-  cross_reverses(a, b)
-  cross_reverses(a, d)
-  cross_reverses(b, d)
   cross_reverses(a, a)
 }
 
@@ -150,7 +145,6 @@ internal proof fn level_points_coincide(a: Spot, b: Spot, ray: Ray) {
     not comes_before(b, a, ray)
   claim coincide(a, b)
 
-  gap_reverses(heading(ray.direction), a, b)
   gaps_add(heading(ray.direction), spot(ray.origin), a, b)
   has_cross_or_dot(heading(ray.direction), gap(a, b))
 }

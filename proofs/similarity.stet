@@ -13,14 +13,10 @@ proof fn gap_through(o: Spot, a: Spot, b: Spot) {
 proof fn Similarity.is_linear(self, u: Arrow, m: Int, v: Arrow, n: Int) {
   claim @turned(sum(scaled(u, m), scaled(v, n)))
     == sum(scaled(@turned(u), m), scaled(@turned(v), n))
-
-  cases @is_mirrored
 }
 
 proof fn Similarity.scales(self, u: Arrow, m: Int) {
   claim @turned(scaled(u, m)) == scaled(@turned(u), m)
-
-  cases @is_mirrored
 }
 
 // The way between two images is the turned way between the points.
@@ -33,9 +29,6 @@ proof fn Similarity.turns_gap_exactly(self, a: Spot, a_image: Spot, b: Spot, b_i
     @from.weight * a_image.weight * b_image.weight,
   )
 
-  unfold @maps(a, a_image)
-  unfold @maps(b, b_image)
-  gap_through(@to, a_image, b_image)
   gap_through(@from, a, b)
   @scales(gap(a, b), @from.weight)
   @is_linear(gap(@from, b), a.weight, gap(@from, a), -b.weight)
@@ -73,8 +66,6 @@ internal proof fn laying_fits(source: Segment, target: Segment, is_mirrored: Boo
   laying_turns(source, target, is_mirrored, step_of(source))
   prove map.turned(step_of(source))
     == scaled(step_of(target), dot(step_of(source), step_of(source)) * weight(source.to))
-  unfold map.maps(spot(source.from), spot(target.from))
-  unfold map.maps(spot(source.to), spot(target.to))
 }
 
 // An arrow's parts along and across u, times u's length.
@@ -96,8 +87,6 @@ proof fn turns_regroup(source: Arrow, target: Arrow, factor: Int, is_mirrored: B
     scaled(assembled(target, flipped(source, not is_mirrored)), factor),
     flipped(u, is_mirrored),
   ) == scaled(assembled(target, flipped(parts_of(u, source), is_mirrored)), factor)
-
-  cases is_mirrored
 }
 
 internal proof fn divides_at_its_share(point: Point, segment: Segment) {
@@ -114,9 +103,6 @@ internal proof fn divides_at_its_share(point: Point, segment: Segment) {
 proof fn projects(u: Arrow, v: Arrow, m: Int, n: Int) {
   require cross(u, v) == 0
   claim balance(v, dot(u, u) * m * n, u, dot(u, v) * n * m)
-
-  prove v.x * dot(u, u) == u.x * dot(u, v) - u.y * cross(u, v)
-  prove v.y * dot(u, u) == u.y * dot(u, v) + u.x * cross(u, v)
 }
 
 internal proof fn Similarity.keeps_share(
@@ -164,11 +150,6 @@ proof fn shares_balance(
   require u * (n * b.weight) == v * (m * a.weight)
   claim p * (n * b_image.weight) == q * (m * a_image.weight)
 
-  prove p * (n * b_image.weight) * (k * a.weight * b.weight)
-    == u * (n * b.weight) * (l * a_image.weight * b_image.weight)
-  prove q * (m * a_image.weight) * (k * a.weight * b.weight)
-    == v * (m * a.weight) * (l * a_image.weight * b_image.weight)
-
   cancel(p * (n * b_image.weight), q * (m * a_image.weight), k * a.weight * b.weight)
 }
 
@@ -199,7 +180,6 @@ proof fn balanced_is_multiple(u: Arrow, m: Int, v: Arrow, n: Int) {
 
   products_scale(v, 1, u, m)
   products_scale(v, 1, v, n)
-  if v != Arrow { x: 0, y: 0 } { has_square(v) }
 }
 
 internal proof fn has_square(u: Arrow) {
@@ -224,15 +204,12 @@ internal proof fn Similarity.turns_gap(self, a: Spot, a_image: Spot, b: Spot, b_
     @from.weight * a_image.weight * b_image.weight,
   )
   @keeps_signs(gap(a, b), gap(a_image, b_image), gap(a, b), gap(a_image, b_image))
-  has_square(gap(a, b))
   has_square(gap(a_image, b_image))
 }
 
 proof fn Similarity.scales_products(self, u: Arrow, v: Arrow) {
   claim parts_of(@turned(v), @turned(u))
     == scaled(flipped(parts_of(v, u), @is_mirrored), dot(@rotor, @rotor))
-
-  cases @is_mirrored
 }
 
 proof fn multiples_keep_signs(a: Arrow, u: Arrow, b: Arrow, v: Arrow) {
@@ -261,15 +238,12 @@ internal proof fn laying_is_proper(source: Segment, target: Segment, is_mirrored
   claim laying(source, target, is_mirrored).is_proper()
 
   spec u = flipped(step_of(source), not is_mirrored)
-  has_square(step_of(source))
   product_is_not_zero(step_of(target), u)
 }
 
 proof fn product_is_not_zero(u: Arrow, v: Arrow) {
   require u != Arrow { x: 0, y: 0 }, v != Arrow { x: 0, y: 0 }
   claim assembled(u, v) != Arrow { x: 0, y: 0 }
-
-  has_cross_or_dot(flipped(u, true), v)
 }
 
 internal proof fn Similarity.image_is_unique(self, point: Spot, a: Spot, b: Spot) {
@@ -291,7 +265,6 @@ internal proof fn Similarity.leaves_alone(self, point: Spot, u: Arrow) {
   claim @maps(point, point) and @turns(u, u)
 
   unfold @maps(point, point)
-  balanced_is_multiple(u, @scale, @turned(u), 1)
 }
 
 // It doesn't matter what numbers an image is written in.
@@ -299,9 +272,6 @@ internal proof fn Similarity.maps_alike(self, point: Spot, a: Spot, b: Spot) {
   require @maps(point, a), coincide(a, b)
   claim @maps(point, b)
 
-  unfold @maps(point, a)
-  unfold @maps(point, b)
-  gap_through(@to, a, b)
   spec (u, k) = (@turned(gap(@from, point)), @scale * point.weight)
   rescale(gap(@to, a).x, a.weight, gap(@to, b).x, b.weight, u.x, k)
   rescale(gap(@to, a).y, a.weight, gap(@to, b).y, b.weight, u.y, k)
@@ -310,8 +280,6 @@ internal proof fn Similarity.maps_alike(self, point: Spot, a: Spot, b: Spot) {
 proof fn rescale(a: Int, m: Int, b: Int, n: Int, u: Int, k: Int) {
   require m > 0, b * m == a * n, a * k == u * m
   claim b * k == u * n
-
-  cancel(b * k, u * n, m)
 }
 
 internal spec fn Similarity.image(self, point: Spot) -> Spot {
@@ -363,13 +331,10 @@ internal proof fn Similarity.has_source(self, image: Spot) {
   @scales(@inverse().turned(v), point.weight)
   cancel(v.x * (@scale * point.weight), @turned(u).x * image.weight, square)
   cancel(v.y * (@scale * point.weight), @turned(u).y * image.weight, square)
-  unfold @maps(point, image)
 }
 
 proof fn Similarity.undoes(self, u: Arrow) {
   claim @turned(@inverse().turned(u)) == scaled(u, @scale * dot(@rotor, @rotor))
-
-  cases @is_mirrored
 }
 
 // A point and its image lie alike on a wall and its image.
@@ -407,10 +372,14 @@ internal proof fn lie_alike(a: Spot, b: Spot, wall: Segment) {
     is_mirrored: false,
   }
 
-  still.leaves_alone(spot(wall.from), step_of(wall))
-  still.leaves_alone(spot(wall.to), step_of(wall))
-  still.leaves_alone(a, step_of(wall))
-  still.maps_alike(a, a, b)
+  // The map that moves nothing takes one to the other.
+  prove still.maps(a, b) and still.maps_wall(wall, wall) by {
+    still.leaves_alone(spot(wall.from), step_of(wall))
+    still.leaves_alone(spot(wall.to), step_of(wall))
+    still.leaves_alone(a, step_of(wall))
+    still.maps_alike(a, a, b)
+  }
+
   still.keeps_place(wall, wall, a, b)
 }
 
@@ -420,7 +389,6 @@ internal proof fn share_is_unique(a: Spot, b: Spot, wall: Segment, m: Int, n: In
 
   spec from = spot(wall.from)
   spec (u, v, k) = (gap(from, a), gap(from, b), n * weight(wall.to))
-  gap_through(from, a, b)
   cancel(v.x * a.weight, u.x * b.weight, k)
   cancel(v.y * a.weight, u.y * b.weight, k)
 }
@@ -437,30 +405,17 @@ proof fn products_agree(r: Arrow, u: Arrow, v: Arrow) {
   claim same_way(assembled(r, u), assembled(r, v))
 
   spec turn = Similarity { from: origin(), to: origin(), rotor: r, scale: 1, is_mirrored: false }
-  has_square(r)
   turn.scales_products(u, v)
 }
 
 spec fn origin() -> Spot { Spot { numerators: Arrow { x: 0, y: 0 }, weight: 1 } }
 
-proof fn flips_agree(u: Arrow, v: Arrow, is_mirrored: Bool) {
-  claim same_way(flipped(u, is_mirrored), flipped(v, is_mirrored)) == same_way(u, v)
-  claim same_way(v, u) == same_way(u, v)
-
-  cases is_mirrored
-}
-
 proof fn parts_agree(a: Arrow, u: Arrow, b: Arrow, v: Arrow) {
   require same_way(a, u), same_way(b, v)
   claim same_way(parts_of(b, a), parts_of(v, u))
 
-  flips_agree(a, u, true)
   products_agree(flipped(a, true), b, v)
   products_agree(v, flipped(a, true), flipped(u, true))
-  prove parts_of(b, a) == assembled(flipped(a, true), b)
-  prove parts_of(v, a) == assembled(flipped(a, true), v)
-    and parts_of(v, a) == assembled(v, flipped(a, true))
-  prove parts_of(v, u) == assembled(v, flipped(u, true))
   same_way_is_transitive(parts_of(b, a), parts_of(v, a), parts_of(v, u))
 }
 
@@ -468,9 +423,6 @@ proof fn scaling_agrees(u: Arrow, factor: Int, v: Arrow) {
   require factor > 0
   claim same_way(scaled(u, factor), v) == same_way(u, v)
     and same_way(v, scaled(u, factor)) == same_way(v, u)
-
-  products_scale(u, factor, v, 1)
-  products_scale(v, 1, u, factor)
 }
 
 internal proof fn Similarity.keeps_angle(
@@ -490,7 +442,6 @@ internal proof fn Similarity.keeps_angle(
   @turns_gap(spot(wall.from), spot(wall_image.from), spot(wall.to), spot(wall_image.to))
   parts_agree(@turned(u), step_of(wall_image), @turned(d), heading(image))
   @scales_products(u, d)
-  has_square(@rotor)
   scaling_agrees(
     flipped(parts_of(d, u), @is_mirrored),
     dot(@rotor, @rotor),
@@ -510,9 +461,6 @@ internal proof fn angles_match(
   claim same_angle(b, c, is_b_mirrored != is_c_mirrored)
 
   spec is_mirrored = is_b_mirrored != is_c_mirrored
-  flips_agree(flipped(a, is_b_mirrored), b, is_mirrored)
-  prove flipped(flipped(a, is_b_mirrored), is_mirrored) == flipped(a, is_c_mirrored)
-  flips_agree(flipped(a, is_c_mirrored), flipped(b, is_mirrored), false)
   same_way_is_transitive(flipped(b, is_mirrored), flipped(a, is_c_mirrored), c)
 }
 
@@ -533,7 +481,6 @@ internal proof fn laying_keeps_angle(
   laying_turns(source, target, is_mirrored, heading(direction))
   products_agree(v, parts, parts_of(d, v))
   prove assembled(v, parts_of(d, v)) == scaled(d, dot(v, v))
-  has_square(v)
   scaling_agrees(d, dot(v, v), assembled(v, parts))
   scaling_agrees(assembled(v, parts), weight(source.to), d)
 }

@@ -14,8 +14,6 @@ spec fn quarter_turns(from: Arrow, to: Arrow) -> Int { (quadrant(to) - quadrant(
 proof fn turn_gets_closer(axis: Arrow, u: Arrow) {
   require is_axis(axis), u.x != 0 or u.y != 0, cross(axis, u) < 0 or dot(axis, u) <= 0
   claim 0 <= quarter_turns(Arrow { x: -axis.y, y: axis.x }, u) < quarter_turns(axis, u)
-
-  cases axis.x == 0, axis.x + axis.y == 1
 }
 
 spec fn is_quotient(quotient: Int, dividend: Int, divisor: Int) -> Bool {
@@ -48,10 +46,8 @@ proof fn AimRange.raise_low(self, low: Arrow, high: Arrow, times: Int) {
 
   claim @is_bounded_by(raised, high) and 0 <= @slack(raised, high) < @slack(low, high)
 
-  prove times > 0
   prove cross(raised, from) == cross(low, from) - times * cross(from, high)
   prove cross(raised, high) == 1
-  prove cross(from, heading(@to)) > 0
   splits(heading(@to), raised, from, high)
   prove cross(raised, heading(@to)) > 0
 }
@@ -65,7 +61,6 @@ proof fn AimRange.lower_high(self, low: Arrow, high: Arrow, times: Int) {
 
   claim @is_bounded_by(low, lowered) and 0 <= @slack(low, lowered) < @slack(low, high)
 
-  prove times > 0
   prove cross(to, lowered) == cross(to, high) - times * cross(low, to)
   prove cross(low, lowered) == 1
   prove cross(heading(@from), to) > 0
@@ -96,10 +91,11 @@ proof fn is_past_middle(low: Arrow, high: Arrow, u: Arrow) {
   require min(low.y, high.y) >= 0 or max(low.y, high.y) <= 0
   claim (low.x + high.x).abs() <= u.x.abs() and (low.y + high.y).abs() <= u.y.abs()
 
+  // Each of u's numbers is a sum of positive multiples of the bounds' numbers.
   prove u.x * cross(low, high) == low.x * cross(u, high) + high.x * cross(low, u)
-  prove u.y * cross(low, high) == low.y * cross(u, high) + high.y * cross(low, u)
 
   multiples_grow(u.x, low.x, cross(u, high), high.x, cross(low, u))
+  prove u.y * cross(low, high) == low.y * cross(u, high) + high.y * cross(low, u)
   multiples_grow(u.y, low.y, cross(u, high), high.y, cross(low, u))
 }
 
@@ -115,7 +111,6 @@ proof fn AimRange.stays_simplest(self, best: Arrow, reduced: Direction, factor: 
     if @includes(aim) { is_no_larger(heading(reduced), heading(aim)) }
   }
 
-  prove heading(reduced).x.abs() <= best.x.abs() and heading(reduced).y.abs() <= best.y.abs()
   prove cross(heading(@from), best) == cross(heading(@from), heading(reduced)) * factor
   prove cross(best, heading(@to)) == cross(heading(reduced), heading(@to)) * factor
 }

@@ -15,8 +15,6 @@ proof fn Room.stays_proper(self, map: Similarity, wall: Int, next: Transform) {
   claim next.map().is_proper() and next.map().maps_wall(next.source, next.target)
   claim has_length(next.target)
 
-  spec exit = @walls[@exits[wall].wall]
-  prove has_length(exit) and has_length(@walls[wall])
   map.turns_gap(
     spot(@walls[wall].from),
     spot(next.target.from),
@@ -31,7 +29,6 @@ proof fn Room.starts_in_place(self, map: Similarity, walls: [Segment]) {
   require map.is_identity(), map.maps_walls(@walls, walls)
   claim every i, wall in @walls { is_laid_on(walls[i], wall) } by {
     map.leaves_alone(spot(wall.from), step_of(wall))
-    map.leaves_alone(spot(wall.to), step_of(wall))
     images_are_laid_alike(map, wall, walls[i], wall)
   }
 }
@@ -40,6 +37,7 @@ proof fn images_are_laid_alike(map: Similarity, wall: Segment, a: Segment, b: Se
   require map.is_proper(), map.maps_wall(wall, a), map.maps_wall(wall, b)
   claim is_laid_on(a, b)
 
+  // Each end has just one image.
   map.image_is_unique(spot(wall.from), spot(a.from), spot(b.from))
   map.image_is_unique(spot(wall.to), spot(a.to), spot(b.to))
 }
@@ -51,6 +49,8 @@ proof fn Room.lays_exit(self, map: Similarity, walls: [Segment], wall: Int, next
 
   @stays_proper(map, wall, next)
   images_are_laid_alike(map, @walls[wall], next.target, walls[wall])
+
+  // Each end of the target is at that end of the copy's wall.
   next.map().maps_alike(spot(next.source.from), spot(next.target.from), spot(walls[wall].from))
   next.map().maps_alike(spot(next.source.to), spot(next.target.to), spot(walls[wall].to))
 }
