@@ -21,6 +21,9 @@
 - A ball that comes back to the corner that it started from has hit a corner, and its orbit isn't closed.
 - An orbit that starts on a wall has that wall as its last hit, or that wall's partner if it's a portal.
 - If a path closes, escapes or hits a corner just as it reaches a limit, that is its ending, and not the limit.
+- A hit on a portal has to be within the limits, even if the portal would put the ball out at a corner.
+- If the next hit would pass both limits, the ending is the limit on bounces.
 - The limit on bits applies to hits. The start, the walls and a final corner aren't measured when tracing.
 - `aims` lets a closed orbit go around again, so a sequence may be longer than a shot's period. It refuses an empty sequence.
+- For `aims`, a shot that a portal puts out at a corner has hit that portal, and nothing after it.
 - A wall can't be paired with itself.

@@ -65,18 +65,44 @@ Each bounce looks at every wall. In a room of four walls one takes about 4 µs w
 
 ## What's proved
 
-For any room, start and limits, `trace` ends, and of the `Orbit` that it returns:
+The claims are written in plain geometry, which meaning.stet and the files whose names end in rules.stet define. `stet prove --list-claims` lists them.
 
-- If it's called closed, the ball is back at exactly its starting point, in exactly its starting direction, before it touches another wall.
-- Each hit is exactly on its wall and straight ahead of where the ball last left, with no wall between. A ball that's said to escape has no wall ahead.
-- The ball leaves a mirror from the point that it hit, at the angle at which it arrived. It leaves a portal's partner at that angle and at the same share of its length.
-- No hit is at a point that `room.is_corner` calls a corner, and a path that's said to end at a corner does.
-- The hits are within both limits, and a limit that's given as the ending was really reached.
+**Tracing.** For any room, start and limits, `trace` ends, and of the `Orbit` that it returns:
 
-The proofs are about calls that return. They take the `big` library's arithmetic as given, apart from its greatest common divisor: that a fraction is reduced with no remainder is checked on every division.
+- Each hit is exactly on its wall and straight ahead of where the ball last left, and the ball touches no other wall on the way. A ball that's said to escape has no wall ahead.
+- The ball leaves a mirror from the point that it hit, at the angle at which it arrived. It leaves a portal's partner at that angle and at the same share of its length. The portals are those that you gave `Room`.
+- It's called closed only if the ball is back at exactly its starting point, in exactly its starting direction, before it touches another wall. And it's called closed the first time that happens, unless a portal has just put the ball out at a corner.
+- The ball stops at any corner that it hits, or that a portal puts it out at. A path is said to end at a corner only then, so never just because it starts at one. A corner is a wall's end or a point on two walls, and `room.is_corner` finds exactly those.
+- The hits are within both limits. A hit's `bits()` is the number of binary digits in the largest number that it's written with.
+- A limit is given as the ending only if the path hasn't closed, has a next hit that isn't at a corner, and that hit would pass the limit. Other limits would change no hit, but only how many there are.
+- `walls()`, `legs()` and `last_ray()` follow its hits and its ending.
+
+**Aiming.** For any origin and sequence, `aims` ends. If it returns ranges, and no two of the room's walls overlap:
+
+- Every aim in a range hits the walls of the sequence, in order, and every aim that does is in a range. That's by the same rules as tracing, however often a closed orbit goes around, and so `aims` and `trace` agree about every shot.
+- The ranges are in counterclockwise order, and no two overlap.
+
+Of any range, `has` is true just between its edges. `simplest()` ends, with an aim in the range. No aim there has a smaller |x| + |y|, or a smaller maximum of the two.
+
+**Unfolding.** `unfold` returns the room, and one copy for each wall of the sequence. Each has the room's shape and is within the limit. It's turned over by just the mirrors and flipped portals, and its exit lies on the wall of the copy before, end for end. Apart from the limit, `unfold` and `aims` refuse only a wall that isn't there, and `aims` an empty sequence.
+
+**Numbers.** Making, adding, subtracting, multiplying, dividing and comparing fractions is exact. So is making a point or a direction, and reading a point's `x()` and `y()`. `outline` joins each corner to the next.
+
+The proofs are about calls that return, and take the `big` library's arithmetic as given, apart from its greatest common divisor.
+
+## What's checked on every call
+
+The proofs rely on these two, and a call panics if either is false.
+
+- A common factor divides its numbers with no remainder.
+- The walls that stand in a shot's way have been sorted by direction.
 
 ## What's only tested
 
-- That every orbit which closes is noticed at its first return, that `is_corner` finds all corners, and that a ball which comes out of a portal at a corner stops. These are compared with a plain, separate tracer in random rooms.
-- All of `aims` and `unfold`. In random rooms, the ranges are compared with traced shots along their edges, a hair to each side of them, and at every corner of the unfolded room.
-- `Fraction`, making points and directions from your numbers, `walls()`, `legs()`, `simplest()`, which rooms are refused, and that no call panics.
+- That `Room` refuses walls that overlap, which the proof of aiming needs, and that it accepts every valid room. Overlaps are compared with a plain test of each pair of walls, in random rooms.
+- That numbers are in lowest terms. `==` relies on that. So does `:fraction_limit`, whose proof measures the next hit as `trace` would have written it.
+- That a path which repeats always comes back to its start, so no cycle goes unnoticed. Whole paths are also compared with a plain, separate tracer in random rooms.
+- That `aims` and `unfold` give up only when a copy is over the limit, and which copy or missing wall the error names.
+- That a shot along a range's edge hits a corner. In random rooms, the ranges for up to 40 walls are compared with traced shots along their edges, a hair to each side of them, and at every corner of the unfolded room.
+- That a traced path is a straight line through the copies that `unfold` returns, and meets its walls in order.
+- `Fraction.parse`, floats, printing, and that no call panics.
