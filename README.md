@@ -65,7 +65,7 @@ Each bounce looks at every wall. In a room of four walls one takes about 4 µs w
 
 ## What's proved
 
-The claims are written in plain geometry, which meaning.stet and the files whose names end in rules.stet define. `stet prove --list-claims` lists them.
+The claims are written in plain geometry, whose terms are mostly in meaning.stet and the files whose names end in rules.stet. `stet prove --list-claims` lists them.
 
 **Tracing.** For any room, start and limits, `trace` ends, and of the `Orbit` that it returns:
 

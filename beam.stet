@@ -153,7 +153,7 @@ fn Beam.shadow_within(
 // Returns the wall headed so that the origin is on its left, or none if it's seen edge on.
 fn Beam.facing(self, wall: Segment) -> Segment? {
   claim if result is some(faced) {
-    @faces(faced) and (faced == wall or faced == wall.reversed())
+    @faces(faced) and (faced == wall or faced == Segment { from: wall.to, to: wall.from })
   }
 
   claim if result is none {
