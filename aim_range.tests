@@ -69,3 +69,12 @@ test "no aim in a range has smaller numbers than its simplest" {
 fn size_of(direction: Direction) -> Int {
   direction.x().abs().add(direction.y().abs()).to_int() else panic("the test's numbers are small")
 }
+
+// Neighboring Fibonacci numbers make the longest descent for their size.
+test "the simplest aim is found quickly even if each step of the descent gains little" {
+  var a = Integer.from_int(1), b = Integer.from_int(1)
+  for _ in 0..100_000 { (a, b) = (b, a.add(b)) }
+  c = a.add(b)
+  thin = AimRange { from: Direction.of(a, b), to: Direction.of(b, c) }
+  expect thin.simplest() == Direction.of(c, b.add(c))
+}
