@@ -59,24 +59,38 @@ fn AimRange.simplest_step(self) -> Vector {
 
   // The simplest direction between two such bounds is their sum. If that's outside the range, it
   // replaces one of them, as many times over as it can. This is a descent of the Stern-Brocot tree.
+  var from = Mix(@from.step, low, high), to = Mix(@to.step, low, high)
   loop {
     decreases @slack(arrow(low), arrow(high))
     invariant @is_bounded_by(arrow(low), arrow(high))
+    invariant from.makes(heading(@from), arrow(low), arrow(high))
+    invariant to.makes(heading(@to), arrow(low), arrow(high))
 
-    middle = low.add(high)
-    if @from.step.cross(middle).sign() <= 0 {
-      times = quotient(low.cross(@from.step), @from.step.cross(high))
+    if from.highs.compare(from.lows) >= 0 {
+      times = quotient(from.highs, from.lows)
       proof @raise_low(arrow(low), arrow(high), times.value())
       low = low.add(high.times(times))
-    } else if middle.cross(@to.step).sign() <= 0 {
-      times = quotient(@to.step.cross(high), low.cross(@to.step))
+      from.highs = from.highs.sub(from.lows.mul(times))
+      to.highs = to.highs.sub(to.lows.mul(times))
+    } else if to.lows.compare(to.highs) >= 0 {
+      times = quotient(to.lows, to.highs)
       proof @lower_high(arrow(low), arrow(high), times.value())
       high = high.add(low.times(times))
+      from.lows = from.lows.sub(from.highs.mul(times))
+      to.lows = to.lows.sub(to.highs.mul(times))
     } else {
       proof @middle_is_simplest(arrow(low), arrow(high))
-      return middle
+      return low.add(high)
     }
   }
+}
+
+// How many of each bound add up to an edge of the range. The descent keeps these up to date, since
+// working them out at each step would multiply two long numbers.
+data Mix { lows: Integer, highs: Integer }
+
+fn Mix.new(edge: Vector, low: Vector, high: Vector) -> Mix {
+  Mix { lows: edge.cross(high), highs: low.cross(edge) }
 }
 
 fn quotient(dividend: Integer, divisor: Integer) -> Integer {

@@ -32,6 +32,10 @@ spec fn AimRange.is_bounded_by(self, low: Arrow, high: Arrow) -> Bool {
     and cross(heading(@to), high) >= 0
 }
 
+spec fn Mix.makes(self, edge: Arrow, low: Arrow, high: Arrow) -> Bool {
+  @lows.value() == cross(edge, high) and @highs.value() == cross(low, edge)
+}
+
 // How far the bounds are from the range's edges.
 spec fn AimRange.slack(self, low: Arrow, high: Arrow) -> Int {
   cross(low, heading(@from)) + cross(heading(@to), high)
@@ -77,6 +81,9 @@ spec fn AimRange.has_simplest(self, best: Arrow) -> Bool {
 
 proof fn AimRange.middle_is_simplest(self, low: Arrow, high: Arrow) {
   require @is_bounded_by(low, high)
+  claim cross(heading(@from), sum(low, high))
+    == cross(heading(@from), high) - cross(low, heading(@from))
+  claim cross(sum(low, high), heading(@to)) == cross(low, heading(@to)) - cross(heading(@to), high)
   claim every aim: Direction {
     if @includes(aim) { is_no_larger(sum(low, high), heading(aim)) }
   } by {
