@@ -19,6 +19,7 @@
 - A ball that runs along a wall ends at the next corner.
 - A corner isn't listed among the hits. But if a portal puts the ball out at a corner, the hit on the portal is listed, and the path ends at the exit.
 - A ball that comes back to the corner that it started from has hit a corner, and its orbit isn't closed.
+- A ball that starts on a wall, and later gets to that point from the wall's other side, is about to turn. That doesn't close its orbit, even in its starting direction.
 - An orbit that starts on a wall has that wall as its last hit, or that wall's partner if it's a portal.
 - If a path closes, escapes or hits a corner just as it reaches a limit, that is its ending, and not the limit.
 - A hit on a portal has to be within the limits, even if the portal would put the ball out at a corner.

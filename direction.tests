@@ -14,3 +14,10 @@ test "a direction too large for floats still has an angle" {
   expect direction.bits() == 5001
   expect direction.angle() == pi / 4.0
 }
+
+test "a direction's angle is that of its two numbers, in every quadrant" {
+  x = each(-3..=3)
+  y = each(-3..=3)
+  if x == 0 and y == 0 { return }
+  expect (Direction(x, y).angle() - F64(y).atan2(F64(x))).abs() < 1e-15
+}

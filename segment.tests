@@ -10,3 +10,5 @@ test is_on_diagonal {
   -2, -1 => false
   2, 2   => false
 }
+
+expect "{Segment { from: Point(0, 0), to: Point(2, 1) }}" == "(0, 0) to (2, 1)"

@@ -1,4 +1,4 @@
-import bounces { Limits, Point, Room }
+import bounces { Limits, Point, Portal, Room }
 import ./shapes { polygon, shot, square, wall }
 
 test "an orbit that starts on a wall closes as it leaves that wall again" {
@@ -11,6 +11,13 @@ test "passing the start the other way doesn't close an orbit" {
   orbit = Room(square(4)).trace(shot(Point(1, 1), 1, 0))
   expect orbit.ending == :closed and orbit.walls() == [1, 3]
   expect orbit.legs() == [wall(1, 1, 4, 1), wall(4, 1, 0, 1), wall(0, 1, 1, 1)]
+}
+
+test "reaching the back of the mirror that the ball started on doesn't close an orbit" {
+  // The tube brings the ball round to its start, in its starting direction, and then it turns.
+  room = Room(square(4) + [wall(2, 1, 2, 3)], [Portal { first: 1, second: 3 }])
+  orbit = room.trace(shot(Point(2, 2), 1, 0))
+  expect orbit.ending == :closed and orbit.walls() == [1, 4, 3, 4]
 }
 
 test "the same direction in another place doesn't close an orbit" {

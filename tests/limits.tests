@@ -44,3 +44,4 @@ test "nothing is rounded, so a ball that's turned around retraces its path exact
 }
 
 expect lopsided().trace(start(), Limits { bounces: 0 }).last_ray() == start()
+expect Limits {} == Limits { bounces: 10_000, bits: 4096 }

@@ -1,4 +1,4 @@
-import bounces { Limits, Point, Room }
+import bounces { Ending, Limits, Point, Room }
 import ./shapes { polygon, shot, square, wall }
 
 test "a ball bounces around a square" {
@@ -56,6 +56,11 @@ test "an ending and a ray can be printed" {
   orbit = Room(square(2)).trace(shot(Point(1, 1), 1, 1))
   expect "{orbit.start} {orbit.ending}" == "(1, 1) heading (1, 1) ended at the corner (2, 2)"
 }
+
+expect "{Ending.closed}" == "closed"
+expect "{Ending.escaped}" == "escaped"
+expect "{Ending.bounce_limit}" == "reached the limit on bounces"
+expect "{Ending.fraction_limit}" == "outgrew the limit on bits"
 
 test "a ball that only starts at a corner hasn't hit it" {
   expect Room(square(2)).trace(shot(Point(0, 0), -1, -1)).ending == :escaped
