@@ -3,6 +3,7 @@
 ## Open questions about the spec
 - **What is a corner?** We take it to be any end of a wall, and any point that two walls share. So the tip of a free-standing wall is one, and so is the joint of two walls that lie in a straight line.
 - **How do portals turn the ball?** A portal pairs two of the room's walls. The ball leaves one at the angle at which it met the other, and at the same share of its length, so the two needn't be equally long.
+- **Which side of a portal does the ball come out of?** It goes by the way that each wall runs: left to left, and right to right. So a portal between a room and an island that are both listed counterclockwise lets the ball out of the room, with no warning. The alternative is to work out which side is the floor, but walls needn't enclose one.
 - **What is the fractions' limit?** The spec gives none, so the caller sets it, in bits. The caller also sets a limit on bounces, since a path that never closes would otherwise never be returned.
 - **Is there one aiming range?** Not if something stands in the way, so the answer is a list of ranges.
 

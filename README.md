@@ -49,7 +49,9 @@ That program is demo/main.stet. demo/gallery.stet draws woven orbits, their rhyt
 | `room.aims(origin, walls, bits)` | Returns every `AimRange` in which a shot's first hits are those walls. There may be none, or several if something is in the way. A range leaves out its edges, `from` and `to`, and has `has(direction)` and `simplest()`. |
 | `room.unfold(walls, bits)` | Returns the room and its reflected copies, through which such a shot is a straight line. |
 
-**A portal** pairs two walls, of any length and slant. The ball comes out of one at the angle at which it went into the other, and at the same share of its length. In a polygon it stays inside: pairing a rectangle's opposite sides makes a tube, or with `is_flipped: true` a Möbius strip.
+**A portal** pairs two walls, of any length and slant. The ball comes out of one at the angle at which it went into the other, and at the same share of its length. Pairing opposite sides of a rectangle's `outline` makes a tube, or with `is_flipped: true` a Möbius strip.
+
+Which way the two walls run matters. Looking from a wall's `from` to its `to`, a ball that goes into the left side of one comes out of the left side of the other. So it stays inside one `outline`. But list an island's corners the opposite way round from the room's, or a portal between the two will put the ball inside the island, or outside the room. `wall.reversed()` turns one wall around.
 
 | A path ends as | When |
 |-|-|

@@ -32,7 +32,8 @@ pub type Room { pub readonly walls: List<Segment>, exits: List<Exit> }
   }
 
 // Joins two walls, so that a ball which goes into the left side of either comes out of the left
-// side of the other, and likewise for the right. In a polygon, it therefore stays inside.
+// side of the other, and likewise for the right. So it stays inside one `outline`, but an island
+// has to run the opposite way round from the room.
 //
 // Each wall's `from` is joined to the other's `to`, as when a sheet is rolled into a tube. A
 // flipped portal joins `from` to `from`, as in a Möbius strip.

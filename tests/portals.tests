@@ -1,5 +1,7 @@
-import bounces { Hit, Limits, Point, Portal, Room }
-import ./shapes { shot, square, wall }
+import bounces { Fraction, Hit, Limits, Point, Portal, Ray, Room, Segment }
+import random
+import ./scenes { random_direction }
+import ./shapes { polygon, shot, square, wall }
 
 fn pair(first: Int, second: Int) -> Portal { Portal { first, second } }
 
@@ -43,4 +45,42 @@ test "a path that only creeps toward a cycle is never called closed" {
   orbit = funnel.trace(shot(Point(1, 1), 1, 0), Limits { bits: 300 })
   expect orbit.ending == :fraction_limit and orbit.hits.size == 298
   expect funnel.trace(shot(Point(1, 0), 1, 0)).ending == :closed
+}
+
+fn island() -> List<Segment> { polygon([(4, 4), (8, 4), (8, 8), (4, 8)]) }
+
+fn reversed(walls: [Segment]) -> List<Segment> { walls.map(each => each.reversed()) }
+
+// Returns true if the middle of the leg is inside the square whose coordinates are in that range.
+fn is_within(leg: Segment, low: Int, high: Int) -> Bool {
+  [leg.from.x().add(leg.to.x()), leg.from.y().add(leg.to.y())].all(
+    twice => twice.compare(Fraction(2 * low)) > 0 and twice.compare(Fraction(2 * high)) < 0
+  )
+}
+
+test "no portal lets the ball out, if every wall has the floor on the same side" (seed: u64) {
+  var rng = random.new(seed)
+  walls = each(square(12) + reversed(island()), reversed(square(12)) + island())
+  var order = List.filled_by(walls.size, index => index)
+  rng.shuffle(edit order)
+  portals = List.filled_by(1 + rng.below(4), i => Portal {
+    first: order[2 * i],
+    second: order[2 * i + 1],
+    is_flipped: rng.below(2) == 0,
+  })
+
+  start = Ray { origin: Point(7, 11, over: 5), direction: random_direction(edit rng, 9) }
+  orbit = Room(walls, portals).trace(start, Limits { bounces: 30 })
+  expect orbit.ending is not :escaped
+  expect orbit.legs().all(leg => is_within(leg, 0, 12) and not is_within(leg, 4, 8))
+}
+
+test "a portal to a wall that runs the other way puts the ball behind that wall" {
+  start = shot(Point(10, 6), 1, 0)
+  onto_island = Room(square(12) + island(), [pair(1, 5)]).trace(start)
+  expect onto_island.hits[0].leaving == shot(Point(8, 6), -1, 0)
+  expect onto_island.ending == :escaped
+
+  both_upward = Room(square(12)[..3] + [wall(0, 0, 0, 12)], [pair(1, 3)]).trace(start)
+  expect both_upward.last_ray() == shot(Point(0, 6), -1, 0) and both_upward.ending == :escaped
 }
