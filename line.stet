@@ -3,7 +3,6 @@
 part proofs/line
 
 import big { Integer }
-import ./fraction { common_factor, divide_exactly }
 import ./meaning {
   Spot, adds_up, arrow, blend_lies_between, cross, dot, gap, gap_reverses, gaps_add, heading,
   is_ahead, is_blend, is_end_or_inside, is_in_line, is_in_line_with, is_in_order, is_inside,
@@ -74,12 +73,4 @@ internal fn Line.crossing(self, a: Point, b: Point) -> Point {
   }
 
   point
-}
-
-// Returns the line in lowest terms, in which `==` tells whether two are the same.
-internal fn Line.reduced(self) -> Line {
-  require not @normal.is_zero()
-
-  factor = common_factor(@normal.common_factor(), @offset)
-  Line { normal: @normal.divide_exactly(factor), offset: divide_exactly(@offset, factor) }
 }

@@ -17,6 +17,7 @@ import ./meaning {
   same_share, same_way, share, share_is_unique, sight, spot, stays_in_the_way, step_of,
   stop_is_on_wall,
 }
+import ./overlap { find_overlap }
 import ./point { Point }
 import ./ray { Ray }
 import ./segment { Segment }
@@ -165,34 +166,4 @@ fn Room.passage(self, wall: Size) -> Transform {
   exit = @exits[wall]
   target = if exit.is_flipped { @walls[exit.wall] } else { @walls[exit.wall].reversed() }
   Transform { source: @walls[wall], target, is_mirrored: exit.is_flipped }
-}
-
-// A wall, with its ends in the order of `precedes`.
-data Span { wall: Int, first: Point, last: Point }
-
-// If any walls overlap, then so do two that are next to each other on one line.
-fn find_overlap(walls: [Segment]) -> (Int, Int)? {
-  var by_line = Map<Line, List<Span>>()
-  for wall, segment in walls {
-    forward = if precedes(segment.from, segment.to) { segment } else { segment.reversed() }
-    span = Span { wall, first: forward.from, last: forward.to }
-    by_line.get_or_insert(forward.line().reduced(), []).push(span)
-  }
-
-  for _, edit spans in by_line {
-    spans.sort_with((a, b) => precedes(a.first, b.first))
-    for i in 1..spans.size {
-      if precedes(spans[i].first, spans[i - 1].last) {
-        return (min(spans[i - 1].wall, spans[i].wall), max(spans[i - 1].wall, spans[i].wall))
-      }
-    }
-  }
-
-  none
-}
-
-// Orders points by x, and then by y.
-fn precedes(a: Point, b: Point) -> Bool {
-  step = a.toward(b)
-  (step.x.sign(), step.y.sign()) > (0, 0)
 }

@@ -53,6 +53,16 @@ test "a room is refused exactly if two of its walls overlap, and the error names
   expect 300 <= refused <= 700
 }
 
+test "one overlap is found wherever it is among many walls" (seed: u64) {
+  var rng = random.new(seed)
+  var walls = List.filled_by(90, i => wall(i / 3, i % 3 * (i / 3), i / 3 + 1, i % 3 * (i / 3 + 1)))
+  rng.shuffle(edit walls)
+  expect Room(walls) succeeds
+
+  covered = rng.below(walls.size)
+  expect Room(walls + [walls[covered].reversed()]) fails :overlap(i, j) and (i, j) == (covered, 90)
+}
+
 test "a corner is a wall's end, or a point on two walls" {
   room = Room([wall(0, 0, 4, 0), wall(1, -1, 2, 1)])
   expect room.is_corner(Point(4, 0))
