@@ -69,6 +69,8 @@ Each bounce looks at every wall. In a room of four walls one takes about 4 µs w
 
 The claims are written in plain geometry, whose terms are mostly in meaning.stet and the files whose names end in rules.stet. `stet prove --list-claims` lists them.
 
+**Rooms.** A room has the walls that you gave it. Each has some length, and no two overlap.
+
 **Tracing.** For any room, start and limits, `trace` ends, and of the `Orbit` that it returns:
 
 - Each hit is exactly on its wall and straight ahead of where the ball last left, and the ball touches no other wall on the way. A ball that's said to escape has no wall ahead.
@@ -79,7 +81,7 @@ The claims are written in plain geometry, whose terms are mostly in meaning.stet
 - A limit is given as the ending only if the path hasn't closed, has a next hit that isn't at a corner, and that hit would pass the limit. Other limits would change no hit, but only how many there are.
 - `walls()`, `legs()` and `last_ray()` follow its hits and its ending.
 
-**Aiming.** For any origin and sequence, `aims` ends. If it returns ranges, and no two of the room's walls overlap:
+**Aiming.** For any room, origin and sequence, `aims` ends. If it returns ranges:
 
 - Every aim in a range hits the walls of the sequence, in order, and every aim that does is in a range. That's by the same rules as tracing, however often a closed orbit goes around, and so `aims` and `trace` agree about every shot.
 - The ranges are in counterclockwise order, and no two overlap.
@@ -101,7 +103,7 @@ The proofs rely on these two, and a call panics if either is false.
 
 ## What's only tested
 
-- That `Room` refuses walls that overlap, which the proof of aiming needs, and that it accepts every valid room. Overlaps are compared with a plain test of each pair of walls, in random rooms.
+- That `Room` accepts every valid room.
 - That numbers are in lowest terms. `==` relies on that. So does `:fraction_limit`, whose proof measures the next hit as `trace` would have written it.
 - That a path which repeats always comes back to its start, so no cycle goes unnoticed. Whole paths are also compared with a plain, separate tracer in random rooms.
 - That `aims` and `unfold` give up only when a copy is over the limit, and which copy or missing wall the error names.

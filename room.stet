@@ -17,7 +17,7 @@ import ./meaning {
   same_share, same_way, share, share_is_unique, sight, spot, stays_in_the_way, step_of,
   stop_is_on_wall,
 }
-import ./overlap { find_overlap }
+import ./overlap { are_apart, find_overlap }
 import ./point { Point }
 import ./ray { Ray }
 import ./segment { Segment }
@@ -27,6 +27,7 @@ import ./transform { Transform }
 // it with another. Walls may touch and cross, and needn't enclose anything.
 pub type Room { pub readonly walls: List<Segment>, exits: List<Exit> }
   claim every wall in @walls { has_length(wall) }
+  claim are_apart(@walls)
   claim @exits.size == @walls.size
   claim every wall, exit in @exits {
     exit.wall < @walls.size and (exit.wall != wall or exit.is_flipped)

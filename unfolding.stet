@@ -67,7 +67,7 @@ pub fn Room.aims(self, origin: Point, sequence: [Int], bits: Size = default_bits
   claim (fails :empty_sequence) == sequence.is_empty()
   claim (fails :no_such_wall(_)) == not @has_walls(sequence)
 
-  // If no walls overlap, every aim in a range hits those walls, and no aim that does is left out.
+  // Every aim in a range hits those walls, and no aim that does is left out.
   claim if succeeds { @are_aims(result, origin, sequence) }
   claim if succeeds { result.is_empty() or are_in_order(result) }
 
@@ -106,7 +106,6 @@ pub proof fn aims_agree_with_trace(
   bits: Size,
   limits: Limits,
 ) {
-  require room.has_no_overlap()
   claim if room.aims(shot.origin, sequence, bits) returns ranges
       and room.trace(shot, limits) returns orbit {
     if is_among(shot.direction, ranges) {

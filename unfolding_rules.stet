@@ -37,18 +37,6 @@ spec fn fit_in(walls: [Segment], bits: Int) -> Bool {
   }
 }
 
-// No wall that's in line with another has a point between that one's ends.
-spec fn Room.has_no_overlap(self) -> Bool {
-  every i, wall in @walls {
-    every j, other in @walls {
-      i == j
-        or not is_in_line_with(spot(other.from), wall)
-        or not is_in_line_with(spot(other.to), wall)
-        or every point: Spot { not (is_inside(point, wall) and lies_on(point, other)) }
-    }
-  }
-}
-
 // The ball meets that wall next, and not at a corner.
 spec fn Room.is_headed_for(self, ball: Ray, target: Int) -> Bool {
   any end: Spot { @is_clear_shot(ball, target, end) }
@@ -92,7 +80,7 @@ spec fn Room.is_judged_right(
   hits: [Hit],
   sequence: [Int],
 ) -> Bool {
-  if not (@has_no_overlap() and @is_path(shot, hits)) { return true }
+  if not @is_path(shot, hits) { return true }
   if is_among(shot.direction, ranges) {
     @keeps_to(shot, hits, sequence, sequence.size)
   } else {

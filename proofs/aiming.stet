@@ -147,7 +147,7 @@ proof fn Shot.stops_alike(
 
 // The ball comes out of the gate at a corner exactly if some wall meets it there.
 proof fn Room.finds_corner_at_gate(self, shot: Shot, walls: [Segment]) {
-  require @has_no_overlap(), @has_shot(shot), shot.map.maps_walls(@walls, walls)
+  require @has_shot(shot), shot.map.maps_walls(@walls, walls)
 
   spec is_met = any i in 0..@walls.size { shot.is_met_at_gate(@walls[i], walls[i]) }
   spec is_stopped = shot.beam.gate is not none and is_at_corner(shot.ball.origin, @walls)
@@ -190,10 +190,7 @@ proof fn Room.is_clear_alike(
   end: Spot,
   end_image: Spot,
 ) {
-  require @has_no_overlap(),
-    @has_shot(shot),
-    shot.map.maps_walls(@walls, walls),
-    shot.map.maps(end, end_image)
+  require @has_shot(shot), shot.map.maps_walls(@walls, walls), shot.map.maps(end, end_image)
   require 0 <= target < @walls.size
   claim (@lets_go(shot) and @is_clear_shot(shot.ball, target, end))
     == shot.beam.is_next_hit(shot.aim, walls, target, end_image)
@@ -213,10 +210,7 @@ proof fn Room.is_clear_alike(
 
 // The shot gets to a wall of the copy exactly if the ball goes on to that wall of the room.
 proof fn Room.gets_there_alike(self, shot: Shot, walls: [Segment], target: Int) {
-  require @has_no_overlap(),
-    @has_shot(shot),
-    shot.map.maps_walls(@walls, walls),
-    0 <= target < @walls.size
+  require @has_shot(shot), shot.map.maps_walls(@walls, walls), 0 <= target < @walls.size
 
   spec goes_on = @lets_go(shot) and @is_headed_for(shot.ball, target)
   spec gets_there = shot.beam.gets_to(shot.aim, walls, target)
@@ -319,7 +313,7 @@ spec fn Room.tracks(
   opaque
 
   start = beam.shot(aim)
-  if not (@has_no_overlap() and @is_path(start, hits)) { return true }
+  if not @is_path(start, hits) { return true }
   ball = ray_before(start, hits, count)
   (not beam.has(aim) or @keeps_to(start, hits, sequence, count))
     and if begins_with(hits, sequence, count) {
@@ -360,7 +354,7 @@ proof fn Room.keeps_to_one_more(
 ) {
   spec start = beam.shot(aim)
 
-  require @has_no_overlap(), @is_path(start, hits), @tracks(beam, map, aim, hits, sequence, count)
+  require @is_path(start, hits), @tracks(beam, map, aim, hits, sequence, count)
   require (beam.gate is none) == (count == 0),
     0 <= count < sequence.size,
     @has_walls(sequence),
@@ -458,9 +452,7 @@ proof fn Room.has_no_aims(
 
   prove every aim: Direction {
     every hits: List<Hit> {
-      if @has_no_overlap() and @is_path(beam.shot(aim), hits) {
-        not begins_with(hits, sequence, sequence.size)
-      }
+      if @is_path(beam.shot(aim), hits) { not begins_with(hits, sequence, sequence.size) }
     }
   } by {
     @keeps_to_one_more(beam, map, aim, hits, sequence, count, walls)
