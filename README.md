@@ -69,7 +69,7 @@ Each bounce looks at every wall. In a room of four walls one takes about 4 µs w
 
 The claims are written in plain geometry, whose terms are mostly in meaning.stet and the files whose names end in rules.stet. `stet prove --list-claims` lists them.
 
-**Rooms.** A room has the walls that you gave it. Each has some length, and no two overlap.
+**Rooms.** A room has the walls that you gave it. Each has some length, and no two overlap. `Room` refuses only for a fault that's there, and its error names the walls at fault.
 
 **Tracing.** For any room, start and limits, `trace` ends, and of the `Orbit` that it returns:
 
@@ -96,14 +96,14 @@ The proofs are about calls that return, and take the `big` library's arithmetic 
 
 ## What's checked on every call
 
-The proofs rely on these two, and a call panics if either is false.
+The proofs rely on these, and a call panics if one is false.
 
 - A common factor divides its numbers with no remainder.
 - The walls that stand in a shot's way have been sorted by direction.
+- Two walls that `Room` is about to call overlapping have been sorted by where they start.
 
 ## What's only tested
 
-- That `Room` accepts every valid room.
 - That numbers are in lowest terms. `==` relies on that. So does `:fraction_limit`, whose proof measures the next hit as `trace` would have written it.
 - That a path which repeats always comes back to its start, so no cycle goes unnoticed. Whole paths are also compared with a plain, separate tracer in random rooms.
 - That `aims` and `unfold` give up only when a copy is over the limit, and which copy or missing wall the error names.

@@ -5,8 +5,8 @@ part proofs/overlap
 import ./meaning {
   Arrow, Spot, adds_up, arrow, cross, dot, gap, gap_reverses, gaps_add, has_length,
   is_in_line_either_way, is_in_line_with, is_in_order, is_inside, is_inside_either_way, lies_on,
-  parallel_signs, same_way, same_way_signs, scaled, spot, step_of, sum, weight, weighted_sum,
-  has_cross_or_dot, is_end_or_inside,
+  parallel_signs, products_scale, same_way, same_way_signs, scaled, spot, step_of, sum, weight,
+  weighted_sum, has_cross_or_dot, is_end_or_inside,
 }
 import ./point { Point }
 import ./segment { Segment }
@@ -25,10 +25,19 @@ internal spec fn are_apart(walls: [Segment]) -> Bool {
   }
 }
 
+internal spec fn do_overlap(walls: [Segment], first: Int, second: Int) -> Bool {
+  0 <= first < second < walls.size
+    and (lies_over(walls[first], walls[second]) or lies_over(walls[second], walls[first]))
+}
+
 // Returns two walls that overlap, the lower number first.
 internal fn find_overlap(walls: [Segment]) -> (Size, Size)? {
   proved require every wall in walls { has_length(wall) }
-  claim if result is none { are_apart(walls) }
+  claim if result is some((first, second)) {
+    do_overlap(walls, first, second)
+  } else {
+    are_apart(walls)
+  }
 
   // If any walls overlap, then so do two that are next to each other in this order.
   var spans = List.filled_by(walls.size, wall => Span(wall, walls[wall]))
@@ -42,6 +51,7 @@ internal fn find_overlap(walls: [Segment]) -> (Size, Size)? {
     later = spans[i]
     if earlier.ends_before(later) { continue }
     if later.starts_before(earlier) { panic("the spans have been sorted") }
+    proof neighbors_overlap(walls, unsorted, spans, i)
     return (min(earlier.wall, later.wall), max(earlier.wall, later.wall))
   }
 

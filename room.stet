@@ -17,7 +17,7 @@ import ./meaning {
   same_share, same_way, share, share_is_unique, sight, spot, stays_in_the_way, step_of,
   stop_is_on_wall,
 }
-import ./overlap { are_apart, find_overlap }
+import ./overlap { are_apart, do_overlap, find_overlap }
 import ./point { Point }
 import ./ray { Ray }
 import ./segment { Segment }
@@ -67,6 +67,18 @@ pub fn Room.new(take walls: List<Segment>, portals: [Portal] = []) -> Room fails
     result.walls == old walls and are_exits_of(result.exits, result.walls.size, portals)
   }
 
+  // A room is refused only for a fault that it has.
+  claim if fails :zero_length(wall) {
+    0 <= wall < (old walls).size and not has_length((old walls)[wall])
+  }
+
+  claim if fails :overlap(first, second) { do_overlap(old walls, first, second) }
+  claim if fails :no_such_wall(wall) {
+    not (0 <= wall < (old walls).size) and is_named(wall, portals)
+  }
+
+  claim if fails :paired_twice(wall) { is_named_twice(wall, portals) }
+
   if walls.find_where(wall => wall.step().is_zero()) is some(wall) { fail :zero_length(wall) }
   if find_overlap(walls) is some((first, second)) { fail :overlap(first, second) }
   exits = exits_of(walls.size, portals)
@@ -75,9 +87,12 @@ pub fn Room.new(take walls: List<Segment>, portals: [Portal] = []) -> Room fails
 
 fn exits_of(wall_count: Size, portals: [Portal]) -> List<Exit> fails RoomError {
   claim if succeeds { are_exits_of(result, wall_count, portals) }
+  claim if fails :paired_twice(wall) { is_named_twice(wall, portals) }
 
   var exits = List.filled_by(wall_count, wall => Exit { wall, is_flipped: true })
-  for portal in portals {
+  for done, portal in portals {
+    invariant every wall, exit in exits { exit.wall == wall or is_named(wall, portals[..done]) }
+
     check_unpaired(exits, portal.first)
     check_unpaired(exits, portal.second)
     if portal.first == portal.second { fail :paired_twice(portal.first) }
@@ -101,10 +116,19 @@ spec fn are_exits_of(exits: [Exit], wall_count: Int, portals: [Portal]) -> Bool 
         and leads_to(exits, portal.first, portal.second, portal.is_flipped)
         and leads_to(exits, portal.second, portal.first, portal.is_flipped)
     }
-    and every wall in 0..wall_count {
-      leads_to(exits, wall, wall, true)
-        or any portal in portals { wall == portal.first or wall == portal.second }
-    }
+    and every wall in 0..wall_count { leads_to(exits, wall, wall, true) or is_named(wall, portals) }
+}
+
+spec fn is_named(wall: Int, portals: [Portal]) -> Bool {
+  any portal in portals { wall == portal.first or wall == portal.second }
+}
+
+// One portal names the wall at both ends, or names it after an earlier portal has.
+spec fn is_named_twice(wall: Int, portals: [Portal]) -> Bool {
+  any i, portal in portals {
+    (wall == portal.first or wall == portal.second)
+      and (portal.first == portal.second or is_named(wall, portals[..i]))
+  }
 }
 
 spec fn leads_to(exits: [Exit], wall: Int, exit: Int, is_flipped: Bool) -> Bool {

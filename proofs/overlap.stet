@@ -147,3 +147,79 @@ proof fn all_are_apart(walls: [Segment], unsorted: [Span], spans: [Span]) {
     }
   }
 }
+
+spec fn middle_of(wall: Segment) -> Spot {
+  from = spot(wall.from)
+  to = spot(wall.to)
+  Spot {
+    numerators: sum(scaled(from.numerators, to.weight), scaled(to.numerators, from.weight)),
+    weight: 2 * from.weight * to.weight,
+  }
+}
+
+proof fn middle_is_inside(wall: Segment) {
+  require has_length(wall)
+  claim is_inside(middle_of(wall), wall)
+
+  prove gap(spot(wall.from), middle_of(wall)) == scaled(step_of(wall), weight(wall.from))
+  prove gap(middle_of(wall), spot(wall.to)) == scaled(step_of(wall), weight(wall.to))
+
+  products_scale(step_of(wall), weight(wall.from), step_of(wall), weight(wall.to))
+}
+
+// The later span starts on this one. Either it ends inside this one, or its own middle is there.
+proof fn Span.overlaps_next(self, later: Span) {
+  require not @is_before(later), later.order_of(later.segment.from, self) <= 0
+  claim lies_over(later.segment, @segment) or lies_over(@segment, later.segment)
+
+  spec u = step_of(@segment)
+  spec v = step_of(later.segment)
+  spec (a, b) = (spot(@segment.from), spot(@segment.to))
+  spec (c, d) = (spot(later.segment.from), spot(later.segment.to))
+  spec middle = middle_of(later.segment)
+  prove cross(u, v) == 0 and cross(v, u) == 0
+  forward_parallels_agree(u, u)
+  forward_parallels_agree(u, v)
+  same_way_signs(gap(c, a), u, v)
+  same_way_signs(gap(c, b), u, v)
+  gap_reverses(u, a, c)
+  gap_reverses(u, b, c)
+  gaps_add(u, a, b, c)
+  prove cross(u, gap(a, c)) == 0 and cross(u, gap(b, c)) == 0
+  prove dot(u, gap(a, c)) >= 0 and dot(u, gap(c, b)) > 0
+  gaps_add(u, a, c, d)
+  if dot(u, gap(b, d)) > 0 {
+    is_in_order(u, b, later.segment)
+    prove is_inside(b, later.segment) and lies_on(b, @segment)
+    prove lies_over(@segment, later.segment)
+  } else {
+    middle_is_inside(later.segment)
+    is_in_order(u, middle, later.segment)
+    is_in_order(u, middle, @segment)
+    gap_reverses(u, b, d)
+    gaps_add(u, a, c, middle)
+    gaps_add(u, c, middle, d)
+    gaps_add(u, middle, d, b)
+    prove is_inside(middle, @segment) and lies_on(middle, later.segment)
+    prove lies_over(later.segment, @segment)
+  }
+}
+
+proof fn neighbors_overlap(walls: [Segment], unsorted: [Span], spans: [Span], at: Int) {
+  require unsorted.size == walls.size, is_permutation(spans, unsorted), 0 < at < spans.size
+  require every i, span in unsorted { span.wall == i and span.is_of(walls[i]) }
+
+  spec earlier = spans[at - 1]
+  spec later = spans[at]
+
+  require not earlier.is_before(later), later.order_of(later.segment.from, earlier) <= 0
+
+  claim do_overlap(walls, min(earlier.wall, later.wall), max(earlier.wall, later.wall))
+
+  permutation_has_same_items(spans, unsorted)
+  permutation_distinct(spans, unsorted, span => span.wall)
+  prove earlier.wall != later.wall
+  earlier.overlaps_next(later)
+  earlier.overlaps_alike(walls[earlier.wall], later, walls[later.wall])
+  later.overlaps_alike(walls[later.wall], earlier, walls[earlier.wall])
+}
