@@ -88,7 +88,7 @@ The claims are written in plain geometry, whose terms are mostly in meaning.stet
 
 Of any range, `has` is true just between its edges. `simplest()` ends, with an aim in the range. No aim there has a smaller |x| + |y|, or a smaller maximum of the two.
 
-**Unfolding.** `unfold` returns the room, and one copy for each wall of the sequence. Each has the room's shape and is within the limit. It's turned over by just the mirrors and flipped portals, and its exit lies on the wall of the copy before, end for end. Apart from the limit, `unfold` and `aims` refuse only a wall that isn't there, and `aims` an empty sequence.
+**Unfolding.** `unfold` returns the room, and one copy for each wall of the sequence. Each has the room's shape and is within the limit. It's turned over by just the mirrors and flipped portals, and its exit lies on the wall of the copy before, end for end. Apart from the limit, `unfold` and `aims` refuse only a wall that isn't there, which the error names, and `aims` an empty sequence.
 
 **Numbers.** Making, adding, subtracting, multiplying, dividing and comparing fractions is exact. So is making a point or a direction, and reading a point's `x()` and `y()`. `outline` joins each corner to the next.
 
@@ -106,7 +106,7 @@ The proofs rely on these, and a call panics if one is false.
 
 - That numbers are in lowest terms. `==` relies on that. So does `:fraction_limit`, whose proof measures the next hit as `trace` would have written it.
 - That a path which repeats always comes back to its start, so no cycle goes unnoticed. Whole paths are also compared with a plain, separate tracer in random rooms.
-- That `aims` and `unfold` give up only when a copy is over the limit, and which copy or missing wall the error names.
+- That `aims` and `unfold` give up only when a copy is over the limit, and which copy the error names.
 - That a shot along a range's edge hits a corner. In random rooms, the ranges for up to 40 walls are compared with traced shots along their edges, a hair to each side of them, and at every corner of the unfolded room.
 - That a traced path is a straight line through the copies that `unfold` returns, and meets its walls in order.
 - `Fraction.parse`, floats, printing, and that no call panics.

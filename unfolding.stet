@@ -24,6 +24,7 @@ pub UnfoldError is Shown {
 pub fn Room.unfold(self, sequence: [Int], bits: Size = default_bits) -> List<List<Segment>>
     fails UnfoldError {
   claim (fails :no_such_wall(_)) == not @has_walls(sequence)
+  claim if fails :no_such_wall(wall) { sequence.has(wall) and not (0 <= wall < @walls.size) }
   claim never fails :empty_sequence
 
   // Each copy has the room's shape, within the limit, and is joined to the one before.
@@ -66,6 +67,7 @@ pub fn Room.aims(self, origin: Point, sequence: [Int], bits: Size = default_bits
   claim terminates
   claim (fails :empty_sequence) == sequence.is_empty()
   claim (fails :no_such_wall(_)) == not @has_walls(sequence)
+  claim if fails :no_such_wall(wall) { sequence.has(wall) and not (0 <= wall < @walls.size) }
 
   // Every aim in a range hits those walls, and no aim that does is left out.
   claim if succeeds { @are_aims(result, origin, sequence) }

@@ -55,3 +55,11 @@ expect "{between(3, 1, 1, 1)}" == "between (3, 1) and (1, 1)"
 
 expect "{bounces.UnfoldError.fraction_limit(3)}"
   == "the fractions outgrow the limit `bits` after 3 walls"
+
+test "a fence of many posts leaves a range between each two" {
+  posts = List.filled_by(300, i => wall(9, 2 * i, 9, 2 * i + 1))
+  room = Room([wall(18, 0, 18, 1200)] + posts)
+  expect room.aims(Point(0, 0), [0])
+    == List.filled_by(300, i => between(9, 2 * i + 1, 9, 2 * i + 2))
+  expect room.unfold([0])[1][1..] == List.filled_by(300, i => wall(27, 2 * i, 27, 2 * i + 1))
+}
