@@ -62,6 +62,8 @@ fn AimRange.simplest_step(self) -> Vector {
   var from = Mix(@from.step, low, high), to = Mix(@to.step, low, high)
   loop {
     decreases @slack(arrow(low), arrow(high))
+
+    // The range stays between the bounds.
     invariant @is_bounded_by(arrow(low), arrow(high))
     invariant from.makes(heading(@from), arrow(low), arrow(high))
     invariant to.makes(heading(@to), arrow(low), arrow(high))

@@ -43,7 +43,6 @@ internal fn find_overlap(walls: [Segment]) -> (Size, Size)? {
   var spans = List.filled_by(walls.size, wall => Span(wall, walls[wall]))
   spec unsorted = spans
   spans.sort_with((a, b) => a.starts_before(b))
-  proof permutation_has_same_items(spans, unsorted)
   for i in 1..spans.size {
     invariant every k in 1..i { spans[k - 1].is_before(spans[k]) }
 

@@ -57,7 +57,6 @@ internal fn Transform.point(self, point: Point) -> Point {
   proof {
     is_offset(spot(image), spot(@target.from), arrow(offset), divisor.value())
     laying_turns(@source, @target, @is_mirrored, gap(spot(@source.from), spot(point)))
-    prove @map().maps(spot(point), spot(image))
     if lies_on(spot(point), @source) {
       divides_at_its_share(point, @source)
       laying_fits(@source, @target, @is_mirrored)

@@ -275,11 +275,9 @@ proof fn Beam.reaches(self, reached: Segment?, wall: Segment, hull: AimRange?, e
       }
     }
   } by {
-    prove is_ahead(point, @shot(aim))
     if hull is some(whole) {
       whole.includes_its_parts(@ranges, aim)
       @sees_ahead(point, whole, aim)
-      prove edges[0].height_of(point) > 0 and edges[1].height_of(point) > 0
     }
 
     if reached is some(part) and is_inside(point, part) {

@@ -93,10 +93,10 @@ internal proof fn parallel_signs(n: Arrow, u: Arrow, v: Arrow) {
   claim cross(n, v).sign() == cross(n, u).sign() * dot(u, v).sign()
   claim dot(n, v).sign() == dot(n, u).sign() * dot(u, v).sign()
 
-  // These identities hold for any three arrows, and here their last terms are zero.
+  // This identity holds for any three arrows, and here its last term is zero.
   prove cross(n, v) * dot(u, u) == cross(n, u) * dot(u, v) + dot(n, u) * cross(u, v)
-  prove dot(n, v) * dot(u, u) == dot(n, u) * dot(u, v) - cross(n, u) * cross(u, v)
 
+  // So the signs agree, since dot(u, u) is positive.
   sign_of_product(cross(n, v), dot(u, u), cross(n, u), dot(u, v))
 
   // The same goes for the dot product.
@@ -219,8 +219,6 @@ internal proof fn meets_only_ends(ray: Ray, wall: Segment) {
       is_level(place, from, wall, ray) or is_level(place, to, wall, ray)
     }
   } by {
-    gap_reverses(heading(ray.direction), from, place)
-
     // It's level with whichever end it's at.
     if coincide(from, place) {
       stays_level(place, from, wall, ray)

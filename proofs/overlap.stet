@@ -92,8 +92,6 @@ proof fn Span.is_apart_from(self, other: Span) {
   gaps_add(u, spot(@segment.from), spot(other.segment.from), spot(other.segment.to))
   if cross(u, v) == 0 {
     forward_parallels_agree(u, u)
-    forward_parallels_agree(u, v)
-    prove cross(v, u) == 0
     same_way_signs(gap(spot(other.segment.to), spot(@segment.from)), u, v)
     prove every point: Spot {
       not (is_inside(point, @segment) and lies_on(point, other.segment))
@@ -131,7 +129,6 @@ proof fn all_are_apart(walls: [Segment], unsorted: [Span], spans: [Span]) {
   require every k in 1..spans.size { spans[k - 1].is_before(spans[k]) }
   claim are_apart(walls)
 
-  permutation_has_same_items(spans, unsorted)
   prove every j in 0..spans.size {
     every i in 0..j { spans[i].is_before(spans[j]) }
   } by {
@@ -167,7 +164,7 @@ proof fn middle_is_inside(wall: Segment) {
   products_scale(step_of(wall), weight(wall.from), step_of(wall), weight(wall.to))
 }
 
-// The later span starts on this one. Either it ends inside this one, or its own middle is there.
+// The later span starts on this one. Either this one ends inside it, or its middle is on this one.
 proof fn Span.overlaps_next(self, later: Span) {
   require not @is_before(later), later.order_of(later.segment.from, self) <= 0
   claim lies_over(later.segment, @segment) or lies_over(@segment, later.segment)
@@ -179,7 +176,6 @@ proof fn Span.overlaps_next(self, later: Span) {
   spec middle = middle_of(later.segment)
   prove cross(u, v) == 0 and cross(v, u) == 0
   forward_parallels_agree(u, u)
-  forward_parallels_agree(u, v)
   same_way_signs(gap(c, a), u, v)
   same_way_signs(gap(c, b), u, v)
   gap_reverses(u, a, c)
@@ -190,8 +186,9 @@ proof fn Span.overlaps_next(self, later: Span) {
   gaps_add(u, a, c, d)
   if dot(u, gap(b, d)) > 0 {
     is_in_order(u, b, later.segment)
+
+    // This span ends inside the later one.
     prove is_inside(b, later.segment) and lies_on(b, @segment)
-    prove lies_over(@segment, later.segment)
   } else {
     middle_is_inside(later.segment)
     is_in_order(u, middle, later.segment)
@@ -216,10 +213,7 @@ proof fn neighbors_overlap(walls: [Segment], unsorted: [Span], spans: [Span], at
 
   claim do_overlap(walls, min(earlier.wall, later.wall), max(earlier.wall, later.wall))
 
-  permutation_has_same_items(spans, unsorted)
   permutation_distinct(spans, unsorted, span => span.wall)
-  prove earlier.wall != later.wall
   earlier.overlaps_next(later)
   earlier.overlaps_alike(walls[earlier.wall], later, walls[later.wall])
-  later.overlaps_alike(walls[later.wall], earlier, walls[earlier.wall])
 }

@@ -373,12 +373,7 @@ internal proof fn lie_alike(a: Spot, b: Spot, wall: Segment) {
   }
 
   // The map that moves nothing takes one to the other.
-  prove still.maps(a, b) and still.maps_wall(wall, wall) by {
-    still.leaves_alone(spot(wall.from), step_of(wall))
-    still.leaves_alone(spot(wall.to), step_of(wall))
-    still.leaves_alone(a, step_of(wall))
-    still.maps_alike(a, a, b)
-  }
+  prove still.maps(a, b) and still.maps_wall(wall, wall)
 
   still.keeps_place(wall, wall, a, b)
 }

@@ -50,8 +50,6 @@ proof fn AimRange.raise_low(self, low: Arrow, high: Arrow, times: Int) {
 
   claim @is_bounded_by(raised, high) and 0 <= @slack(raised, high) < @slack(low, high)
 
-  prove cross(raised, from) == cross(low, from) - times * cross(from, high)
-  prove cross(raised, high) == 1
   splits(heading(@to), raised, from, high)
   prove cross(raised, heading(@to)) > 0
 }
@@ -103,6 +101,8 @@ proof fn is_past_middle(low: Arrow, high: Arrow, u: Arrow) {
 
   multiples_grow(u.x, low.x, cross(u, high), high.x, cross(low, u))
   prove u.y * cross(low, high) == low.y * cross(u, high) + high.y * cross(low, u)
+
+  // So y grows just as x does.
   multiples_grow(u.y, low.y, cross(u, high), high.y, cross(low, u))
 }
 
