@@ -12,7 +12,7 @@
 2. The ball never goes through a wall. It flies straight to the first one in its way.
 3. The ball leaves a mirror or a portal at exactly the angle at which it arrived.
 4. A ball that hits a corner stops there, and the path says so.
-5. A limit only cuts a path short. What's returned is within the limit, and nothing in it is rounded.
+5. A limit only cuts a path short. The hits that are returned are within the limit, and nothing is rounded.
 6. Every aim in a range hits the walls that I asked for, in order, and no aim that does is left out.
 
 ## Other rules that a user would notice
@@ -26,6 +26,7 @@
 - A hit on a portal has to be within the limits, even if the portal would put the ball out at a corner.
 - If the next hit would pass both limits, the ending is the limit on bounces.
 - The limit on bits applies to hits. The start, the walls and a final corner aren't measured when tracing.
+- When aiming, only the room and its copies are measured, so a range's edges may need more bits than the limit.
 - `aims` lets a closed orbit go around again, so a sequence may be longer than a shot's period. It refuses an empty sequence.
 - For `aims`, a shot that a portal puts out at a corner has hit that portal, and nothing after it.
 - A wall can't be paired with itself.

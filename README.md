@@ -63,7 +63,7 @@ Which way the two walls run matters. Looking from a wall's `from` to its `to`, a
 
 `aims` and `unfold` take the same limit on bits, and fail if a copy of the room outgrows it. The error says after how many walls.
 
-Each bounce looks at every wall. In a room of four walls one takes about 4 µs while the numbers are small, and 50 µs at around 2,000 bits. Among 10,000 walls it takes about 3 ms.
+Each bounce looks at every wall. In a room of four walls one takes about 4 µs while the numbers are small, and 50 µs at around 2,000 bits. Among 10,000 walls it takes 3 to 6 ms, but up to 150 ms at 2,000 bits if the ball's line crosses them all.
 
 ## What's proved
 
