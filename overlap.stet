@@ -5,8 +5,7 @@ part proofs/overlap
 import ./meaning {
   Arrow, Spot, adds_up, arrow, cross, dot, gap, gap_reverses, gaps_add, has_length,
   is_in_line_either_way, is_in_line_with, is_in_order, is_inside, is_inside_either_way, lies_on,
-  parallel_signs, products_scale, same_way, same_way_signs, scaled, spot, step_of, sum, weight,
-  weighted_sum, has_cross_or_dot, is_end_or_inside,
+  products_scale, same_way, same_way_signs, scaled, spot, step_of, sum, weight, weighted_sum,
 }
 import ./point { Point }
 import ./segment { Segment }
