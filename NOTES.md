@@ -1,11 +1,7 @@
 # Notes
 
 ## Open questions about the spec
-- **What is a corner?** We take it to be any end of a wall, and any point that two walls share. So the tip of a free-standing wall is one, and so is the joint of two walls that lie in a straight line.
-- **How do portals turn the ball?** A portal pairs two of the room's walls. The ball leaves one at the angle at which it met the other, and at the same share of its length, so the two needn't be equally long.
-- **Which side of a portal does the ball come out of?** It goes by the way that each wall runs: left to left, and right to right. So a portal between a room and an island that are both listed counterclockwise lets the ball out of the room, with no warning. The alternative is to work out which side is the floor, but walls needn't enclose one.
-- **What is the fractions' limit?** The spec gives none, so the caller sets it, in bits. The caller also sets a limit on bounces, since a path that never closes would otherwise never be returned.
-- **Is there one aiming range?** Not if something stands in the way, so the answer is a list of ranges.
+None.
 
 ## Rules that must always hold
 1. An orbit is called closed only when the ball is back at exactly its starting point, going in exactly its starting direction.
@@ -14,8 +10,15 @@
 4. A ball that hits a corner stops there, and the path says so.
 5. A limit only cuts a path short. The hits that are returned are within the limit, and nothing is rounded.
 6. Every aim in a range hits the walls that I asked for, in order, and no aim that does is left out.
+7. Every start that I'm given traces to a closed orbit that plays my cycle, and no start in fractions that plays it is left out.
+8. A room's list has just the cycles, up to my number of hits, that tracing can report as closed, each once.
 
 ## Other rules that a user would notice
+- A corner is any end of a wall, and any point that two walls share. So the tip of a free-standing wall is one, and so is the joint of two walls that lie in a straight line.
+- A portal pairs two of the room's walls. The ball leaves one at the angle at which it met the other, and at the same share of its length, so the two needn't be equally long.
+- The side of a portal that the ball comes out of goes by the way that each wall runs: left to left, and right to right. So a portal between a room and an island that are both listed counterclockwise lets the ball out of the room, with no warning.
+- The caller sets the fractions' limit, in bits, and a limit on bounces.
+- Aiming's answer is a list of ranges, since something may stand in the way.
 - The ball may start anywhere, including on a wall, at a corner or outside the room. Its start isn't a hit, so a ball that starts on a portal just flies away from it.
 - A ball that runs along a wall ends at the next corner.
 - A corner isn't listed among the hits. But if a portal puts the ball out at a corner, the hit on the portal is listed, and the path ends at the exit.
@@ -30,3 +33,9 @@
 - `aims` lets a closed orbit go around again, so a sequence may be longer than a shot's period. It refuses an empty sequence.
 - For `aims`, a shot that a portal puts out at a corner has hit that portal, and nothing after it.
 - A wall can't be paired with itself.
+- A start plays a cycle if its first hits are those walls, in order, and it leaves the last of them from exactly its starting point, in exactly its starting direction. It may have closed sooner and gone around again. It's never at a corner.
+- A cycle's starts are listed along its last wall, or that wall's partner, from the wall's first end to its second. A band leaves out its ends and is as long as it can be, so two bands may share an end.
+- A band's simplest start is at the point whose share of the whole wall's length has the smallest denominator. It may be one that closes sooner than the rest of the band.
+- An orbit whose start can't be written in fractions is left out, and so is a cycle that only such an orbit plays.
+- A room's list has each cycle in the rotation that comes first, with shorter cycles first, and those of one length in the order of their wall numbers. A cycle played backward is another cycle, unless it's a rotation. A doubled cycle is listed only if some orbit needs both rounds to close.
+- `closed_orbits` needs the room and its copy behind each wall of the cycle but the last, even if the answer is empty. `cycles` needs the copy behind each sequence that's shorter than its number of hits, that some shot hits, and that could begin a cycle's first rotation. Only those are measured, so tracing a start may need more bits than the limit.
