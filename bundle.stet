@@ -1,0 +1,97 @@
+// Straight shots that have got through a series of unfolded walls. Unlike a beam's, they needn't
+// come from one point.
+
+import ./fraction { common_factor, divide_exactly }
+import ./line { Line }
+import ./point { Point }
+import ./segment { Segment }
+
+// A convex set of lines, which has every sum of positive multiples of all its extremes. So one
+// extreme is just that line, two are the lines strictly between them, and more are the corners of a
+// polygon of lines, in order around it.
+internal data Cell { extremes: List<Line> }
+
+// `gate` is the line of the last wall that the shots went through, from its right to its left. The
+// cells don't overlap.
+internal data Bundle { gate: Line, cells: List<Cell> }
+
+// Returns the shots that cross a wall from its right to its left, apart from those at a right angle
+// to it. Whatever walls one of those goes on to hit, so do the shots that are close enough to it.
+internal fn Bundle.across(wall: Segment) -> Bundle {
+  at_ends = [wall.from, wall.to].map(end => Line(end, wall.step().left()))
+  cells = [wall, wall.reversed()].map(along => Cell { extremes: at_ends + [along.line()] })
+  Bundle { gate: wall.line(), cells }
+}
+
+// Returns the shots whose next hit is walls[target], in one bundle for each side of it that they
+// hit. `walls` is the copy of the room that lies behind the gate.
+internal fn Bundle.through(self, walls: [Segment], target: Size) -> List<Bundle> {
+  exposed = @past_gate(walls[target]) else return []
+  [exposed, exposed.reversed()].filter_map(window => @through_window(walls, target, window))
+}
+
+// The window is a part of the target, which the shots cross from its right to its left.
+fn Bundle.through_window(self, walls: [Segment], target: Size, window: Segment) -> Bundle? {
+  var cells =
+    @cells.filter_map(cell => cell.passing(window.from, :left)?.passing(window.to, :right))
+  if cells.is_empty() { return none }
+
+  near_side = window.reversed().line()
+  for index, other in walls {
+    if index == target { continue }
+    exposed = @past_gate(other) else continue
+    obstacle = exposed.left_of(near_side) else continue
+    cells = cells.flat_map(cell => cell.around(obstacle))
+    if cells.is_empty() { return none }
+  }
+
+  Bundle { gate: window.line(), cells }
+}
+
+// Returns the part of a wall that isn't before the gate. A single point on the gate counts, since a
+// shot through it comes out at a corner.
+fn Bundle.past_gate(self, wall: Segment) -> Segment? {
+  // This is the gate itself or a wall in line with it, and the shots are already past those.
+  if @gate.side(wall.from) == 0 and @gate.side(wall.to) == 0 { return none }
+  wall.left_of(@gate)
+}
+
+table Side | sign: Int {
+  left     | 1
+  right    | -1
+}
+
+// Returns the lines that miss a segment, in one cell for each side of it that they pass.
+fn Cell.around(self, obstacle: Segment) -> List<Cell> {
+  Side.all.filter_map(side => @passing(obstacle.from, side)?.passing(obstacle.to, side))
+}
+
+// Returns the lines that have the point strictly on that side of them.
+fn Cell.passing(self, point: Point, side: Side) -> Cell? {
+  signs = @extremes.map(line => line.side(point) * side.sign)
+  if not signs.has(1) { return none }
+
+  var extremes = List<Line>()
+  for i, line in @extremes {
+    if signs[i] >= 0 { extremes.push(line) }
+
+    // Two extremes have just one edge between them.
+    next = (i + 1) % signs.size
+    if signs[i] * signs[next] < 0 and (signs.size > 2 or i == 0) {
+      extremes.push(line_between(line, @extremes[next], point))
+    }
+  }
+
+  Cell { extremes }
+}
+
+// Returns the sum of positive multiples of two lines that runs through a point between them. It's
+// in lowest terms, or its numbers would grow with each cut.
+fn line_between(a: Line, b: Line, point: Point) -> Line {
+  a_weight = b.height(point).abs()
+  b_weight = a.height(point).abs()
+  normal = a.normal.times(a_weight).add(b.normal.times(b_weight))
+  offset = a.offset.mul(a_weight).add(b.offset.mul(b_weight))
+  factor = common_factor(normal.common_factor(), offset)
+  Line { normal: normal.divide_exactly(factor), offset: divide_exactly(offset, factor) }
+}
