@@ -4,6 +4,7 @@ pub module
 
 import ./aim_range
 import ./direction
+import ./family
 import ./fraction
 import ./point
 import ./ray
@@ -25,6 +26,8 @@ pub type Ending = room.Ending
 pub type Orbit = room.Orbit
 pub type UnfoldError = room.UnfoldError
 pub type AimRange = aim_range.AimRange
+pub type Family = family.Family
+pub type Band = family.Band
 
 // Returns the sides of a polygon. Side i starts at corner i, and the last side closes the shape.
 pub fn outline(corners: [Point]) -> List<Segment> {

@@ -1,11 +1,20 @@
 // A room's walls, and what they do to a ball.
 
-part rules, unfolding_rules, tracing, unfolding, proofs/room, proofs/unfolding, proofs/aiming
+part rules
+part unfolding_rules
+part tracing
+part unfolding
+part closing
+part proofs/room
+part proofs/unfolding
+part proofs/aiming
 
 import big
 import ./aim_range { AimRange, are_in_order, is_among }
 import ./beam { Beam }
+import ./bundle { Bundle }
 import ./direction { Direction }
+import ./family { Family, closing_shots, families_in }
 import ./line { Line }
 import ./meaning {
   Similarity, Spot, angle, angles_match, coincide, comes_before, crosses, cuts_coincide,

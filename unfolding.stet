@@ -3,7 +3,7 @@
 part of room
 
 pub type UnfoldError =
-  // Every shot would do, which is more than a range can hold. Only `aims` fails with this.
+  // Every shot would do, which is more than a range can hold. `unfold` never fails with this.
   | empty_sequence
   | no_such_wall(Int)
   // The copy of the room that lies behind this many walls needs more bits than the limit.

@@ -1,0 +1,51 @@
+// Finds the closed orbits that play a cycle of walls.
+
+part of room
+
+// Returns all the starts from which a ball hits just these walls, and leaves the last of them as it
+// started. They lie on that wall, or on its partner if it's a portal, and are in order along it.
+pub fn Room.closed_orbits(self, cycle: [Int], bits: Size = default_bits) -> List<Family>
+    fails UnfoldError {
+  if cycle.is_empty() { fail :empty_sequence }
+  @check_sequence(cycle)
+
+  // Where to shoot depends on the whole cycle, so this needs every copy before it can begin.
+  var unfolding = Unfolding()
+  for wall in cycle {
+    _ = unfolding.walls(self, bits)
+    unfolding.cross(self, wall)
+  }
+
+  @families(cycle, unfolding.placement, bits)
+}
+
+// `placement` lays the copy of the room that's behind the whole cycle.
+fn Room.families(self, cycle: [Int], placement: Transform, bits: Size) -> List<Family>
+    fails UnfoldError {
+  source = @walls[@exits[cycle[cycle.size - 1]].wall]
+  lap = Transform { source, target: placement.segment(source), is_mirrored: placement.is_mirrored }
+  shots = closing_shots(lap) else return []
+
+  var bundles: List<Bundle> = [shots], unfolding = Unfolding()
+  for wall in cycle {
+    walls = unfolding.walls(self, bits)
+    bundles = bundles.flat_map(bundle => bundle.through(walls, wall))
+    if bundles.is_empty() { return [] }
+    unfolding.cross(self, wall)
+  }
+
+  families = families_in(bundles.flat_map(bundle => bundle.cells), lap)
+  for family in families {
+    if not @is_played_by(family.simplest(), cycle) { panic("tracing confirms each orbit") }
+  }
+
+  families
+}
+
+// Returns true if tracing finds that the start plays the cycle.
+fn Room.is_played_by(self, start: Ray, cycle: [Int]) -> Bool {
+  orbit = @trace(start, Limits { bounces: cycle.size, bits: Size.largest() })
+  if orbit.ending is not :closed or orbit.last_ray() != start { return false }
+  walls = orbit.walls()
+  cycle.chunks(walls.size).all(round => round == walls)
+}

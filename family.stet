@@ -1,0 +1,115 @@
+// The starts that play one cycle of walls.
+//
+// Unfolding the room once round a cycle lays a copy of the starting wall on the last wall that's
+// hit. The map from the one to the other is called a lap here. A start plays the cycle just if its
+// straight shot gets through the walls, and the lap takes the shot's line to itself.
+
+import ./aim_range { AimRange }
+import ./bundle { Bundle, Cell }
+import ./direction { Direction }
+import ./line { Line }
+import ./point { Point }
+import ./ray { Ray }
+import ./segment { Segment }
+import ./transform { Transform }
+import ./vector { Vector }
+
+pub type Family = lone(Ray) | band(Band)
+
+pub Family is Shown {
+  fn text(self) -> Text {
+    match self {
+      :lone(start) => "a lone orbit from {start}"
+      :band(band) => "a band {band}"
+    }
+  }
+}
+
+// A stretch of a wall with a start at every point. Its ends are in the wall's order, and are left
+// out, since a shot from either of them meets a corner.
+pub type Band { pub readonly from: Point, pub readonly to: Point, lap: Transform }
+
+Band is Equal
+
+pub Band is Shown {
+  fn text(self) -> Text { "between {@from} and {@to}" }
+}
+
+// Returns a lone orbit's start, or a band's simplest one.
+pub fn Family.simplest(self) -> Ray {
+  match self {
+    :lone(start) => start
+    :band(band) => band.simplest()
+  }
+}
+
+// Returns the start at a point, or none unless the point is strictly between the band's ends.
+pub fn Band.start_at(self, point: Point) -> Ray? {
+  stretch = Segment { from: @from, to: @to }
+  if stretch.place_of(point) is not :inside { return none }
+  shot_from(point, @lap) else panic("a lap moves every point of a band")
+}
+
+// Returns the start at the point whose share of the wall's length has the smallest denominator.
+pub fn Band.simplest(self) -> Ray {
+  wall = @lap.source
+  shares = AimRange { from: share_of(@from, wall), to: share_of(@to, wall) }
+  @start_at(point_at(shares.simplest().step, wall)) else panic("the share is between the ends'")
+}
+
+// Returns the shots from the lap's wall that would close if they got through the walls on the way.
+internal fn closing_shots(lap: Transform) -> Bundle? {
+  wall = lap.source
+  starts = try ends_of_pencil(lap)
+
+  // Shots that would run along the wall never leave it.
+  side = wall.step().cross(starts[0].direction.step).sign()
+  if side == 0 { return none }
+  extremes = starts.map(start => Line(start.origin, start.direction.step))
+  Bundle {
+    gate: (if side > 0 { wall } else { wall.reversed() }).line(),
+    cells: [Cell { extremes }],
+  }
+}
+
+// Returns the families that are left of `closing_shots`, in order along the wall.
+internal fn families_in(cells: [Cell], lap: Transform) -> List<Family> {
+  wall = lap.source
+  var stretches = cells.map(cell => cell.extremes.map(line => line.crossing(wall.from, wall.to)))
+  stretches.sort_with((a, b) => wall.step().dot(a[0].toward(b[0])).sign() > 0)
+  stretches.map(ends => Family.band(Band { from: ends[0], to: ends[1], lap }))
+}
+
+// A lap that turns the plane keeps no direction. One that only shifts it, or stretches it from a
+// center, keeps the line from any point to its image. This returns those of the wall's two ends.
+fn ends_of_pencil(lap: Transform) -> List<Ray>? {
+  if lap.is_mirrored { return none }
+  along = Direction.reduced(lap.source.step())
+  if not along.is_same_way(Direction.reduced(lap.target.step())) { return none }
+  [try shot_from(lap.source.from, lap), try shot_from(lap.source.to, lap)]
+}
+
+// Returns the shot at a point's own image, or none if the lap leaves the point where it is.
+fn shot_from(origin: Point, lap: Transform) -> Ray? {
+  direction = Direction.between(origin, lap.point(origin)) catch _ { return none }
+  Ray { origin, direction }
+}
+
+// A share y / (x + y) of a wall's length is written as the direction (x, y). Then a stretch of the
+// wall is a range of directions, whose simplest one has the smallest denominator.
+fn share_of(point: Point, wall: Segment) -> Direction {
+  along = wall.step()
+  Direction.reduced(Vector {
+    x: along.dot(point.toward(wall.to)).mul(wall.from.denominator),
+    y: along.dot(wall.from.toward(point)).mul(wall.to.denominator),
+  })
+}
+
+fn point_at(share: Vector, wall: Segment) -> Point {
+  from_weight = share.x.mul(wall.to.denominator)
+  to_weight = share.y.mul(wall.from.denominator)
+  Point.reduced(
+    wall.from.numerators.times(from_weight).add(wall.to.numerators.times(to_weight)),
+    wall.from.denominator.mul(from_weight).add(wall.to.denominator.mul(to_weight)),
+  )
+}
