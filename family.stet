@@ -60,7 +60,7 @@ pub fn Band.simplest(self) -> Ray {
 // Returns the shots from the lap's wall that would close if they got through the walls on the way.
 internal fn closing_shots(lap: Transform) -> Bundle? {
   wall = lap.source
-  starts = try ends_of_pencil(lap)
+  starts: List<Ray> = if lap.is_mirrored { [try axial_shot(lap)] } else { try edge_shots(lap) }
 
   // Shots that would run along the wall never leave it.
   side = wall.step().cross(starts[0].direction.step).sign()
@@ -77,16 +77,48 @@ internal fn families_in(cells: [Cell], lap: Transform) -> List<Family> {
   wall = lap.source
   var stretches = cells.map(cell => cell.extremes.map(line => line.crossing(wall.from, wall.to)))
   stretches.sort_with((a, b) => wall.step().dot(a[0].toward(b[0])).sign() > 0)
-  stretches.map(ends => Family.band(Band { from: ends[0], to: ends[1], lap }))
+  stretches.map(ends => if ends is [from, to] {
+    Family.band(Band { from, to, lap })
+  } else {
+    Family.lone(shot_from(ends[0], lap) else panic("a lap moves a lone orbit's start"))
+  })
 }
 
 // A lap that turns the plane keeps no direction. One that only shifts it, or stretches it from a
 // center, keeps the line from any point to its image. This returns those of the wall's two ends.
-fn ends_of_pencil(lap: Transform) -> List<Ray>? {
-  if lap.is_mirrored { return none }
+fn edge_shots(lap: Transform) -> List<Ray>? {
   along = Direction.reduced(lap.source.step())
   if not along.is_same_way(Direction.reduced(lap.target.step())) { return none }
   [try shot_from(lap.source.from, lap), try shot_from(lap.source.to, lap)]
+}
+
+// A lap that turns the plane over keeps just one line and its direction, which is the lap's axis.
+// Returns the shot along that, if it crosses the wall and can be written in fractions.
+fn axial_shot(lap: Transform) -> Ray? {
+  Transform { source: wall, target: image, .. } = lap
+  axis = try bisector(wall.step(), image.step())
+
+  // A point and its image are on opposite sides of the axis, so how far the lap moves a point
+  // sideways is in proportion to the point's distance from the axis.
+  from_drift = axis.cross(wall.from.toward(image.from))
+  to_drift = axis.cross(wall.to.toward(image.to))
+  if from_drift.sign() * to_drift.sign() >= 0 { return none }
+  share = Vector {
+    x: to_drift.abs().mul(wall.from.denominator).mul(image.from.denominator),
+    y: from_drift.abs().mul(wall.to.denominator).mul(image.to.denominator),
+  }
+
+  shot_from(point_at(share, wall), lap)
+}
+
+// Returns a step along the line that reflects one direction to the other, or none if that line has
+// no whole step, which is when the ratio of the two lengths isn't a fraction.
+fn bisector(a: Vector, b: Vector) -> Vector? {
+  square = a.dot(a).mul(b.dot(b))
+  lengths = square.magnitude.sqrt().to_integer()
+  if lengths.mul(lengths) != square { return none }
+  sum = a.times(lengths).add(b.times(a.dot(a)))
+  if sum.is_zero() { a.left() } else { sum }
 }
 
 // Returns the shot at a point's own image, or none if the lap leaves the point where it is.

@@ -40,6 +40,18 @@ test "a cycle that no orbit plays has no starts" {
   expect Room(box).closed_orbits([1, 0, 1, 0]).is_empty()
 }
 
+test "an odd number of mirrors has a lone orbit" {
+  found = Room(polygon([(0, 0), (4, 0), (1, 3)])).closed_orbits([1, 2, 0])
+  expect found == [Family.lone(shot(Point(1, 0), 1, 2))]
+  expect found[0].simplest() == shot(Point(1, 0), 1, 2)
+  expect "{found[0]}" == "a lone orbit from (1, 0) heading (1, 2)"
+}
+
+test "a lone orbit is lost if it touches another wall" {
+  room = Room(polygon([(0, 0), (4, 0), (1, 3)]) + [wall(2, 1, 2, 2)])
+  expect room.closed_orbits([1, 2, 0]).is_empty()
+}
+
 test "a band may include a start that closes sooner" {
   room = Room(polygon([(0, 0), (4, 0), (1, 3)]))
   found = bands(room, [1, 2, 0, 1, 2, 0])
@@ -66,8 +78,9 @@ test "a mirror that's seen edge on takes one start out of a band" {
   expect ends(bands(Room(box + [wall(1, 1, 1, 2)]), [2, 0])) == [wall(0, 0, 1, 0), wall(1, 0, 4, 0)]
 }
 
-test "a band that ends at a portal lies on its partner" {
+test "a cycle that ends at a portal starts on its partner" {
   room = Room(box, [Portal { first: 1, second: 3, is_flipped: true }])
+  expect room.closed_orbits([1]) == [Family.lone(shot(Point(0, 3, over: 2), 1, 0))]
   expect ends(bands(room, [1, 1])) == [wall(0, 3, 0, 0)]
 }
 
@@ -78,6 +91,19 @@ test "a band fans out between portals of unequal length" {
   expect found[0].simplest() == shot(Point(2, 0), 0, 1)
   expect found[0].start_at(Point(1, 0)) == shot(Point(1, 0), 1, 4)
   expect bands(room, [0])[0].start_at(Point(3, 4, over: 2)) == shot(Point(3, 4, over: 2), -1, -4)
+}
+
+test "an orbit whose start isn't in fractions is left out, but the band around it isn't" {
+  walls = polygon([(0, 0), (4, 0), (0, 4)])
+  room = Room(walls, [Portal { first: 0, second: 1, is_flipped: true }])
+  expect room.closed_orbits([1]).is_empty()
+  expect room.trace(bands(room, [1, 1])[0].simplest()).walls() == [1, 1]
+}
+
+test "a lone orbit between portals of unequal length is found if it's in fractions" {
+  walls = polygon([(0, 0), (4, 0), (0, 3)])
+  room = Room(walls, [Portal { first: 0, second: 1, is_flipped: true }])
+  expect room.closed_orbits([1]) == [Family.lone(shot(Point(16, 0, over: 9), 1, 3))]
 }
 
 test "the copy behind each wall but the last has to be within the limit" {
