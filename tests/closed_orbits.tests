@@ -1,4 +1,4 @@
-import bounces { Band, Family, Limits, Point, Portal, Room }
+import bounces { Band, Family, Point, Portal, Room, Segment }
 import ./shapes { polygon, shot, square, wall }
 
 const box = polygon([(0, 0), (4, 0), (4, 3), (0, 3)])
@@ -10,8 +10,8 @@ fn bands(room: Room, cycle: [Int]) -> List<Band> {
   })
 }
 
-fn ends(bands: [Band]) -> List<bounces.Segment> {
-  bands.map(band => bounces.Segment { from: band.from, to: band.to })
+fn ends(bands: [Band]) -> List<Segment> {
+  bands.map(band => Segment { from: band.from, to: band.to })
 }
 
 expect Room(box).closed_orbits([]) fails :empty_sequence

@@ -171,3 +171,88 @@ pub fn model_overlap(a: Segment, b: Segment) -> Bool {
   shared_ends = [a.from, a.to, b.from, b.to].filter(end => walls_at([a, b], pair(end)).size == 2)
   Set.of(shared_ends).size > 1
 }
+
+// A wall that a cycle starts on, and its copy behind the whole cycle.
+pub type ModelLap { wall: Segment, image: Segment, is_mirrored: Bool, copies: List<List<Segment>> }
+
+pub fn model_lap(walls: [Segment], portals: [Portal], cycle: [Int]) -> ModelLap {
+  var copies: List<List<Segment>> = [copy walls], is_mirrored = false, exit = 0
+  for done, wall in cycle {
+    portal = portals.first_where(each => each.first == wall or each.second == wall)
+      else Portal { first: wall, second: wall, is_flipped: true }
+    copies.push(model_copy(copies[done], portals, wall))
+    is_mirrored = is_mirrored != portal.is_flipped
+    exit = portal.first + portal.second - wall
+  }
+
+  ModelLap { wall: walls[exit], image: copies[cycle.size][exit], is_mirrored, copies }
+}
+
+fn along(wall: Segment, share: Fraction) -> Pair { pair(wall.from).add(extent(wall).scaled(share)) }
+
+pub fn ModelLap.point(self, share: Fraction) -> Point { along(@wall, share).point() }
+
+fn ModelLap.velocity(self, share: Fraction) -> Pair {
+  along(@image, share).sub(along(@wall, share))
+}
+
+// To come back to a point, a shot has to be aimed at that point's copy.
+pub fn ModelLap.shot(self, share: Fraction) -> Ray? {
+  direction = @velocity(share).direction() catch _ { return none }
+  Ray { origin: @point(share), direction }
+}
+
+// Returns the shares of the wall, from 0 to 1, between which all the shots fare alike. At those, a
+// shot is in line with a corner, or is the only one around to come back at the right angle.
+pub fn ModelLap.cuts(self) -> List<Fraction> {
+  var cuts: List<Fraction> = [Fraction(0), Fraction(1)]
+  if roots(share => @change_of_angle(share)) is some(shares) {
+    cuts.extend(shares)
+  } else {
+    for corner in Set.of(@copies.flat_map(corners_of)) {
+      cuts.append(roots(share => @velocity(share).cross(corner.sub(along(@wall, share)))) else [])
+    }
+  }
+
+  cuts.retain(is_share)
+  cuts.sort_with((a, b) => a.compare(b) < 0)
+  cuts.dedup()
+  cuts
+}
+
+fn ModelLap.change_of_angle(self, share: Fraction) -> Fraction {
+  arriving = @velocity(share).div(extent(@image))
+  leaving = if @is_mirrored { arriving.conjugate() } else { arriving }
+  leaving.cross(@velocity(share).div(extent(@wall)))
+}
+
+fn corners_of(walls: List<Segment>) -> List<Pair> {
+  var corners = walls.flat_map(wall => [pair(wall.from), pair(wall.to)])
+  for i, a in walls {
+    for b in walls[..i] {
+      gap = pair(b.from).sub(pair(a.from))
+      share = gap.cross(extent(b)).div(extent(a).cross(extent(b))) else continue
+      if is_share(share) { corners.push(along(a, share)) }
+    }
+  }
+
+  corners
+}
+
+// Returns the fractions at which a quadratic is zero, or none if it's zero everywhere.
+fn roots(quadratic: fn(Fraction) -> Fraction) -> List<Fraction>? {
+  c = quadratic(Fraction(0))
+  at_one = quadratic(Fraction(1))
+  b = at_one.sub(quadratic(Fraction(-1))).mul(Fraction(1, 2))
+  a = at_one.sub(b).sub(c)
+  if a == Fraction(0) {
+    if Fraction(0).sub(c).div(b) is some(root) { return [root] }
+    return if c == Fraction(0) { none } else { [] }
+  }
+
+  square = b.mul(b).sub(a.mul(c).mul(Fraction(4)))
+  above = square.numerator.magnitude.sqrt().to_integer()
+  root = Fraction.of(above, square.denominator.magnitude.sqrt().to_integer()) else panic("not zero")
+  if root.mul(root) != square { return [] }
+  [root, Fraction(0).sub(root)].filter_map(each => each.sub(b).div(a.add(a)))
+}

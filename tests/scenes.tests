@@ -1,14 +1,28 @@
 // Random rooms on a small grid, where walls often touch, cross and line up, and shots often hit
 // corners or close.
 
-import bounces { Direction, Point, Portal, Ray, Room, Segment }
+import bounces { Direction, Point, Portal, Ray, Room, Segment, outline }
 import random
 import ./shapes { square }
 
 pub data Scene { room: Room, portals: List<Portal>, start: Ray }
 
 pub fn random_scene(edit rng: random.Rng) -> Scene {
-  var walls = if rng.below(5) == 0 { List<Segment>() } else { square(4) }
+  walls = if rng.below(5) == 0 { List<Segment>() } else { square(4) }
+  furnished(edit rng, walls)
+}
+
+// Its outer walls slant, and may cross each other.
+pub fn slanted_scene(edit rng: random.Rng) -> Scene {
+  loop {
+    var corners = List<Point>()
+    for _ in 0..3 + rng.below(2) { corners.push(random_point(edit rng, 1)) }
+    if is_room(outline(corners)) { return furnished(edit rng, outline(corners)) }
+  }
+}
+
+// Adds loose walls, portals and a start.
+fn furnished(edit rng: random.Rng, take walls: List<Segment>) -> Scene {
   for _ in 0..rng.below(5) {
     over = 1 + rng.below(4) / 3
     wall = Segment { from: random_point(edit rng, over), to: random_point(edit rng, over) }
