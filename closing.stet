@@ -44,8 +44,13 @@ fn Room.families(self, cycle: [Int], placement: Transform, bits: Size) -> List<F
 
 // Returns true if tracing finds that the start plays the cycle.
 fn Room.is_played_by(self, start: Ray, cycle: [Int]) -> Bool {
-  orbit = @trace(start, Limits { bounces: cycle.size, bits: Size.largest() })
+  orbit = @trace_without_bit_limit(start, cycle.size)
   if orbit.ending is not :closed or orbit.last_ray() != start { return false }
   walls = orbit.walls()
   cycle.chunks(walls.size).all(round => round == walls)
+}
+
+// The limit on bits is for the room's copies, and a path through them may need more.
+fn Room.trace_without_bit_limit(self, start: Ray, bounces: Size) -> Orbit {
+  @trace(start, Limits { bounces, bits: Size.largest() })
 }

@@ -43,6 +43,14 @@ pub fn Family.simplest(self) -> Ray {
   }
 }
 
+// Returns a lone orbit's start, or two of a band's. Unless all of a band's starts close before the
+// cycle's end, at most one does, so one of these has the family's longest period.
+internal fn Family.samples(self) -> List<Ray> {
+  start = @simplest()
+  :band(band) = self else return [start]
+  [start, Band { ..band, to: start.origin }.simplest()]
+}
+
 // Returns the start at a point, or none unless the point is strictly between the band's ends.
 pub fn Band.start_at(self, point: Point) -> Ray? {
   stretch = Segment { from: @from, to: @to }

@@ -5,6 +5,7 @@ part unfolding_rules
 part tracing
 part unfolding
 part closing
+part cycles
 part proofs/room
 part proofs/unfolding
 part proofs/aiming
