@@ -34,6 +34,12 @@ fn samples(lap: ModelLap) -> List<Fraction> {
   shares
 }
 
+// Returns starts that play the cycle, among which is a lone one, or at least two of each band.
+pub fn model_starts(scene: Scene, cycle: [Int]) -> List<Ray> {
+  lap = model_lap(scene.room.walls, scene.portals, cycle)
+  samples(lap).filter_map(share => lap.shot(share)).filter(shot => plays(scene.room, shot, cycle))
+}
+
 fn has(family: Family, start: Ray) -> Bool {
   match family {
     :lone(only) => only == start
@@ -42,7 +48,7 @@ fn has(family: Family, start: Ray) -> Bool {
 }
 
 // Returns the cycle's families, once they've been found to be just the runs of samples that play.
-fn checked_orbits(scene: Scene, cycle: [Int]) -> List<Family> {
+pub fn checked_orbits(scene: Scene, cycle: [Int]) -> List<Family> {
   found = scene.room.closed_orbits(cycle)
   lap = model_lap(scene.room.walls, scene.portals, cycle)
   shares = samples(lap)
