@@ -1,6 +1,6 @@
 # bounces
 
-A Stet package that traces a point bouncing among straight mirrors, in exact fractions. It notices when the motion repeats, and unfolds the room to find the aims that hit a series of walls.
+A Stet package that traces a point bouncing among straight mirrors, in exact fractions. It notices when the motion repeats, and unfolds the room to find the aims that hit a series of walls, and the orbits that close.
 
 Add it with `stet add DIR geometry/bounces`, where DIR is this folder. Then:
 
@@ -23,6 +23,11 @@ fn main() {
   for range in room.aims(start.origin, [1, 2, 3]) {
     Console.print("to hit walls 1, 2 and 3, aim {range}, such as {range.simplest()}")
   }
+
+  Console.print("up to 4 hits, the room can play {room.cycles(4)}")
+  for family in room.closed_orbits([1, 2, 3, 0]) {
+    Console.print("walls 1, 2, 3 and 0 have {family}, such as {family.simplest()}")
+  }
 }
 ```
 
@@ -32,8 +37,10 @@ prints
     the first hit is at (7/3, 3)
     with the sides joined, the walls are [2, 1, 0]
     to hit walls 1, 2 and 3, aim between (7, 2) and (3, 2), such as (2, 1)
+    up to 4 hits, the room can play [[0, 2], [1, 3], [0, 1, 2, 3], [0, 3, 2, 1]]
+    walls 1, 2, 3 and 0 have a band between (0, 0) and (4, 0), such as (2, 0) heading (4, 3)
 
-That program is demo/main.stet. demo/gallery.stet draws woven orbits, their rhythms and an unfolded bank shot:
+That program is demo/main.stet. demo/gallery.stet draws woven orbits, their rhythms, an unfolded bank shot, and closed orbits that were found in an irregular triangle:
 
     stet build demo/gallery.stet -o tmp/gallery && tmp/gallery > tmp/gallery.svg
 
@@ -48,6 +55,8 @@ That program is demo/main.stet. demo/gallery.stet draws woven orbits, their rhyt
 | `room.trace(start, limits)` | Returns an `Orbit`, which has `hits`, an `ending`, the order of `walls()`, the `legs()` to draw, and a `last_ray()` to go on from. |
 | `room.aims(origin, walls, bits)` | Returns every `AimRange` in which a shot's first hits are those walls. There may be none, or several if something is in the way. A range leaves out its edges, `from` and `to`, and has `has(direction)` and `simplest()`. |
 | `room.unfold(walls, bits)` | Returns the room and its reflected copies, through which such a shot is a straight line. |
+| `room.closed_orbits(cycle, bits)` | Returns every start that plays a cycle of walls, as a list of `Family`s, which may be empty. Each has a `simplest()` start to give to `trace`. |
+| `room.cycles(hits, bits)` | Returns every cycle of at most that many walls that `trace` can report as one whole period. Each is in the rotation that comes first, and they're in order of length and then of wall numbers. |
 
 **A portal** pairs two walls, of any length and slant. The ball comes out of one at the angle at which it went into the other, and at the same share of its length. Pairing opposite sides of a rectangle's `outline` makes a tube, or with `is_flipped: true` a Möbius strip.
 
@@ -61,9 +70,28 @@ Which way the two walls run matters. Looking from a wall's `from` to its `to`, a
 | `:bounce_limit` | It has `Limits.bounces` hits, 10,000 unless you choose, and would have another. |
 | `:fraction_limit` | Its next hit would need a number of more than `Limits.bits` bits, 4,096 unless you choose. A point's two coordinates are measured over their common denominator. |
 
-`aims` and `unfold` take the same limit on bits, and fail if a copy of the room outgrows it. The error says after how many walls.
+**A start plays a cycle** if its first hits are those walls, and it leaves the last of them from its starting point, in its starting direction. It may have closed sooner and gone around again. So it lies on the last wall, or on that wall's partner if it's a portal, and the families are in order along that wall.
+
+| A family is | Which holds |
+|-|-|
+| `:lone(start)` | One start. |
+| `:band(band)` | A start at every point between `band.from` and `band.to`, but not at those two. `band.start_at(point)` returns it, or none for any other point. The simplest is at the point whose share of the wall's length has the smallest denominator. |
+
+With portals of unequal length, an orbit may need a start that can't be written in fractions. It's left out, and never rounded, and `cycles` doesn't count it either.
+
+`aims`, `unfold`, `closed_orbits` and `cycles` take the same limit on bits, and fail if a copy of the room outgrows it. The error says after how many walls.
 
 Each bounce looks at every wall. In a room of four walls one takes about 4 µs while the numbers are small, and 50 µs at around 2,000 bits. Among 10,000 walls it takes 3 to 6 ms, but up to 150 ms at 2,000 bits if the ball's line crosses them all.
+
+`cycles` follows the sequences of walls that some shot can hit, so its time grows with how many those are. In the polygons that were measured, that's about the cube of `hits`: twice the hits take 7 to 10 times as long. That isn't a proved bound. More walls cost as much, since each doubling of a convex room's walls also took 7 to 10 times as long.
+
+| Room | Hits | Time | Hits | Time |
+|-|-:|-:|-:|-:|
+| The triangle (0, 0), (14, 0), (5, 12) | 30 | 0.03 s | 120 | 2.5 s |
+| An L of six walls | 12 | 0.06 s | 48 | 4.6 s |
+| A convex room of 100 walls | 2 | 1 s | 4 | 19 s |
+
+The time for `closed_orbits` grows with the cycle's length, times the room's walls, times the number of bands. A cycle of 10,000 hits in a square takes 0.2 s. A fence of 1,000 posts that splits a cycle of two hits into 1,001 bands takes 1.2 s, and one of 10,000 posts takes 150 s.
 
 ## What's proved
 

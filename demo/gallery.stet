@@ -1,5 +1,6 @@
 // Prints an SVG sheet of orbits. Under each is the rhythm of its first hits, in the walls' colors.
-// The last picture is a bank shot, unfolded into a straight line.
+// The sixth picture is a bank shot, unfolded into a straight line. The last row has orbits that the
+// package found by itself.
 
 import bounces { Direction, Limits, Orbit, Point, Portal, Ray, Room, Segment, outline }
 import markup
@@ -18,7 +19,7 @@ fn main() {
   triangle = polygon([(0, 0), (14, 0), (5, 12)])
   elbow = polygon([(0, 0), (12, 0), (12, 6), (6, 6), (6, 12), (0, 12)])
 
-  panels = [
+  var panels: List<Html> = [
     orbit_panel("Square", Room(box), shot(Point(1, 0, over: 2), 7, 11)),
     orbit_panel("Octagon", Room(octagon), shot(Point(17, 0, over: 2), 2, 5)),
     orbit_panel("Island", Room(box + diamond), shot(Point(7, 0, over: 3), 4, 9)),
@@ -31,14 +32,20 @@ fn main() {
     aim_panel(Room(polygon([(0, 0), (8, 0), (9, 5), (1, 6)])), Point(2, 2), [1, 2, 3]),
   ]
 
+  irregular = Room(triangle)
+  for cycle in irregular.cycles(30).last_items(3) {
+    start = irregular.closed_orbits(cycle)[0].simplest()
+    panels.push(orbit_panel("Found in the triangle", irregular, start))
+  }
+
   var cells = List<Html>()
   for i, panel in panels {
     cells.push("<g transform='translate({i % 3 * 400} {i / 3 * 460})'>{panel}</g>")
   }
 
   sheet: Html = """
-    <svg xmlns="http://www.w3.org/2000/svg" viewBox="0 0 1200 920" stroke-linecap="round">
-    <rect width="1200" height="920" fill="#11151f"/>{cells}</svg>
+    <svg xmlns="http://www.w3.org/2000/svg" viewBox="0 0 1200 1380" stroke-linecap="round">
+    <rect width="1200" height="1380" fill="#11151f"/>{cells}</svg>
     """
 
   Console.print(sheet.text())

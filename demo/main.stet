@@ -18,4 +18,9 @@ fn main() {
   for range in room.aims(start.origin, [1, 2, 3]) {
     Console.print("to hit walls 1, 2 and 3, aim {range}, such as {range.simplest()}")
   }
+
+  Console.print("up to 4 hits, the room can play {room.cycles(4)}")
+  for family in room.closed_orbits([1, 2, 3, 0]) {
+    Console.print("walls 1, 2, 3 and 0 have {family}, such as {family.simplest()}")
+  }
 }
