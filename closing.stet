@@ -6,6 +6,13 @@ part of room
 // started. They lie on that wall, or on its partner if it's a portal, and are in order along it.
 pub fn Room.closed_orbits(self, cycle: [Int], bits: Size = default_bits) -> List<Family>
     fails UnfoldError {
+  claim (fails :empty_sequence) == cycle.is_empty()
+  claim (fails :no_such_wall(_)) == not @has_walls(cycle)
+  claim if fails :no_such_wall(wall) { cycle.has(wall) and not (0 <= wall < @walls.size) }
+  claim if succeeds {
+    every family in result { @plays(family.simplest(), cycle) }
+  }
+
   if cycle.is_empty() { fail :empty_sequence }
   @check_sequence(cycle)
 
@@ -22,6 +29,13 @@ pub fn Room.closed_orbits(self, cycle: [Int], bits: Size = default_bits) -> List
 // `placement` lays the copy of the room that's behind the whole cycle.
 fn Room.families(self, cycle: [Int], placement: Transform, bits: Size) -> List<Family>
     fails UnfoldError {
+  proved require cycle.size > 0, @has_walls(cycle)
+  claim if succeeds {
+    every family in result { @plays(family.simplest(), cycle) }
+  } else {
+    fails :fraction_limit(_)
+  }
+
   source = @walls[@exits[cycle[cycle.size - 1]].wall]
   lap = Transform { source, target: placement.segment(source), is_mirrored: placement.is_mirrored }
   shots = closing_shots(lap) else return []
@@ -44,10 +58,16 @@ fn Room.families(self, cycle: [Int], placement: Transform, bits: Size) -> List<F
 
 // Returns true if tracing finds that the start plays the cycle.
 fn Room.is_played_by(self, start: Ray, cycle: [Int]) -> Bool {
+  claim if result { @plays(start, cycle) }
+
   orbit = @trace_without_bit_limit(start, cycle.size)
   if orbit.ending is not :closed or orbit.last_ray() != start { return false }
-  walls = orbit.walls()
-  cycle.chunks(walls.size).all(round => round == walls)
+  period = orbit.hits.size
+  for i, wall in cycle {
+    if orbit.hits[i % period].wall != wall { return false }
+  }
+
+  cycle.size % period == 0
 }
 
 // The limit on bits is for the room's copies, and a path through them may need more.

@@ -7,13 +7,23 @@ part of room
 // numbers.
 pub fn Room.cycles(self, hits: Size, bits: Size = default_bits) -> List<List<Int>>
     fails UnfoldError {
+  claim if succeeds {
+    every cycle in result { cycle.size <= hits and @can_close_after(cycle) }
+  } else {
+    fails :fraction_limit(_)
+  }
+
+  // No cycle is listed twice.
+  claim if succeeds { are_listed_in_order(result) }
+
   var cycles = List<List<Int>>(), routes: List<Route> = [Route {}]
-  for _ in 0..hits {
-    routes = routes.flat_map(route => @longer_routes(route, bits))
+  for done in 0..hits {
+    invariant @are_routes(routes, done) and are_listed_in_order(cycles)
+    invariant every cycle in cycles { cycle.size <= done and @can_close_after(cycle) }
+
+    routes = @next_routes(routes, proof_only(done), bits)
     if routes.is_empty() { break }
-    for route in routes {
-      if route.may_be_period() and @has_period(route, bits) { cycles.push(route.walls) }
-    }
+    cycles.append(@periods_among(routes, proof_only(done + 1), bits))
   }
 
   cycles
@@ -28,8 +38,90 @@ data Route {
   shots: List<Bundle> = [],
 }
 
+// The routes all have that many walls, and are in order.
+spec fn Room.are_routes(self, routes: [Route], size: Int) -> Bool {
+  (every route in routes { @is_route(route, size) }) and every j in 0..routes.size {
+    every i in 0..j { is_listed_before(routes[i].walls, routes[j].walls) }
+  }
+}
+
+spec fn Room.is_route(self, route: Route, size: Int) -> Bool {
+  route.walls.size == size
+    and @has_walls(route.walls)
+    and route.unfolding.placement.map().is_proper()
+}
+
+fn Room.next_routes(self, routes: [Route], size: ProofOnly<Int>, bits: Size) -> List<Route>
+    fails UnfoldError {
+  proved require @are_routes(routes, size)
+  claim if succeeds { @are_routes(result, size + 1) } else { fails :fraction_limit(_) }
+
+  var next = List<Route>()
+  for done, route in routes {
+    invariant @are_routes(next, size + 1)
+    invariant every longer in next {
+      any i in 0..done { extends(longer.walls, routes[i].walls) }
+    }
+
+    more = @longer_routes(route, bits)
+    prove every a in next {
+      every b in more { is_listed_before(a.walls, b.walls) }
+    } by {
+      prove every i in 0..done {
+        if extends(a.walls, routes[i].walls) { is_listed_before(a.walls, b.walls) }
+      } by {
+        extending_keeps_order(routes[i].walls, route.walls, a.walls, b.walls)
+      }
+    }
+
+    next.append(more)
+  }
+
+  next
+}
+
+fn Room.periods_among(self, routes: [Route], size: ProofOnly<Int>, bits: Size) -> List<List<Int>>
+    fails UnfoldError {
+  proved require size > 0, @are_routes(routes, size)
+  claim if succeeds {
+    are_listed_in_order(result)
+      and every cycle in result { cycle.size == size and @can_close_after(cycle) }
+  } else {
+    fails :fraction_limit(_)
+  }
+
+  var periods = List<List<Int>>()
+  for done, route in routes {
+    invariant are_listed_in_order(periods)
+    invariant every cycle in periods {
+      every later in routes[done..] { is_listed_before(cycle, later.walls) }
+    }
+
+    if route.may_be_period() and @has_period(route, bits) { periods.push(route.walls) }
+  }
+
+  periods
+}
+
+spec fn extends(longer: [Int], walls: [Int]) -> Bool {
+  longer.size == walls.size + 1 and every i, wall in walls { longer[i] == wall }
+}
+
+proof fn extending_keeps_order(a: [Int], b: [Int], longer_a: [Int], longer_b: [Int]) {
+  require a.size == b.size, is_listed_before(a, b), extends(longer_a, a), extends(longer_b, b)
+  claim is_listed_before(longer_a, longer_b)
+}
+
 // Returns the routes that have one more wall, in the order of that wall's number.
 fn Room.longer_routes(self, route: Route, bits: Size) -> List<Route> fails UnfoldError {
+  proved require @is_route(route, route.walls.size)
+  claim if succeeds {
+    @are_routes(result, route.walls.size + 1)
+      and every longer in result { extends(longer.walls, route.walls) }
+  } else {
+    fails :fraction_limit(_)
+  }
+
   walls = route.unfolding.walls(self, bits)
   size = route.walls.size
 
@@ -37,6 +129,11 @@ fn Room.longer_routes(self, route: Route, bits: Size) -> List<Route> fails Unfol
   on_beat = if size == 0 { 0 } else { route.walls[size - route.beat] }
   var routes = List<Route>()
   for wall in on_beat..walls.size {
+    invariant @are_routes(routes, size + 1)
+    invariant every longer in routes {
+      extends(longer.walls, route.walls) and longer.walls[size] < wall
+    }
+
     shots: List<Bundle> = if size == 0 {
       [Bundle.across(walls[wall]), Bundle.across(walls[wall].reversed())]
     } else {
@@ -60,6 +157,13 @@ fn Route.may_be_period(self) -> Bool { @walls.size == @beat or @walls.size == 2 
 
 // Returns true if tracing reports the route's walls as the whole period of some orbit.
 fn Room.has_period(self, route: Route, bits: Size) -> Bool fails UnfoldError {
+  proved require route.walls.size > 0, @has_walls(route.walls)
+  claim if succeeds {
+    not result or @can_close_after(route.walls)
+  } else {
+    fails :fraction_limit(_)
+  }
+
   families = @families(route.walls, route.unfolding.placement, bits)
   families.flat_map(family => family.samples()).any(start => {
     orbit = @trace_without_bit_limit(start, route.walls.size)

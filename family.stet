@@ -8,6 +8,7 @@ import ./aim_range { AimRange }
 import ./bundle { Bundle, Cell }
 import ./direction { Direction }
 import ./line { Line }
+import ./meaning { is_end_or_inside, is_inside, spot }
 import ./point { Point }
 import ./ray { Ray }
 import ./segment { Segment }
@@ -53,7 +54,11 @@ internal fn Family.samples(self) -> List<Ray> {
 
 // Returns the start at a point, or none unless the point is strictly between the band's ends.
 pub fn Band.start_at(self, point: Point) -> Ray? {
+  claim (result is not none) == is_inside(spot(point), Segment { from: @from, to: @to })
+  claim if result is some(start) { start.origin == point }
+
   stretch = Segment { from: @from, to: @to }
+  proof is_end_or_inside(spot(point), stretch)
   if stretch.place_of(point) is not :inside { return none }
   shot_from(point, @lap) else panic("a lap moves every point of a band")
 }
@@ -83,13 +88,18 @@ internal fn closing_shots(lap: Transform) -> Bundle? {
 // Returns the families that are left of `closing_shots`, in order along the wall.
 internal fn families_in(cells: [Cell], lap: Transform) -> List<Family> {
   wall = lap.source
-  var stretches = cells.map(cell => cell.extremes.map(line => line.crossing(wall.from, wall.to)))
+  var stretches = cells.map(cell => cell.extremes.map(line => crossing(line, wall)))
   stretches.sort_with((a, b) => wall.step().dot(a[0].toward(b[0])).sign() > 0)
   stretches.map(ends => if ends is [from, to] {
     Family.band(Band { from, to, lap })
   } else {
     Family.lone(shot_from(ends[0], lap) else panic("a lap moves a lone orbit's start"))
   })
+}
+
+fn crossing(line: Line, wall: Segment) -> Point {
+  if line.side(wall.from) == line.side(wall.to) { panic("each shot starts on the wall") }
+  line.crossing(wall.from, wall.to)
 }
 
 // A lap that turns the plane keeps no direction. One that only shifts it, or stretches it from a

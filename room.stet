@@ -2,6 +2,7 @@
 
 part rules
 part unfolding_rules
+part closing_rules
 part tracing
 part unfolding
 part closing
