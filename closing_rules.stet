@@ -43,3 +43,11 @@ spec fn are_listed_in_order(cycles: [List<Int>]) -> Bool {
     every i in 0..j { is_listed_before(cycles[i], cycles[j]) }
   }
 }
+
+spec fn is_first_rotation(cycle: [Int]) -> Bool {
+  every shift in 0..cycle.size { not is_listed_before(rotated(cycle, shift), cycle) }
+}
+
+spec fn rotated(cycle: [Int], shift: Int) -> [Int] {
+  if 0 <= shift <= cycle.size { cycle[shift..] + cycle[..shift] } else { cycle }
+}

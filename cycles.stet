@@ -13,13 +13,17 @@ pub fn Room.cycles(self, hits: Size, bits: Size = default_bits) -> List<List<Int
     fails :fraction_limit(_)
   }
 
-  // No cycle is listed twice.
-  claim if succeeds { are_listed_in_order(result) }
+  // No cycle is listed twice, even in another rotation.
+  claim if succeeds {
+    are_listed_in_order(result) and every cycle in result { is_first_rotation(cycle) }
+  }
 
   var cycles = List<List<Int>>(), routes: List<Route> = [Route {}]
   for done in 0..hits {
     invariant @are_routes(routes, done) and are_listed_in_order(cycles)
-    invariant every cycle in cycles { cycle.size <= done and @can_close_after(cycle) }
+    invariant every cycle in cycles {
+      cycle.size <= done and @can_close_after(cycle) and is_first_rotation(cycle)
+    }
 
     routes = @next_routes(routes, proof_only(done), bits)
     if routes.is_empty() { break }
@@ -38,19 +42,7 @@ data Route {
   shots: List<Bundle> = [],
 }
 
-// The routes all have that many walls, and are in order.
-spec fn Room.are_routes(self, routes: [Route], size: Int) -> Bool {
-  (every route in routes { @is_route(route, size) }) and every j in 0..routes.size {
-    every i in 0..j { is_listed_before(routes[i].walls, routes[j].walls) }
-  }
-}
-
-spec fn Room.is_route(self, route: Route, size: Int) -> Bool {
-  route.walls.size == size
-    and @has_walls(route.walls)
-    and route.unfolding.placement.map().is_proper()
-}
-
+// Returns all the routes that have one more wall, in order.
 fn Room.next_routes(self, routes: [Route], size: ProofOnly<Int>, bits: Size) -> List<Route>
     fails UnfoldError {
   proved require @are_routes(routes, size)
@@ -80,12 +72,14 @@ fn Room.next_routes(self, routes: [Route], size: ProofOnly<Int>, bits: Size) -> 
   next
 }
 
+// Returns the walls of each route that's the whole period of some orbit.
 fn Room.periods_among(self, routes: [Route], size: ProofOnly<Int>, bits: Size) -> List<List<Int>>
     fails UnfoldError {
   proved require size > 0, @are_routes(routes, size)
   claim if succeeds {
-    are_listed_in_order(result)
-      and every cycle in result { cycle.size == size and @can_close_after(cycle) }
+    are_listed_in_order(result) and every cycle in result {
+      cycle.size == size and @can_close_after(cycle) and is_first_rotation(cycle)
+    }
   } else {
     fails :fraction_limit(_)
   }
@@ -97,19 +91,13 @@ fn Room.periods_among(self, routes: [Route], size: ProofOnly<Int>, bits: Size) -
       every later in routes[done..] { is_listed_before(cycle, later.walls) }
     }
 
-    if route.may_be_period() and @has_period(route, bits) { periods.push(route.walls) }
+    if route.may_be_period() and @has_period(route, bits) {
+      proof whole_beats_come_first(route.walls, route.beat)
+      periods.push(route.walls)
+    }
   }
 
   periods
-}
-
-spec fn extends(longer: [Int], walls: [Int]) -> Bool {
-  longer.size == walls.size + 1 and every i, wall in walls { longer[i] == wall }
-}
-
-proof fn extending_keeps_order(a: [Int], b: [Int], longer_a: [Int], longer_b: [Int]) {
-  require a.size == b.size, is_listed_before(a, b), extends(longer_a, a), extends(longer_b, b)
-  claim is_listed_before(longer_a, longer_b)
 }
 
 // Returns the routes that have one more wall, in the order of that wall's number.
@@ -144,6 +132,10 @@ fn Room.longer_routes(self, route: Route, bits: Size) -> List<Route> fails Unfol
     var unfolding = route.unfolding
     unfolding.cross(self, wall)
     beat = if size > 0 and wall == on_beat { route.beat } else { size + 1 }
+    proof if size > 0 {
+      finds_next_beat(route.walls, route.beat, route.walls + [wall])
+    }
+
     routes.push(Route { walls: route.walls + [wall], beat, unfolding, shots })
   }
 

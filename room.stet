@@ -10,6 +10,7 @@ part cycles
 part proofs/room
 part proofs/unfolding
 part proofs/aiming
+part proofs/cycles
 
 import big
 import ./aim_range { AimRange, are_in_order, is_among }
