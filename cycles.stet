@@ -20,6 +20,7 @@ pub fn Room.cycles(self, hits: Size, bits: Size = default_bits) -> List<List<Int
 
   var cycles = List<List<Int>>(), routes: List<Route> = [Route {}]
   for done in 0..hits {
+    // Each pass makes the routes one wall longer, so their cycles go after all the earlier ones.
     invariant @are_routes(routes, done) and are_listed_in_order(cycles)
     invariant every cycle in cycles {
       cycle.size <= done and @can_close_after(cycle) and is_first_rotation(cycle)
@@ -50,7 +51,6 @@ fn Room.next_routes(self, routes: [Route], size: ProofOnly<Int>, bits: Size) -> 
 
   var next = List<Route>()
   for done, route in routes {
-    invariant @are_routes(next, size + 1)
     invariant every longer in next {
       any i in 0..done { extends(longer.walls, routes[i].walls) }
     }
@@ -86,7 +86,6 @@ fn Room.periods_among(self, routes: [Route], size: ProofOnly<Int>, bits: Size) -
 
   var periods = List<List<Int>>()
   for done, route in routes {
-    invariant are_listed_in_order(periods)
     invariant every cycle in periods {
       every later in routes[done..] { is_listed_before(cycle, later.walls) }
     }

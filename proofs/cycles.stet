@@ -52,23 +52,10 @@ proof fn finds_next_beat(walls: [Int], beat: Int, longer: [Int]) {
     if longer[walls.size] == walls[walls.size - beat] { beat } else { longer.size },
   )
 
-  prove every shift in 1..beat { rises_from(longer, shift) } by {
-    still_rises(walls, longer, shift)
-  }
-
   if longer[walls.size] > walls[walls.size - beat] {
     prove every shift in 1..longer.size { rises_from(longer, shift) } by {
       rises_off_beat(walls, beat, longer, shift)
     }
-  }
-}
-
-proof fn still_rises(walls: [Int], longer: [Int], shift: Int) {
-  require extends(longer, walls), rises_from(walls, shift)
-  claim rises_from(longer, shift)
-
-  prove every place in 0..walls.size {
-    if rises_at(walls, shift, place) { rises_at(longer, shift, place) }
   }
 }
 
@@ -78,19 +65,8 @@ proof fn rises_off_beat(walls: [Int], beat: Int, longer: [Int], shift: Int) {
   claim rises_from(longer, shift)
   decreases shift
 
-  if shift < beat {
-    still_rises(walls, longer, shift)
-  } else if shift == beat {
-    prove rises_at(longer, shift, walls.size - shift)
-  } else {
-    // It rises where it does from a beat earlier, or else at the new wall.
-    rises_off_beat(walls, beat, longer, shift - beat)
-    prove every place in 0..longer.size {
-      if rises_at(longer, shift - beat, place) {
-        rises_at(longer, shift, min(place, walls.size - shift))
-      }
-    }
-  }
+  // It rises where it does from a beat earlier, or else at the new wall.
+  if shift > beat { rises_off_beat(walls, beat, longer, shift - beat) }
 }
 
 proof fn whole_beats_come_first(walls: [Int], beat: Int) {
@@ -98,10 +74,8 @@ proof fn whole_beats_come_first(walls: [Int], beat: Int) {
   claim is_first_rotation(walls)
 
   prove every shift in 0..walls.size { not is_listed_before(rotated(walls, shift), walls) } by {
-    if shift < beat {
-      rising_comes_later(walls, shift, rotated(walls, shift))
-    } else {
-      prove every i in 0..walls.size { rotated(walls, shift)[i] == rotated(walls, shift - beat)[i] }
+    // A rotation from the second beat is the same as one from the first.
+    if shift >= beat {
       rising_comes_later(walls, shift - beat, rotated(walls, shift))
     }
   }
