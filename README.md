@@ -118,6 +118,10 @@ Of any range, `has` is true just between its edges. `simplest()` ends, with an a
 
 **Unfolding.** `unfold` returns the room, and one copy for each wall of the sequence. Each has the room's shape and is within the limit. It's turned over by just the mirrors and flipped portals, and its exit lies on the wall of the copy before, end for end. Apart from the limit, `unfold` and `aims` refuse only a wall that isn't there, which the error names, and `aims` an empty sequence.
 
+**Closed orbits.** Apart from the limit, `closed_orbits` refuses only an empty cycle, or a wall that isn't there, which the error names. A band's `start_at` gives a start just for the points strictly between its ends, and from that very point. That the starts play the cycle is checked or tested, as below.
+
+**Cycles.** `cycles` fails only at the limit on bits. Each cycle that it lists is within your number of hits, and in the rotation that comes first. They're in order, so none is there twice. That none is missing is only tested.
+
 **Numbers.** Making, adding, subtracting, multiplying, dividing and comparing fractions is exact. So is making a point or a direction, and reading a point's `x()` and `y()`. `outline` joins each corner to the next.
 
 The proofs are about calls that return, and take the `big` library's arithmetic as given, apart from its greatest common divisor.
@@ -129,12 +133,17 @@ The proofs rely on these, and a call panics if one is false.
 - A common factor divides its numbers with no remainder.
 - The walls that stand in a shot's way have been sorted by direction.
 - Two walls that `Room` is about to call overlapping have been sorted by where they start.
+- Each family's `simplest()` start traces to a closed orbit that plays the cycle.
+
+`cycles` also traces an orbit for each cycle, and lists the cycle only if it's that orbit's whole period.
 
 ## What's only tested
 
 - That numbers are in lowest terms. `==` relies on that. So does `:fraction_limit`, whose proof measures the next hit as `trace` would have written it.
 - That a path which repeats always comes back to its start, so no cycle goes unnoticed. Whole paths are also compared with a plain, separate tracer in random rooms.
-- That `aims` and `unfold` give up only when a copy is over the limit, and which copy the error names.
+- That `aims`, `unfold`, `closed_orbits` and `cycles` give up only when a copy is over the limit, and which copy the error names.
 - That a shot along a range's edge hits a corner. In random rooms, the ranges for up to 40 walls are compared with traced shots along their edges, a hair to each side of them, and at every corner of the unfolded room.
 - That a traced path is a straight line through the copies that `unfold` returns, and meets its walls in order.
+- That a band's other starts play the cycle, that no start is left out, that bands are in order and as long as they can be, and that the simplest has the smallest denominator. In random rooms, a separate model finds each point of the wall at which the answer could change, and shots are traced at those and between them.
+- That `cycles` leaves no cycle out. In random rooms, it's compared with trying every sequence of up to 3 to 6 walls, depending on the room, and with shots that close within 10 hits.
 - `Fraction.parse`, floats, printing, and that no call panics.
