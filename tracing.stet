@@ -6,7 +6,7 @@ part of room
 const default_bits = 4096
 
 pub data Limits {
-  // The most hits that a path may have.
+  // The most hits that one call may add to a path.
   bounces: Size = 10_000,
   // The most bits that a point or a direction may need. Slanted walls tend to add a few on each
   // bounce, and each bounce then takes longer than the last.
@@ -97,9 +97,24 @@ pub fn Room.trace(self, start: Ray, limits: Limits = Limits {}) -> Orbit {
       and bits_of(hit) > limits.bits
   }
 
-  var hits = List<Hit>(), ray = start
+  @trace_after(start, [], limits)
+}
+
+// Follows the ball on from an orbit that a limit cut short, and returns any other as it is. The
+// orbit must have been traced in this room. The limits are for the new hits alone.
+//
+// The old hits are moved and not copied, unless the caller goes on using the old orbit.
+pub fn Room.carry_on(self, take orbit: Orbit, limits: Limits = Limits {}) -> Orbit {
+  if orbit.ending is not (:bounce_limit | :fraction_limit) { return orbit }
+  @trace_after(orbit.start, take orbit.hits, limits)
+}
+
+// Adds to the hits that a ball has made so far. Wherever they left it, it closes only at `start`.
+fn Room.trace_after(self, start: Ray, take hits: List<Hit>, limits: Limits) -> Orbit {
+  most_hits = hits.size + limits.bounces
+  var ray = hits.last()?.leaving else start
   loop {
-    decreases limits.bounces - hits.size
+    decreases most_hits - hits.size
     invariant ray == ray_before(start, hits, hits.size)
     invariant every i in 1..hits.size { not @comes_back(hits[i - 1].leaving, start) }
 
@@ -120,7 +135,7 @@ pub fn Room.trace(self, start: Ray, limits: Limits = Limits {}) -> Orbit {
     }
 
     if @is_corner(touch.point) { return Orbit { start, hits, ending: :corner(touch.point) } }
-    if hits.size == limits.bounces { return Orbit { start, hits, ending: :bounce_limit } }
+    if hits.size == most_hits { return Orbit { start, hits, ending: :bounce_limit } }
     leaving = @bounce(touch.wall, touch.point, ray.direction)
     hit = Hit { wall: touch.wall, point: touch.point, leaving }
     proof @hit_is_clear_shot(ray, hit)
@@ -162,7 +177,7 @@ pub fn Orbit.walls(self) -> List<Int> {
   @hits.map(hit => hit.wall)
 }
 
-// Returns the ball as it left its last hit. If a limit ended the path, tracing from here goes on.
+// Returns the ball as it left its last hit, which is where `carry_on` takes it up.
 pub fn Orbit.last_ray(self) -> Ray {
   claim result == ray_before(@start, @hits, @hits.size)
 
