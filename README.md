@@ -5,7 +5,7 @@ A Stet package that traces a point bouncing among straight mirrors, in exact fra
 Add it with `stet add DIR geometry/bounces`, where DIR is this folder. Then:
 
 ```stet
-import geometry/bounces { Direction, Point, Portal, Ray, Room, outline }
+import geometry/bounces { Direction, Limits, Point, Portal, Ray, Room, outline }
 
 fn main() {
   // The walls are 0 at the bottom, 1 on the right, 2 at the top and 3 on the left.
@@ -16,6 +16,12 @@ fn main() {
   orbit = room.trace(start)
   Console.print("{orbit.ending} after walls {orbit.walls()}")
   Console.print("the first hit is at {orbit.hits[0].point}")
+
+  var path = room.trace(start, Limits { bounces: 2 })
+  while path.ending == :bounce_limit {
+    path = room.carry_on(path, Limits { bounces: 2 })
+    Console.print("carried on to walls {path.walls()}, and {path.ending}")
+  }
 
   tube = Room(walls, [Portal { first: 1, second: 3 }])
   Console.print("with the sides joined, the walls are {tube.trace(start).walls()}")
@@ -35,6 +41,8 @@ prints
 
     closed after walls [2, 1, 0, 2, 3, 0]
     the first hit is at (7/3, 3)
+    carried on to walls [2, 1, 0, 2], and reached the limit on bounces
+    carried on to walls [2, 1, 0, 2, 3, 0], and closed
     with the sides joined, the walls are [2, 1, 0]
     to hit walls 1, 2 and 3, aim between (7, 2) and (3, 2), such as (2, 1)
     up to 4 hits, the room can play [[0, 2], [1, 3], [0, 1, 2, 3], [0, 3, 2, 1]]
@@ -52,7 +60,8 @@ That program is demo/main.stet. demo/gallery.stet draws woven orbits, their rhyt
 | `Direction(2, 3)`, `Direction.between(a, b)` | Makes a direction, which has no speed, so (2, 4) equals (1, 2). |
 | `outline(corners)` | Returns a polygon's sides as `Segment`s. Add lists together for islands or loose mirrors. |
 | `Room(walls, portals)` | Makes a room. Each wall is known by its place in the list, and is a mirror on both sides. It fails if a wall has no length, two overlap, or a portal names a wall that's missing or already paired. |
-| `room.trace(start, limits)` | Returns an `Orbit`, which has `hits`, an `ending`, the order of `walls()`, the `legs()` to draw, and a `last_ray()` to go on from. |
+| `room.trace(start, limits)` | Returns an `Orbit`, which has `hits`, an `ending`, the order of `walls()`, the `legs()` to draw, and its `last_ray()`. |
+| `room.carry_on(orbit, limits)` | Returns the orbit with the hits that the ball makes next, if a limit cut it short, and otherwise as it was. **It's up to you to give the room that the orbit was traced in,** since that isn't checked. |
 | `room.aims(origin, walls, bits)` | Returns every `AimRange` in which a shot's first hits are those walls. There may be none, or several if something is in the way. A range leaves out its edges, `from` and `to`, and has `has(direction)` and `simplest()`. |
 | `room.unfold(walls, bits)` | Returns the room and its reflected copies, through which such a shot is a straight line. |
 | `room.closed_orbits(cycle, bits)` | Returns every start that plays a cycle of walls, as a list of `Family`s, which may be empty. Each has a `simplest()` start to give to `trace`. |
@@ -67,8 +76,10 @@ Which way the two walls run matters. Looking from a wall's `from` to its `to`, a
 | `:closed` | The ball is back at its start, in its starting direction. The hits are one whole period. |
 | `:corner(point)` | It hit the end of a wall, or a point on two walls. |
 | `:escaped` | No wall is ahead. |
-| `:bounce_limit` | It has `Limits.bounces` hits, 10,000 unless you choose, and would have another. |
+| `:bounce_limit` | The call has added `Limits.bounces` hits, 10,000 unless you choose, and would have another. |
 | `:fraction_limit` | Its next hit would need a number of more than `Limits.bits` bits, 4,096 unless you choose. A point's two coordinates are measured over their common denominator. |
+
+**Carrying on** keeps an orbit's start and its old hits. The limits are for the new hits alone, so five bounces means up to five more, and old hits stay even if they need more bits than you now allow. The orbit closes when the ball is back at its first start, just as if it had been traced in one go.
 
 **A start plays a cycle** if its first hits are those walls, and it leaves the last of them from its starting point, in its starting direction. It may have closed sooner and gone around again. So it lies on the last wall, or on that wall's partner if it's a portal, and the families are in order along that wall.
 
@@ -82,6 +93,8 @@ With portals of unequal length, an orbit may need a start that can't be written 
 `aims`, `unfold`, `closed_orbits` and `cycles` take the same limit on bits, and fail if a copy of the room outgrows it. The error says after how many walls.
 
 Each bounce looks at every wall. In a room of four walls one takes about 4 µs while the numbers are small, and 50 µs at around 2,000 bits. Among 10,000 walls it takes 3 to 6 ms, but up to 150 ms at 2,000 bits if the ball's line crosses them all.
+
+The time for `carry_on` depends on its new hits, and not on the old ones, if you replace the orbit as in `path = room.carry_on(path, limits)`. If you go on using the old orbit too, Stet has to copy its hits. Each call looks one hit ahead to find its ending, so batches of ten take about 1.1 times as long as tracing in one go, and batches of one take 1.8 to 2 times as long. `walls()` and `legs()` go through the whole path, so an animation should read just the new `hits`.
 
 `cycles` follows the sequences of walls that some shot can hit, so its time grows with how many those are. In the polygons that were measured, that's about the cube of `hits`: twice the hits take 7 to 10 times as long. That isn't a proved bound. More walls cost as much, since each doubling of a convex room's walls also took 7 to 10 times as long.
 

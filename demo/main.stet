@@ -1,6 +1,6 @@
-// A short tour of the package: a closed orbit, a portal, and a bank shot.
+// A short tour of the package: a closed orbit, whole and in batches, a portal, and a bank shot.
 
-import bounces { Direction, Point, Portal, Ray, Room, outline }
+import bounces { Direction, Limits, Point, Portal, Ray, Room, outline }
 
 fn main() {
   // The walls are 0 at the bottom, 1 on the right, 2 at the top and 3 on the left.
@@ -11,6 +11,12 @@ fn main() {
   orbit = room.trace(start)
   Console.print("{orbit.ending} after walls {orbit.walls()}")
   Console.print("the first hit is at {orbit.hits[0].point}")
+
+  var path = room.trace(start, Limits { bounces: 2 })
+  while path.ending == :bounce_limit {
+    path = room.carry_on(path, Limits { bounces: 2 })
+    Console.print("carried on to walls {path.walls()}, and {path.ending}")
+  }
 
   tube = Room(walls, [Portal { first: 1, second: 3 }])
   Console.print("with the sides joined, the walls are {tube.trace(start).walls()}")
