@@ -1,4 +1,4 @@
-// The terms that the claims on `trace` use.
+// The terms that the claims on `trace` and `carry_on` use.
 
 part of room
 
@@ -63,4 +63,62 @@ spec fn Room.goes_on(self, ray: Ray) -> Bool {
   any point: Point {
     @is_first_touch(ray, point) and not is_at_corner(point, @walls)
   }
+}
+
+spec fn is_cut_short(orbit: Orbit) -> Bool { orbit.ending is :bounce_limit | :fraction_limit }
+
+// Each hit follows from the one before, and the ball had no reason to stop before the last of them.
+spec fn Room.are_traced(self, start: Ray, hits: [Hit]) -> Bool {
+  every i, hit in hits {
+    @leads_to_hit(ray_before(start, hits, i), hit)
+      and @is_under_way(start, hits, i)
+      and (i == 0 or not @comes_back(ray_before(start, hits, i), start))
+  }
+}
+
+// The ball has a clear shot at this hit, which isn't at a corner.
+spec fn Room.leads_to_hit(self, ray: Ray, hit: Hit) -> Bool {
+  @is_next_hit(ray, hit)
+    and @hit_after(ray) == hit
+    and @is_clear_shot(ray, hit.wall, spot(hit.point))
+    and not is_at_corner(hit.point, @walls)
+}
+
+// The orbit keeps all of tracing's rules in this room, apart from those about the limits.
+spec fn Room.is_traced(self, orbit: Orbit) -> Bool {
+  last = ray_before(orbit.start, orbit.hits, orbit.hits.size)
+  if not @are_traced(orbit.start, orbit.hits) { return false }
+  if not @is_under_way(orbit.start, orbit.hits, orbit.hits.size) {
+    return orbit.ending == :corner(last.origin)
+  }
+
+  if orbit.hits.size > 0 and @comes_back(last, orbit.start) { return orbit.ending is :closed }
+  match orbit.ending {
+    :closed => false
+    :corner(point) => is_at_corner(point, @walls)
+      and @is_first_touch(last, point)
+      and last.first_touch(@walls)?.point == point
+    :escaped => (every wall in @walls { is_reached_first(none, wall, last) })
+      and last.first_touch(@walls) is none
+    :bounce_limit | :fraction_limit => @goes_on(last)
+      and last.first_touch(@walls) is some(touch)
+      and not is_at_corner(touch.point, @walls)
+  }
+}
+
+// The hits after the first `done` are within the limits, and one more would pass any limit that the
+// ending names.
+spec fn Room.keeps_limits(self, orbit: Orbit, done: Int, limits: Limits) -> Bool {
+  added = orbit.hits.size - done
+  last = ray_before(orbit.start, orbit.hits, orbit.hits.size)
+  0 <= added <= limits.bounces
+    and (every i, hit in orbit.hits { i < done or bits_of(hit) <= limits.bits })
+    and match orbit.ending {
+      :bounce_limit => added == limits.bounces
+      :fraction_limit => added < limits.bounces
+        and @hit_after(last) is some(hit)
+        and @is_next_hit(last, hit)
+        and bits_of(hit) > limits.bits
+      :closed | :corner(_) | :escaped => true
+    }
 }

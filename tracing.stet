@@ -97,6 +97,9 @@ pub fn Room.trace(self, start: Ray, limits: Limits = Limits {}) -> Orbit {
       and bits_of(hit) > limits.bits
   }
 
+  // The same rules, in the terms that `carry_on` uses.
+  claim @is_traced(result) and @keeps_limits(result, 0, limits)
+
   @trace_after(start, [], limits)
 }
 
@@ -105,21 +108,50 @@ pub fn Room.trace(self, start: Ray, limits: Limits = Limits {}) -> Orbit {
 //
 // The old hits are moved and not copied, unless the caller goes on using the old orbit.
 pub fn Room.carry_on(self, take orbit: Orbit, limits: Limits = Limits {}) -> Orbit {
+  spec before = old orbit
+  claim terminates
+
+  // The start and the old hits never change, even in the wrong room.
+  claim result.start == before.start
+  claim result.hits.size >= before.hits.size and result.hits[..before.hits.size] == before.hits
+
+  // Only an orbit that a limit cut short goes on, and the limits are for its new hits.
+  claim if is_cut_short(before) {
+    @keeps_limits(result, before.hits.size, limits)
+  } else {
+    result == before
+  }
+
+  // The whole path keeps tracing's rules, across the join too, so it can be carried on again.
+  claim if @is_traced(before) { @is_traced(result) }
+
   if orbit.ending is not (:bounce_limit | :fraction_limit) { return orbit }
   @trace_after(orbit.start, take orbit.hits, limits)
 }
 
 // Adds to the hits that a ball has made so far. Wherever they left it, it closes only at `start`.
 fn Room.trace_after(self, start: Ray, take hits: List<Hit>, limits: Limits) -> Orbit {
+  spec done = (old hits).size
+  spec is_sound = @are_traced(start, old hits) and @is_under_way(start, old hits, done)
+  claim terminates
+  claim result.start == start
+  claim result.hits.size >= done and result.hits[..done] == old hits
+  claim @keeps_limits(result, done, limits)
+  claim if is_sound { @is_traced(result) }
+
   most_hits = hits.size + limits.bounces
   var ray = hits.last()?.leaving else start
   loop {
     decreases most_hits - hits.size
     invariant ray == ray_before(start, hits, hits.size)
-    invariant every i in 1..hits.size { not @comes_back(hits[i - 1].leaving, start) }
+    invariant done <= hits.size <= most_hits and hits[..done] == old hits
+    invariant every i, hit in hits { i < done or bits_of(hit) <= limits.bits }
+    invariant if is_sound {
+      @are_traced(start, hits) and @is_under_way(start, hits, hits.size)
+    }
 
     touch = ray.first_touch(@walls) else {
-      proof if hits.size > 0 and @comes_back(ray, start) {
+      proof if is_sound and hits.size > 0 and @comes_back(ray, start) {
         @cannot_escape(ray, start, hits[0].point)
       }
 
@@ -141,6 +173,7 @@ fn Room.trace_after(self, start: Ray, take hits: List<Hit>, limits: Limits) -> O
     proof @hit_is_clear_shot(ray, hit)
     if hit.bits() > limits.bits { return Orbit { start, hits, ending: :fraction_limit } }
     ray = hit.leaving
+    proof if is_sound { @one_more_hit(start, hits, hit) }
     hits.push(hit)
 
     // Another wall may touch a portal's exit just where the ball comes out.
@@ -158,6 +191,22 @@ pub proof fn limits_change_no_hit(room: Room, start: Ray, limits: Limits, others
 
   if room.trace(start, limits) returns a and room.trace(start, others) returns b {
     room.paths_agree(start, a.hits, b.hits, min(a.hits.size, b.hits.size))
+  }
+}
+
+// Carrying an orbit on gives the very orbit that tracing gives in one go, with the same ending,
+// provided that the old hits are within the limit on bits.
+pub proof fn batches_change_nothing(room: Room, orbit: Orbit, more: Limits, total: Limits) {
+  require room.is_traced(orbit)
+  require total.bounces == orbit.hits.size + more.bounces, total.bits == more.bits
+  require every hit in orbit.hits { bits_of(hit) <= more.bits }
+  claim if room.carry_on(orbit, more) returns a and room.trace(orbit.start, total) returns b {
+    a == b
+  }
+
+  if room.carry_on(orbit, more) returns a and room.trace(orbit.start, total) returns b {
+    prove room.keeps_limits(a, 0, total)
+    room.orbits_agree(a, b, total)
   }
 }
 

@@ -23,6 +23,43 @@ proof fn Room.paths_agree(self, start: Ray, first: [Hit], second: [Hit], count: 
   if count > 0 { @paths_agree(start, first, second, count - 1) }
 }
 
+// The rules and the limits leave just one orbit for each start.
+proof fn Room.orbits_agree(self, a: Orbit, b: Orbit, limits: Limits) {
+  require a.start == b.start, @is_traced(a), @is_traced(b)
+  require @keeps_limits(a, 0, limits), @keeps_limits(b, 0, limits)
+  claim a == b
+
+  @paths_agree(a.start, a.hits, b.hits, min(a.hits.size, b.hits.size))
+  @is_not_shorter(a, b, limits)
+  @is_not_shorter(b, a, limits)
+  prove a.hits == b.hits
+}
+
+// Whatever ends one orbit would end the other at the same hit.
+proof fn Room.is_not_shorter(self, a: Orbit, b: Orbit, limits: Limits) {
+  require a.start == b.start, @is_traced(a), @is_traced(b)
+  require @keeps_limits(a, 0, limits), @keeps_limits(b, 0, limits)
+  require every i in 0..min(a.hits.size, b.hits.size) { a.hits[i] == b.hits[i] }
+  claim a.hits.size >= b.hits.size
+
+  if a.hits.size < b.hits.size {
+    prove ray_before(a.start, a.hits, a.hits.size) == ray_before(b.start, b.hits, a.hits.size)
+    prove @leads_to_hit(ray_before(a.start, a.hits, a.hits.size), b.hits[a.hits.size])
+  }
+}
+
+proof fn Room.one_more_hit(self, start: Ray, hits: [Hit], hit: Hit) {
+  spec last = ray_before(start, hits, hits.size)
+  spec longer = hits + [hit]
+
+  require @are_traced(start, hits), @is_under_way(start, hits, hits.size)
+  require @leads_to_hit(last, hit), hits.size == 0 or not @comes_back(last, start)
+
+  claim @are_traced(start, longer)
+
+  prove every i in 0..=hits.size { ray_before(start, longer, i) == ray_before(start, hits, i) }
+}
+
 // A ball that has a next hit has a clear shot at that wall.
 proof fn Room.hit_is_clear_shot(self, ball: Ray, hit: Hit) {
   require @is_next_hit(ball, hit), not is_at_corner(hit.point, @walls)
