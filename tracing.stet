@@ -144,8 +144,6 @@ fn Room.trace_after(self, start: Ray, take hits: List<Hit>, limits: Limits) -> O
   loop {
     decreases most_hits - hits.size
     invariant ray == ray_before(start, hits, hits.size)
-    invariant done <= hits.size <= most_hits and hits[..done] == old hits
-    invariant every i, hit in hits { i < done or bits_of(hit) <= limits.bits }
     invariant if is_sound {
       @are_traced(start, hits) and @is_under_way(start, hits, hits.size)
     }
@@ -205,7 +203,6 @@ pub proof fn batches_change_nothing(room: Room, orbit: Orbit, more: Limits, tota
   }
 
   if room.carry_on(orbit, more) returns a and room.trace(orbit.start, total) returns b {
-    prove room.keeps_limits(a, 0, total)
     room.orbits_agree(a, b, total)
   }
 }

@@ -121,7 +121,6 @@ pub proof fn aims_agree_with_trace(
 
   if room.aims(shot.origin, sequence, bits) returns ranges
       and room.trace(shot, limits) returns orbit {
-    prove room.is_path(shot, orbit.hits)
     prove room.is_judged_right(ranges, shot, orbit.hits, sequence)
     if is_among(shot.direction, ranges) and orbit.hits.size < sequence.size {
       room.neither_escapes_nor_stops(

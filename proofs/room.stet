@@ -32,7 +32,6 @@ proof fn Room.orbits_agree(self, a: Orbit, b: Orbit, limits: Limits) {
   @paths_agree(a.start, a.hits, b.hits, min(a.hits.size, b.hits.size))
   @is_not_shorter(a, b, limits)
   @is_not_shorter(b, a, limits)
-  prove a.hits == b.hits
 }
 
 // Whatever ends one orbit would end the other at the same hit.
@@ -48,6 +47,7 @@ proof fn Room.is_not_shorter(self, a: Orbit, b: Orbit, limits: Limits) {
   }
 }
 
+// A traced path that has no reason to stop is still one with its next hit.
 proof fn Room.one_more_hit(self, start: Ray, hits: [Hit], hit: Hit) {
   spec last = ray_before(start, hits, hits.size)
   spec longer = hits + [hit]
@@ -56,8 +56,6 @@ proof fn Room.one_more_hit(self, start: Ray, hits: [Hit], hit: Hit) {
   require @leads_to_hit(last, hit), hits.size == 0 or not @comes_back(last, start)
 
   claim @are_traced(start, longer)
-
-  prove every i in 0..=hits.size { ray_before(start, longer, i) == ray_before(start, hits, i) }
 }
 
 // A ball that has a next hit has a clear shot at that wall.

@@ -99,7 +99,10 @@ proof fn is_past_middle(low: Arrow, high: Arrow, u: Arrow) {
   // Each of u's numbers is a sum of positive multiples of the bounds' numbers.
   prove u.x * cross(low, high) == low.x * cross(u, high) + high.x * cross(low, u)
 
+  // So x grows.
   multiples_grow(u.x, low.x, cross(u, high), high.x, cross(low, u))
+
+  // And y is the same kind of sum.
   prove u.y * cross(low, high) == low.y * cross(u, high) + high.y * cross(low, u)
 
   // So y grows just as x does.
