@@ -122,6 +122,13 @@ The claims are written in plain geometry, whose terms are mostly in meaning.stet
 - A limit is given as the ending only if the path hasn't closed, has a next hit that isn't at a corner, and that hit would pass the limit. Other limits would change no hit, but only how many there are.
 - `walls()`, `legs()` and `last_ray()` follow its hits and its ending.
 
+**Carrying on.** For any room, orbit and limits, `carry_on` ends, and:
+
+- The start and the old hits are unchanged. An orbit that no limit cut short comes back as it was.
+- The new hits are within both limits, and a limit is given as the ending only if the next hit would pass it.
+- If the orbit came from `trace` in that room, however often it's been carried on since, the whole path keeps the rules of tracing above, apart from those on limits. So each hit follows from the one before, and none is skipped or repeated at a join. The orbit closes the first time that it's back at its start.
+- If that orbit's old hits are also within the limit on bits, the result is exactly what `trace` returns with that limit, and with the old hits added to the limit on bounces.
+
 **Aiming.** For any room, origin and sequence, `aims` ends. If it returns ranges:
 
 - Every aim in a range hits the walls of the sequence, in order, and every aim that does is in a range. That's by the same rules as tracing, however often a closed orbit goes around, and so `aims` and `trace` agree about every shot.
@@ -153,7 +160,8 @@ The proofs rely on these, and a call panics if one is false.
 ## What's only tested
 
 - That numbers are in lowest terms. `==` relies on that. So does `:fraction_limit`, whose proof measures the next hit as `trace` would have written it.
-- That a path which repeats always comes back to its start, so no cycle goes unnoticed. Whole paths are also compared with a plain, separate tracer in random rooms.
+- That a path which repeats always comes back to its start, so no cycle goes unnoticed. Whole paths, traced in one go or carried on, are also compared with a plain, separate tracer in random rooms.
+- That the time for `carry_on` doesn't grow with the old hits. A script compares 200,000 hits in batches of ten with tracing them in one go.
 - That `aims`, `unfold`, `closed_orbits` and `cycles` give up only when a copy is over the limit, and which copy the error names.
 - That a shot along a range's edge hits a corner. In random rooms, the ranges for up to 40 walls are compared with traced shots along their edges, a hair to each side of them, and at every corner of the unfolded room.
 - That a traced path is a straight line through the copies that `unfold` returns, and meets its walls in order.
