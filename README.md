@@ -116,8 +116,8 @@ The claims are written in plain geometry, whose terms are mostly in meaning.stet
 
 - Each hit is exactly on its wall and straight ahead of where the ball last left, and the ball touches no other wall on the way. A ball that's said to escape has no wall ahead.
 - The ball leaves a mirror from the point that it hit, at the angle at which it arrived. It leaves a portal's partner at that angle and at the same share of its length. The portals are those that you gave `Room`.
-- It's called closed only if the ball is back at exactly its starting point, in exactly its starting direction, before it touches another wall. And it's called closed the first time that happens, unless a portal has just put the ball out at a corner.
-- The ball stops at any corner that it hits, or that a portal puts it out at. A path is said to end at a corner only then, so never just because it starts at one. A corner is a wall's end or a point on two walls, and `room.is_corner` finds exactly those.
+- The orbit is called closed only if, after its last hit, the ball gets back to exactly its starting point and direction without touching another wall. It's called closed the first time that happens, unless a portal has just put the ball out at a corner.
+- A path ends at a corner just when the ball hits one, or a portal puts it out at one. Starting at one doesn't count. A corner is a wall's end or a point on two walls, and `room.is_corner` finds exactly those.
 - The hits are within both limits. A hit's `bits()` is the number of binary digits in the largest number that it's written with.
 - A limit is given as the ending only if the path hasn't closed, has a next hit that isn't at a corner, and that hit would pass the limit. Other limits would change no hit, but only how many there are.
 - `walls()`, `legs()` and `last_ray()` follow its hits and its ending.
@@ -125,24 +125,29 @@ The claims are written in plain geometry, whose terms are mostly in meaning.stet
 **Carrying on.** For any room, orbit and limits, `carry_on` ends, and:
 
 - The start and the old hits are unchanged. An orbit that no limit cut short comes back as it was.
-- The new hits are within both limits, and a limit is given as the ending only if the next hit would pass it.
-- If the orbit came from `trace` in that room, however often it's been carried on since, the whole path keeps the rules of tracing above, apart from those on limits. So each hit follows from the one before, and none is skipped or repeated at a join. The orbit closes the first time that it's back at its start.
-- If that orbit's old hits are also within the limit on bits, the result is exactly what `trace` returns with that limit, and with the old hits added to the limit on bounces.
+- The new hits are within both limits.
+
+If the orbit was traced in that room, and only ever carried on there, then also:
+
+- The whole path keeps the rules of tracing above, except that the limits are for the new hits. So no hit is skipped or repeated at a join, and the orbit closes the first time that it's back at its start.
+- If the old hits fit the limit on bits, the result is exactly what `trace` returns in one go, when it's allowed the old hits plus the new bounces.
 
 **Aiming.** For any room, origin and sequence, `aims` ends. If it returns ranges:
 
-- Every aim in a range hits the walls of the sequence, in order, and every aim that does is in a range. That's by the same rules as tracing, however often a closed orbit goes around, and so `aims` and `trace` agree about every shot.
+- Every aim in a range hits the walls of the sequence, in order, and every aim that does is in a range. So `aims` and `trace` agree about every shot, though `aims` lets a closed orbit go around again.
 - The ranges are in counterclockwise order, and no two overlap.
 
-Of any range, `has` is true just between its edges. `simplest()` ends, with an aim in the range. No aim there has a smaller |x| + |y|, or a smaller maximum of the two.
+A range's `has` is true just for the aims strictly between its edges. Its `simplest()` ends, and returns an aim in the range with the smallest numbers, both by |x| + |y| and by the larger of the two.
 
-**Unfolding.** `unfold` returns the room, and one copy for each wall of the sequence. Each has the room's shape and is within the limit. It's turned over by just the mirrors and flipped portals, and its exit lies on the wall of the copy before, end for end. Apart from the limit, `unfold` and `aims` refuse only a wall that isn't there, which the error names, and `aims` an empty sequence.
+**Unfolding.** `unfold` returns the room, and one copy for each wall of the sequence. Each copy has the room's shape and is within the limit on bits. It's joined to the copy before along the wall that was hit, or for a portal, with its partner laid on that wall. A mirror or a flipped portal turns the copy over, and any other portal doesn't.
 
-**Closed orbits.** Apart from the limit, `closed_orbits` refuses only an empty cycle, or a wall that isn't there, which the error names. A band's `start_at` gives a start just for the points strictly between its ends, and from that very point. That the starts play the cycle is checked or tested, as below.
+**Closed orbits.** A band's `start_at` gives a start just for the points strictly between its ends, and from that very point. That each family's `simplest()` start plays the cycle is checked on every call. That a band's other starts do, and that no start is missing, is only tested.
 
-**Cycles.** `cycles` fails only at the limit on bits. Each cycle that it lists is within your number of hits, and in the rotation that comes first. They're in order, so none is there twice. That none is missing is only tested.
+**Cycles.** Each cycle that `cycles` lists is within your number of hits, and in the rotation that comes first. They're in order, so none is there twice. That none is missing is only tested.
 
-**Numbers.** Making, adding, subtracting, multiplying, dividing and comparing fractions is exact. So is making a point or a direction, and reading a point's `x()` and `y()`. `outline` joins each corner to the next.
+**Errors.** `aims`, `unfold` and `closed_orbits` refuse a wall that isn't there, and name it. `aims` and `closed_orbits` refuse an empty list of walls. The only other error from those three, or from `cycles`, says that the limit on bits was passed. That it really was passed is only tested.
+
+**Numbers.** Making a fraction from whole numbers is exact, and so are `add`, `sub`, `mul`, `div` and `compare`. So is making a point or a direction, and reading a point's `x()` and `y()`. That equal values are always `==` is only tested. `outline` joins each corner to the next.
 
 The proofs are about calls that return, and take the `big` library's arithmetic as given, apart from its greatest common divisor.
 
