@@ -1,0 +1,99 @@
+// However an orbit is kept, carrying it on takes time for its new hits alone. Tests aren't
+// optimized, so this can't pass just because the optimizer happened to spare a copy.
+
+import bounces { Limits, Orbit, Point, Room }
+import parallel
+import tasks
+import ./shapes { shot, square }
+
+type Way =
+  | variable
+  | helper
+  | field
+  | optional
+  | list_item
+  | list
+  | table_entry
+  | table
+  | tasks
+  | threads
+
+data Ball { orbit: Orbit }
+
+fn step(room: Room, edit orbit: Orbit) { orbit = room.carry_on(orbit, Limits { bounces: 1 }) }
+
+fn carried_on(room: Room, take orbit: Orbit, way: Way, frames: Size) -> Orbit {
+  one = Limits { bounces: 1 }
+  match way {
+    :variable => {
+      for _ in 0..frames { orbit = room.carry_on(orbit, one) }
+      orbit
+    }
+    :helper => {
+      for _ in 0..frames { step(room, edit orbit) }
+      orbit
+    }
+    :field => {
+      var ball = Ball { orbit }
+      for _ in 0..frames { ball.orbit = room.carry_on(ball.orbit, one) }
+      ball.orbit
+    }
+    :optional => {
+      var held: Orbit? = orbit
+      for _ in 0..frames {
+        if edit held is some(path) { path = room.carry_on(path, one) }
+      }
+
+      held else panic("it's never taken out")
+    }
+    :list_item => {
+      var paths: List<Orbit> = [orbit]
+      for _ in 0..frames { paths[0] = room.carry_on(paths[0], one) }
+      paths[0]
+    }
+    :list => {
+      var paths: List<Orbit> = [orbit]
+      for _ in 0..frames { paths = paths.map(path => room.carry_on(path, one)) }
+      paths[0]
+    }
+    :table_entry => {
+      var by_number = Map.of_pairs([(7, orbit)])
+      for _ in 0..frames { by_number[7] = room.carry_on(by_number[7], one) }
+      by_number[7]
+    }
+    :table => {
+      var by_number = Map.of_pairs([(7, orbit)])
+      for _ in 0..frames {
+        for _, edit path in by_number { path = room.carry_on(path, one) }
+      }
+
+      by_number[7]
+    }
+    :tasks => {
+      var paths: List<Orbit> = [copy orbit, orbit]
+      for _ in 0..frames { paths = tasks.map(paths, path => room.carry_on(path, one)) }
+      paths[1]
+    }
+    :threads => {
+      var paths: List<Orbit> = [copy orbit, orbit]
+      for _ in 0..frames {
+        paths = parallel.map(paths, path => room.carry_on(path, one))
+      }
+
+      paths[1]
+    }
+  }
+}
+
+// The new hits take a fraction of a second. Copying the old ones for each would take minutes.
+test "an orbit's old hits cost nothing, however it's kept" {
+  set_time_limit(30s)
+  room = Room(square(4))
+  start = shot(Point(11, 7, over: 77), 1_000_003, 1_700_021)
+  short = room.trace(start, Limits { bounces: 1 })
+
+  // Only the last of the old hits decides the new ones, so the rest needn't be traced.
+  long = Orbit { ..short, hits: List.filled(200_000, short.hits[0]) }
+  orbit = carried_on(room, long, each(Way.all), 5000)
+  expect orbit.hits[199_999..] == room.trace(start, Limits { bounces: 5001 }).hits
+}
