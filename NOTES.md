@@ -1,7 +1,7 @@
 # Notes
 
 ## Open questions about the spec
-- **Where does an orbit that's carried on close?** The ticket says that it ends as the stretch from its last ray ends. But traced by itself, that stretch goes past the orbit's start, and closes when it's back at the last ray. Calling the whole orbit closed there would break rule 1. So the new stretch closes at the orbit's own start, with one whole period of hits, just as if the path had been traced in one go. It does so even if the limit on bounces would have let it run some way past.
+None.
 
 ## Rules that must always hold
 1. An orbit is called closed only when the ball is back at exactly its starting point, going in exactly its starting direction.
@@ -14,6 +14,7 @@
 8. A room's list has just the cycles, up to my number of hits, that tracing can report as closed, each once.
 9. Carrying an orbit on never changes its start, or a hit that it already has.
 10. No hit is skipped or repeated where two stretches join.
+11. Carrying an orbit on in a way that the README recommends takes time for its new hits alone.
 
 ## Other rules that a user would notice
 - A corner is any end of a wall, and any point that two walls share. So the tip of a free-standing wall is one, and so is the joint of two walls that lie in a straight line.
@@ -31,6 +32,7 @@
 - A hit on a portal has to be within the limits, even if the portal would put the ball out at a corner.
 - If the next hit would pass both limits, the ending is the limit on bounces.
 - The limit on bits applies to hits. The start, the walls and a final corner aren't measured when tracing.
+- An orbit that's carried on closes at its own first start, with one period of hits, even if the limit on bounces would have let it run past.
 - An orbit that's carried on and stops at a limit again names the limit that stopped the new stretch, even if that has no hits. So carrying one that outgrew its bits on for 0 bounces makes it end at the limit on bounces.
 - When aiming, only the room and its copies are measured, so a range's edges may need more bits than the limit.
 - `aims` lets a closed orbit go around again, so a sequence may be longer than a shot's period. It refuses an empty sequence.

@@ -19,7 +19,7 @@ fn main() {
 
   var path = room.trace(start, Limits { bounces: 2 })
   while path.ending == :bounce_limit {
-    path = room.carry_on(path, Limits { bounces: 2 })
+    room.advance(edit path, Limits { bounces: 2 })
     Console.print("carried on to walls {path.walls()}, and {path.ending}")
   }
 
@@ -62,6 +62,7 @@ That program is demo/main.stet. demo/gallery.stet draws woven orbits, their rhyt
 | `Room(walls, portals)` | Makes a room. Each wall is known by its place in the list, and is a mirror on both sides. It fails if a wall has no length, two overlap, or a portal names a wall that's missing or already paired. |
 | `room.trace(start, limits)` | Returns an `Orbit`, which has `hits`, an `ending`, the order of `walls()`, the `legs()` to draw, and its `last_ray()`. |
 | `room.carry_on(orbit, limits)` | Returns the orbit with the hits that the ball makes next, if a limit cut it short, and otherwise as it was. **It's up to you to give the room that the orbit was traced in,** since that isn't checked. |
+| `room.advance(edit orbit, limits)` | Does the same to the orbit in place. Use it to carry an orbit on again and again. |
 | `room.aims(origin, walls, bits)` | Returns every `AimRange` in which a shot's first hits are those walls. There may be none, or several if something is in the way. A range leaves out its edges, `from` and `to`, and has `has(direction)` and `simplest()`. |
 | `room.unfold(walls, bits)` | Returns the room and its reflected copies, through which such a shot is a straight line. |
 | `room.closed_orbits(cycle, bits)` | Returns every start that plays a cycle of walls, as a list of `Family`s, which may be empty. Each has a `simplest()` start to give to `trace`. |
@@ -94,8 +95,6 @@ With portals of unequal length, an orbit may need a start that can't be written 
 
 Each bounce looks at every wall. In a room of four walls one takes about 4 µs while the numbers are small, and 50 µs at around 2,000 bits. Among 10,000 walls it takes 3 to 6 ms, but up to 150 ms at 2,000 bits if the ball's line crosses them all.
 
-The time for `carry_on` depends on its new hits, and not on the old ones, if you replace the orbit as in `path = room.carry_on(path, limits)`. If you go on using the old orbit too, Stet has to copy its hits. Each call looks one hit ahead to find its ending, so batches of ten take about 1.1 times as long as tracing in one go, and batches of one take 1.8 to 2 times as long. `walls()` and `legs()` go through the whole path, so an animation should read just the new `hits`.
-
 `cycles` follows the sequences of walls that some shot can hit, so its time grows with how many those are. In the polygons that were measured, that's about the cube of `hits`: twice the hits take 7 to 10 times as long. That isn't a proved bound. More walls cost as much, since each doubling of a convex room's walls also took 7 to 10 times as long.
 
 | Room | Hits | Time | Hits | Time |
@@ -105,6 +104,54 @@ The time for `carry_on` depends on its new hits, and not on the old ones, if you
 | A convex room of 100 walls | 2 | 1 s | 4 | 19 s |
 
 The time for `closed_orbits` grows with the cycle's length, times the room's walls, times the number of bands. A cycle of 10,000 hits in a square takes 0.2 s. A fence of 1,000 posts that splits a cycle of two hits into 1,001 bands takes 1.2 s, and one of 10,000 posts takes 150 s.
+
+## Animating balls
+
+`advance` takes time for its new hits alone, wherever you keep the orbit. This is demo/several_balls.stet:
+
+```stet
+import geometry/bounces { Direction, Limits, Point, Ray, Room, outline }
+
+fn main() {
+  room = Room(outline([Point(0, 0), Point(4, 0), Point(4, 3), Point(0, 3)]))
+  aims = [Direction(1_000_003, 1_700_021), Direction(1_700_021, 1_000_003)]
+  starts = aims.map(direction => Ray { origin: Point(11, 7, over: 77), direction })
+  ten = Limits { bounces: 10 }
+
+  var paths = starts.map(start => room.trace(start, ten))
+  var by_number = Map.of_pairs([(1, paths[0]), (2, paths[1])])
+  for _ in 0..1000 {
+    // In a table, by number.
+    for number in 1..=2 { room.advance(edit by_number[number], ten) }
+
+    // In a list, in turn.
+    for edit path in paths { room.advance(edit path, ten) }
+
+    // In a list, in parallel.
+    paths.parallel_each((_, path) => room.advance(edit path, ten))
+  }
+
+  Console.print("{by_number[1].hits.size} hits in the table, and {paths[0].hits.size} in the list")
+}
+```
+
+prints
+
+    10010 hits in the table, and 20010 in the list
+
+Each call looks one hit ahead to find its ending, so batches of ten take about 1.1 times as long as tracing in one go, and batches of one take 1.8 to 2 times as long. `walls()` and `legs()` go through the whole path, so an animation should read just the new `hits`.
+
+`path = room.carry_on(path, limits)` is as fast if `path` is a variable of your own. But `carry_on` has to copy the old hits whenever something else still holds them. So **these forms get slower with every frame,** and twice the frames take four times as long:
+
+| Slow | Write instead |
+|-|-|
+| `by_number[n] = room.carry_on(by_number[n], ten)`, or the same with `get` and `put` | `room.advance(edit by_number[n], ten)` |
+| `paths = paths.map(path => room.carry_on(path, ten))` | `for edit path in paths { room.advance(edit path, ten) }` |
+| The same with `parallel.map` or `cores.map` | `paths.parallel_each((_, path) => room.advance(edit path, ten))` |
+| The same with `tasks.map` | `tasks.each(edit paths, (_, path) => room.advance(edit path, ten))` |
+| `paths[i] = room.carry_on(paths[i], ten)`, under `stet run` or `stet build --dev` | `room.advance(edit paths[i], ten)` |
+| `path = helper(room, path)`, in those builds, if the helper's parameter isn't marked `take` | A helper that has `edit path`, and calls `advance` |
+| Keeping the old orbit as well as the new one | Keep the old `hits.size`, since those hits never change |
 
 ## What's proved
 
@@ -122,7 +169,7 @@ The claims are written in plain geometry, whose terms are mostly in meaning.stet
 - A limit is given as the ending only if the path hasn't closed, has a next hit that isn't at a corner, and that hit would pass the limit. Other limits would change no hit, but only how many there are.
 - `walls()`, `legs()` and `last_ray()` follow its hits and its ending.
 
-**Carrying on.** For any room, orbit and limits, `carry_on` ends, and:
+**Carrying on.** `advance` leaves an orbit as `carry_on` would return it. For any room, orbit and limits, both end, and:
 
 - The start and the old hits are unchanged. An orbit that no limit cut short comes back as it was.
 - The new hits are within both limits.
@@ -166,7 +213,7 @@ The proofs rely on these, and a call panics if one is false.
 
 - That numbers are in lowest terms. `==` relies on that. So does `:fraction_limit`, whose proof measures the next hit as `trace` would have written it.
 - That a path which repeats always comes back to its start, so no cycle goes unnoticed. Whole paths, traced in one go or carried on, are also compared with a plain, separate tracer in random rooms.
-- That the time for `carry_on` doesn't grow with the old hits. A script compares 200,000 hits in batches of ten with tracing them in one go.
+- That the time for `advance` doesn't grow with the old hits, in ten ways of keeping an orbit, and nor does that for `carry_on` in a variable. Scripts build up paths of 200,000 hits in batches of ten.
 - That `aims`, `unfold`, `closed_orbits` and `cycles` give up only when a copy is over the limit, and which copy the error names.
 - That a shot along a range's edge hits a corner. In random rooms, the ranges for up to 40 walls are compared with traced shots along their edges, a hair to each side of them, and at every corner of the unfolded room.
 - That a traced path is a straight line through the copies that `unfold` returns, and meets its walls in order.

@@ -106,7 +106,8 @@ pub fn Room.trace(self, start: Ray, limits: Limits = Limits {}) -> Orbit {
 // Follows the ball on from an orbit that a limit cut short, and returns any other as it is. The
 // orbit must have been traced in this room. The limits are for the new hits alone.
 //
-// The old hits are moved and not copied, unless the caller goes on using the old orbit.
+// The old hits are copied if anything else still holds them, as a Map or a list that's being mapped
+// does. To carry an orbit on again and again, use `advance`.
 pub fn Room.carry_on(self, take orbit: Orbit, limits: Limits = Limits {}) -> Orbit {
   spec before = old orbit
   claim terminates
@@ -127,6 +128,14 @@ pub fn Room.carry_on(self, take orbit: Orbit, limits: Limits = Limits {}) -> Orb
 
   if orbit.ending is not (:bounce_limit | :fraction_limit) { return orbit }
   @trace_after(orbit.start, take orbit.hits, limits)
+}
+
+// Carries an orbit on in place. That takes time for the new hits alone, wherever the orbit is kept.
+pub fn Room.advance(self, edit orbit: Orbit, limits: Limits = Limits {}) {
+  claim terminates
+  claim orbit == @carry_on(old orbit, limits)
+
+  orbit = @carry_on(orbit, limits)
 }
 
 // Adds to the hits that a ball has made so far. Wherever they left it, it closes only at `start`.

@@ -14,7 +14,7 @@ fn main() {
 
   var path = room.trace(start, Limits { bounces: 2 })
   while path.ending == :bounce_limit {
-    path = room.carry_on(path, Limits { bounces: 2 })
+    room.advance(edit path, Limits { bounces: 2 })
     Console.print("carried on to walls {path.walls()}, and {path.ending}")
   }
 

@@ -1,7 +1,6 @@
 // Animates two balls for 200,000 hits each, in batches of ten, in each way that README.md shows.
 
 import bounces { Direction, Limits, Orbit, Point, Ray, Room, outline }
-import parallel
 
 const ten = Limits { bounces: 10 }
 
@@ -17,18 +16,21 @@ fn main() {
   first = starts.map(start => room.trace(start, ten))
   var by_number = Map.of_pairs([(0, first[0]), (1, first[1])])
   animate("in a table", () => {
-    for number in 0..2 { by_number[number] = room.carry_on(by_number[number], ten) }
+    for number in 0..2 { room.advance(edit by_number[number], ten) }
   })
 
   check(by_number.values(), whole)
 
-  var in_turn = first
-  animate("in a list", () => { in_turn = in_turn.map(orbit => room.carry_on(orbit, ten)) })
+  var in_turn = copy first
+  animate("in a list", () => {
+    for edit orbit in in_turn { room.advance(edit orbit, ten) }
+  })
+
   check(in_turn, whole)
 
   var at_once = first
   animate("in parallel", () => {
-    at_once = parallel.map(at_once, orbit => room.carry_on(orbit, ten))
+    at_once.parallel_each((_, orbit) => room.advance(edit orbit, ten))
   })
 
   check(at_once, whole)

@@ -66,8 +66,10 @@ test "the ending is the limit that stopped the new stretch, even if it has no hi
 }
 
 test "the default limits allow 10,000 more hits" {
-  short = box().trace(shot(Point(11, 7, over: 77), 1_000_003, 1_700_021), up_to(3))
-  expect box().carry_on(short).hits.size == 10_003
+  var orbit = box().trace(shot(Point(11, 7, over: 77), 1_000_003, 1_700_021), up_to(3))
+  expect box().carry_on(orbit).hits.size == 10_003
+  box().advance(edit orbit)
+  expect orbit.hits.size == 10_003
 }
 
 test "an orbit closes at its own start, and not where it was taken up" {

@@ -25,7 +25,8 @@ fn checked_endings(edit rng: random.Rng) -> List<Ending> {
     next = scene.room.carry_on(orbit, limits)
     expect next == model_carried_on(scene, orbit, limits)
     if orbit.hits.size > 0 and next != orbit { endings.push(next.ending) }
-    orbit = next
+    scene.room.advance(edit orbit, limits)
+    expect orbit == next
   }
 
   endings

@@ -1,8 +1,7 @@
-// However an orbit is kept, carrying it on takes time for its new hits alone. Tests aren't
+// However an orbit is kept, advancing it takes time for its new hits alone. Tests aren't
 // optimized, so this can't pass just because the optimizer happened to spare a copy.
 
 import bounces { Limits, Orbit, Point, Room }
-import parallel
 import tasks
 import ./shapes { shot, square }
 
@@ -20,13 +19,13 @@ type Way =
 
 data Ball { orbit: Orbit }
 
-fn step(room: Room, edit orbit: Orbit) { orbit = room.carry_on(orbit, Limits { bounces: 1 }) }
+fn step(room: Room, edit orbit: Orbit) { room.advance(edit orbit, Limits { bounces: 1 }) }
 
-fn carried_on(room: Room, take orbit: Orbit, way: Way, frames: Size) -> Orbit {
+fn advanced(room: Room, take orbit: Orbit, way: Way, frames: Size) -> Orbit {
   one = Limits { bounces: 1 }
   match way {
     :variable => {
-      for _ in 0..frames { orbit = room.carry_on(orbit, one) }
+      for _ in 0..frames { room.advance(edit orbit, one) }
       orbit
     }
     :helper => {
@@ -35,49 +34,55 @@ fn carried_on(room: Room, take orbit: Orbit, way: Way, frames: Size) -> Orbit {
     }
     :field => {
       var ball = Ball { orbit }
-      for _ in 0..frames { ball.orbit = room.carry_on(ball.orbit, one) }
+      for _ in 0..frames { room.advance(edit ball.orbit, one) }
       ball.orbit
     }
     :optional => {
       var held: Orbit? = orbit
       for _ in 0..frames {
-        if edit held is some(path) { path = room.carry_on(path, one) }
+        if edit held is some(path) { room.advance(edit path, one) }
       }
 
       held else panic("it's never taken out")
     }
     :list_item => {
       var paths: List<Orbit> = [orbit]
-      for _ in 0..frames { paths[0] = room.carry_on(paths[0], one) }
+      for _ in 0..frames { room.advance(edit paths[0], one) }
       paths[0]
     }
     :list => {
       var paths: List<Orbit> = [orbit]
-      for _ in 0..frames { paths = paths.map(path => room.carry_on(path, one)) }
+      for _ in 0..frames {
+        for edit path in paths { room.advance(edit path, one) }
+      }
+
       paths[0]
     }
     :table_entry => {
       var by_number = Map.of_pairs([(7, orbit)])
-      for _ in 0..frames { by_number[7] = room.carry_on(by_number[7], one) }
+      for _ in 0..frames { room.advance(edit by_number[7], one) }
       by_number[7]
     }
     :table => {
       var by_number = Map.of_pairs([(7, orbit)])
       for _ in 0..frames {
-        for _, edit path in by_number { path = room.carry_on(path, one) }
+        for _, edit path in by_number { room.advance(edit path, one) }
       }
 
       by_number[7]
     }
     :tasks => {
       var paths: List<Orbit> = [copy orbit, orbit]
-      for _ in 0..frames { paths = tasks.map(paths, path => room.carry_on(path, one)) }
+      for _ in 0..frames {
+        tasks.each(edit paths, (_, path) => room.advance(edit path, one))
+      }
+
       paths[1]
     }
     :threads => {
       var paths: List<Orbit> = [copy orbit, orbit]
       for _ in 0..frames {
-        paths = parallel.map(paths, path => room.carry_on(path, one))
+        paths.parallel_each((_, path) => room.advance(edit path, one))
       }
 
       paths[1]
@@ -94,6 +99,6 @@ test "an orbit's old hits cost nothing, however it's kept" {
 
   // Only the last of the old hits decides the new ones, so the rest needn't be traced.
   long = Orbit { ..short, hits: List.filled(200_000, short.hits[0]) }
-  orbit = carried_on(room, long, each(Way.all), 5000)
+  orbit = advanced(room, long, each(Way.all), 5000)
   expect orbit.hits[199_999..] == room.trace(start, Limits { bounces: 5001 }).hits
 }
