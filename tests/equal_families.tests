@@ -1,4 +1,7 @@
-import bounces { Point, Portal, Room }
+import bounces { Family, Fraction, Point, Portal, Ray, Room, Segment }
+import random
+import ./model { point_along }
+import ./orbits_against_tracing { any_scene }
 import ./shapes { polygon, shot }
 
 const box = polygon([(0, 0), (4, 0), (4, 3), (0, 3)])
@@ -37,4 +40,52 @@ test "a band that fans out equals its double, but not a parallel band with its s
   expect parallel[0] is :band(band) and band.start_at(Point(1, 0)) == shot(Point(1, 0), 0, 1)
   expect fanned != parallel
   expect fanned == narrowing.closed_orbits([2, 2])
+}
+
+// Returns starts that settle what all of a family's are. A band's are spaced between its ends.
+fn spaced_starts(family: Family) -> Set<Ray> {
+  :band(band) = family else return Set.of([family.simplest()])
+  stretch = Segment { from: band.from, to: band.to }
+  Set.of([1, 2, 3, 4].map(fifths => {
+    band.start_at(point_along(stretch, Fraction(fifths, 5))) else panic("it's between the ends")
+  }))
+}
+
+// Returns the families of each short cycle, from each of its walls, played up to three times.
+fn families_of(room: Room) -> List<Family> {
+  var families = List<Family>()
+  for cycle in room.cycles(4) {
+    for shift in 0..cycle.size {
+      round = cycle[shift..] + cycle[..shift]
+      for rounds in [round, round + round, round + round + round] {
+        families.append(room.closed_orbits(rounds))
+      }
+    }
+  }
+
+  families
+}
+
+test "a room's families are equal just when they hold the same starts" (seed: u64) {
+  var rng = random.new(seed)
+  families = families_of(any_scene(edit rng).room)
+  starts = families.map(spaced_starts)
+  for i, family in families {
+    for j in 0..i { expect (family == families[j]) == (starts[i] == starts[j]) }
+  }
+}
+
+test "families with different starts are unequal, in a fixed run of rooms that share walls" {
+  set_time_limit(120s)
+  var rng = random.new(6), seen = Map<Family, Set<Ray>>(), repeats = 0
+  for _ in 0..150 {
+    for family in Set.of(families_of(any_scene(edit rng).room)) {
+      if seen.put(family, spaced_starts(family)) is some(starts) {
+        expect starts == spaced_starts(family)
+        repeats += 1
+      }
+    }
+  }
+
+  expect seen.size >= 500 and repeats >= 50
 }

@@ -190,7 +190,9 @@ pub fn model_lap(walls: [Segment], portals: [Portal], cycle: [Int]) -> ModelLap 
 
 fn along(wall: Segment, share: Fraction) -> Pair { pair(wall.from).add(extent(wall).scaled(share)) }
 
-pub fn ModelLap.point(self, share: Fraction) -> Point { along(@wall, share).point() }
+pub fn point_along(wall: Segment, share: Fraction) -> Point { along(wall, share).point() }
+
+pub fn ModelLap.point(self, share: Fraction) -> Point { point_along(@wall, share) }
 
 fn ModelLap.velocity(self, share: Fraction) -> Pair {
   along(@image, share).sub(along(@wall, share))
