@@ -15,6 +15,7 @@ None.
 9. Carrying an orbit on never changes its start, or a hit that it already has.
 10. No hit is skipped or repeated where two stretches join.
 11. Carrying an orbit on in a way that the README recommends takes time for its new hits alone.
+12. Two families from one room are equal just when they hold the same starts.
 
 ## Other rules that a user would notice
 - A corner is any end of a wall, and any point that two walls share. So the tip of a free-standing wall is one, and so is the joint of two walls that lie in a straight line.

@@ -89,6 +89,8 @@ Which way the two walls run matters. Looking from a wall's `from` to its `to`, a
 | `:lone(start)` | One start. |
 | `:band(band)` | A start at every point between `band.from` and `band.to`, but not at those two. `band.start_at(point)` returns it, or none for any other point. The simplest is at the point whose share of the wall's length has the smallest denominator. |
 
+**Two families from one room are equal** just when they hold the same starts, in both point and direction, whichever cycles they came from. So `==` or a `Set` removes duplicates. Families with different starts are never equal, even from different rooms. Bands with the same starts from different rooms are equal only if their walls have the same `from` and `to`.
+
 With portals of unequal length, an orbit may need a start that can't be written in fractions. It's left out, and never rounded, and `cycles` doesn't count it either.
 
 `aims`, `unfold`, `closed_orbits` and `cycles` take the same limit on bits, and fail if a copy of the room outgrows it. The error says after how many walls.
@@ -218,5 +220,6 @@ The proofs rely on these, and a call panics if one is false.
 - That a shot along a range's edge hits a corner. In random rooms, the ranges for up to 40 walls are compared with traced shots along their edges, a hair to each side of them, and at every corner of the unfolded room.
 - That a traced path is a straight line through the copies that `unfold` returns, and meets its walls in order.
 - That a band's other starts play the cycle, that no start is left out, that bands are in order and as long as they can be, and that the simplest has the smallest denominator. In random rooms, a separate model finds each point of the wall at which the answer could change, and shots are traced at those and between them.
+- That a room's families are equal just when they hold the same starts, and that equal families from different rooms hold the same starts. Random rooms' short cycles are compared in each rotation, played up to three times.
 - That `cycles` leaves no cycle out. In random rooms, it's compared with trying every sequence of up to 3 to 6 walls, depending on the room, and with shots that close within 10 hits.
 - `Fraction.parse`, floats, printing, and that no call panics.

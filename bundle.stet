@@ -88,10 +88,7 @@ fn Cell.passing(self, point: Point, side: Side) -> Cell? {
 // Returns the sum of positive multiples of two lines that runs through a point between them. It's
 // in lowest terms, or its numbers would grow with each cut.
 fn line_between(a: Line, b: Line, point: Point) -> Line {
-  a_weight = b.height(point).abs()
-  b_weight = a.height(point).abs()
-  normal = a.normal.times(a_weight).add(b.normal.times(b_weight))
-  offset = a.offset.mul(a_weight).add(b.offset.mul(b_weight))
+  Line { normal, offset } = a.mix(b.height(point).abs(), b, a.height(point).abs())
   factor = common_factor(normal.common_factor(), offset)
   Line { normal: normal.divide_exactly(factor), offset: divide_exactly(offset, factor) }
 }

@@ -7,6 +7,7 @@
 import ./aim_range { AimRange }
 import ./bundle { Bundle, Cell }
 import ./direction { Direction }
+import ./fan { Fan }
 import ./line { Line }
 import ./meaning { is_end_or_inside, is_inside, spot }
 import ./point { Point }
@@ -28,7 +29,10 @@ pub Family is Shown {
 
 // A stretch of a wall with a start at every point. Its ends are in the wall's order, and are left
 // out, since a shot from either of them meets a corner.
-pub type Band { pub readonly from: Point, pub readonly to: Point, lap: Transform }
+//
+// `==` compares every field, so each has to follow from the room and the starts, and not from the
+// cycle. No two walls share a stretch, and the fan's edges are the shots from the wall's two ends.
+pub type Band { pub readonly from: Point, pub readonly to: Point, wall: Segment, fan: Fan }
 
 Band is Equal
 
@@ -60,14 +64,13 @@ pub fn Band.start_at(self, point: Point) -> Ray? {
   stretch = Segment { from: @from, to: @to }
   proof is_end_or_inside(spot(point), stretch)
   if stretch.place_of(point) is not :inside { return none }
-  shot_from(point, @lap) else panic("a lap moves every point of a band")
+  @fan.shot_from(point)
 }
 
 // Returns the start at the point whose share of the wall's length has the smallest denominator.
 pub fn Band.simplest(self) -> Ray {
-  wall = @lap.source
-  shares = AimRange { from: share_of(@from, wall), to: share_of(@to, wall) }
-  @start_at(point_at(shares.simplest().step, wall)) else panic("the share is between the ends'")
+  shares = AimRange { from: share_of(@from, @wall), to: share_of(@to, @wall) }
+  @start_at(point_at(shares.simplest().step, @wall)) else panic("the share is between the ends'")
 }
 
 // Returns the shots from the lap's wall that would close if they got through the walls on the way.
@@ -91,7 +94,8 @@ internal fn families_in(cells: [Cell], lap: Transform) -> List<Family> {
   var stretches = cells.map(cell => cell.extremes.map(line => crossing(line, wall)))
   stretches.sort_with((a, b) => wall.step().dot(a[0].toward(b[0])).sign() > 0)
   stretches.map(ends => if ends is [from, to] {
-    Family.band(Band { from, to, lap })
+    edges = edge_shots(lap) else panic("a band lies between its lap's edge shots")
+    Family.band(Band { from, to, wall, fan: Fan.between(edges[0], edges[1]) })
   } else {
     Family.lone(shot_from(ends[0], lap) else panic("a lap moves a lone orbit's start"))
   })

@@ -3,6 +3,7 @@
 part proofs/line
 
 import big { Integer }
+import ./direction { Direction }
 import ./meaning {
   Spot, adds_up, arrow, blend_lies_between, cross, dot, gap, gap_reverses, gaps_add, heading,
   is_ahead, is_blend, is_end_or_inside, is_in_line, is_in_line_with, is_in_order, is_inside,
@@ -37,6 +38,18 @@ internal fn Line.new(through: Point, step: Vector) -> Line {
 
   left = step.left()
   Line { normal: left.times(through.denominator), offset: left.dot(through.numerators) }
+}
+
+internal fn Line.direction(self) -> Direction {
+  Direction.reduced(Vector { x: @normal.y, y: @normal.x.neg() })
+}
+
+// Returns the sum of multiples of two lines. It's parallel to both, or runs through their crossing.
+internal fn Line.mix(self, weight: Integer, other: Line, other_weight: Integer) -> Line {
+  Line {
+    normal: @normal.times(weight).add(other.normal.times(other_weight)),
+    offset: @offset.mul(weight).add(other.offset.mul(other_weight)),
+  }
 }
 
 // Returns how far a point is to the left, multiplied by its denominator and the normal's length.
