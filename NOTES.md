@@ -16,6 +16,7 @@ None.
 10. No hit is skipped or repeated where two stretches join.
 11. Carrying an orbit on in a way that the README recommends takes time for its new hits alone.
 12. Two families from one room are equal just when they hold the same starts.
+13. Numbering the walls differently changes no closed orbit, apart from its walls' numbers.
 
 ## Other rules that a user would notice
 - A corner is any end of a wall, and any point that two walls share. So the tip of a free-standing wall is one, and so is the joint of two walls that lie in a straight line.

@@ -105,7 +105,7 @@ Each bounce looks at every wall. In a room of four walls one takes about 4 µs w
 | An L of six walls | 12 | 0.06 s | 48 | 4.6 s |
 | A convex room of 100 walls | 2 | 1 s | 4 | 19 s |
 
-The time for `closed_orbits` grows with the cycle's length, times the room's walls, times the number of bands. A cycle of 10,000 hits in a square takes 0.2 s. A fence of 1,000 posts that splits a cycle of two hits into 1,001 bands takes 1.2 s, and one of 10,000 posts takes 150 s.
+The time for `closed_orbits` grows with the cycle's length, times the room's walls, in whatever order those are listed. A cycle of 10,000 hits in a square takes 0.2 s, and a cycle of two hits among 10,000 posts takes 0.1 s if few bands get through. Each family in the answer costs up to as much again, since its simplest start is traced. So a fence of 1,000 posts that splits that cycle into 1,001 bands takes 0.5 s, and one of 10,000 posts takes a minute.
 
 ## Animating balls
 
@@ -220,6 +220,7 @@ The proofs rely on these, and a call panics if one is false.
 - That a shot along a range's edge hits a corner. In random rooms, the ranges for up to 40 walls are compared with traced shots along their edges, a hair to each side of them, and at every corner of the unfolded room.
 - That a traced path is a straight line through the copies that `unfold` returns, and meets its walls in order.
 - That a band's other starts play the cycle, that no start is left out, that bands are in order and as long as they can be, and that the simplest has the smallest denominator. In random rooms, a separate model finds each point of the wall at which the answer could change, and shots are traced at those and between them.
+- That numbering the walls differently changes no closed orbit, in random rooms. Scripts check that few bands are quick to find among 10,000 walls, in several layouts and orders.
 - That a room's families are equal just when they hold the same starts, and that equal families from different rooms hold the same starts. Random rooms' short cycles are compared in each rotation, played up to three times.
 - That `cycles` leaves no cycle out. In random rooms, it's compared with trying every sequence of up to 3 to 6 walls, depending on the room, and with shots that close within 10 hits.
 - `Fraction.parse`, floats, printing, and that no call panics.

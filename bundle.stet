@@ -26,7 +26,7 @@ internal fn Bundle.across(wall: Segment) -> Bundle {
 // Returns the shots whose next hit is walls[target], in one bundle for each side of it that they
 // hit. `walls` is the copy of the room that lies behind the gate.
 internal fn Bundle.through(self, walls: [Segment], target: Size) -> List<Bundle> {
-  exposed = @past_gate(walls[target]) else return []
+  exposed = walls[target].past(@gate) else return []
   [exposed, exposed.reversed()].filter_map(window => @through_window(walls, target, window))
 }
 
@@ -39,21 +39,13 @@ fn Bundle.through_window(self, walls: [Segment], target: Size, window: Segment) 
   near_side = window.reversed().line()
   for index, other in walls {
     if index == target { continue }
-    exposed = @past_gate(other) else continue
+    exposed = other.past(@gate) else continue
     obstacle = exposed.left_of(near_side) else continue
     cells = cells.flat_map(cell => cell.around(obstacle))
     if cells.is_empty() { return none }
   }
 
   Bundle { gate: window.line(), cells }
-}
-
-// Returns the part of a wall that isn't before the gate. A single point on the gate counts, since a
-// shot through it comes out at a corner.
-fn Bundle.past_gate(self, wall: Segment) -> Segment? {
-  // This is the gate itself or a wall in line with it, and the shots are already past those.
-  if @gate.side(wall.from) == 0 and @gate.side(wall.to) == 0 { return none }
-  wall.left_of(@gate)
 }
 
 table Side | sign: Int {

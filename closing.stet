@@ -38,17 +38,14 @@ fn Room.families(self, cycle: [Int], placement: Transform, bits: Size) -> List<F
 
   source = @walls[@exits[cycle[cycle.size - 1]].wall]
   lap = Transform { source, target: placement.segment(source), is_mirrored: placement.is_mirrored }
-  shots = closing_shots(lap) else return []
-
-  var bundles: List<Bundle> = [shots], unfolding = Unfolding()
+  var shots = ClosingShots.of(lap) else return []
+  var unfolding = Unfolding()
   for wall in cycle {
-    walls = unfolding.walls(self, bits)
-    bundles = bundles.flat_map(bundle => bundle.through(walls, wall))
-    if bundles.is_empty() { return [] }
+    shots = shots.through(unfolding.walls(self, bits), wall) else return []
     unfolding.cross(self, wall)
   }
 
-  families = families_in(bundles.flat_map(bundle => bundle.cells), lap)
+  families = shots.families(source)
   for family in families {
     if not @is_played_by(family.simplest(), cycle) { panic("tracing confirms each orbit") }
   }

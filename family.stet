@@ -13,6 +13,7 @@ import ./meaning { is_end_or_inside, is_inside, spot }
 import ./point { Point }
 import ./ray { Ray }
 import ./segment { Segment }
+import ./sheaf { Sheaf }
 import ./transform { Transform }
 import ./vector { Vector }
 
@@ -73,37 +74,39 @@ pub fn Band.simplest(self) -> Ray {
   @start_at(point_at(shares.simplest().step, @wall)) else panic("the share is between the ends'")
 }
 
-// Returns the shots from the lap's wall that would close if they got through the walls on the way.
-internal fn closing_shots(lap: Transform) -> Bundle? {
+// The shots from a lap's wall that will close, if they get through the rest of the walls.
+internal type ClosingShots = axial(Ray, Bundle) | fanned(Sheaf)
+
+internal fn ClosingShots.of(lap: Transform) -> ClosingShots? {
   wall = lap.source
   starts: List<Ray> = if lap.is_mirrored { [try axial_shot(lap)] } else { try edge_shots(lap) }
 
   // Shots that would run along the wall never leave it.
   side = wall.step().cross(starts[0].direction.step).sign()
   if side == 0 { return none }
-  extremes = starts.map(start => Line(start.origin, start.direction.step))
-  Bundle {
-    gate: (if side > 0 { wall } else { wall.reversed() }).line(),
-    cells: [Cell { extremes }],
+  if starts is [from, to] { return :fanned(Sheaf(Fan.between(from, to), wall)) }
+  gate = (if side > 0 { wall } else { wall.reversed() }).line()
+  axis = Line(starts[0].origin, starts[0].direction.step)
+  :axial(starts[0], Bundle { gate, cells: [Cell { extremes: [axis] }] })
+}
+
+// Returns the shots whose next hit is walls[target], or none if there aren't any.
+internal fn ClosingShots.through(take self, walls: [Segment], target: Size) -> ClosingShots? {
+  match take self {
+    // One shot can hit only one side of a wall.
+    :axial(start, bundle) => :axial(start, try bundle.through(walls, target).first())
+    :fanned(sheaf) => :fanned(try sheaf.through(walls, target))
   }
 }
 
-// Returns the families that are left of `closing_shots`, in order along the wall.
-internal fn families_in(cells: [Cell], lap: Transform) -> List<Family> {
-  wall = lap.source
-  var stretches = cells.map(cell => cell.extremes.map(line => crossing(line, wall)))
-  stretches.sort_with((a, b) => wall.step().dot(a[0].toward(b[0])).sign() > 0)
-  stretches.map(ends => if ends is [from, to] {
-    edges = edge_shots(lap) else panic("a band lies between its lap's edge shots")
-    Family.band(Band { from, to, wall, fan: Fan.between(edges[0], edges[1]) })
-  } else {
-    Family.lone(shot_from(ends[0], lap) else panic("a lap moves a lone orbit's start"))
-  })
-}
-
-fn crossing(line: Line, wall: Segment) -> Point {
-  if line.side(wall.from) == line.side(wall.to) { panic("each shot starts on the wall") }
-  line.crossing(wall.from, wall.to)
+// Returns the families of the shots that got through every wall, in order along the lap's wall.
+internal fn ClosingShots.families(self, wall: Segment) -> List<Family> {
+  match self {
+    :axial(start, _) => [Family.lone(start)]
+    :fanned(sheaf) => sheaf.stretches(wall).map(stretch => {
+      Family.band(Band { from: stretch.from, to: stretch.to, wall, fan: sheaf.fan })
+    })
+  }
 }
 
 // A lap that turns the plane keeps no direction. One that only shifts it, or stretches it from a

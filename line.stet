@@ -44,6 +44,10 @@ internal fn Line.direction(self) -> Direction {
   Direction.reduced(Vector { x: @normal.y, y: @normal.x.neg() })
 }
 
+internal fn Line.reversed(self) -> Line {
+  Line { normal: Vector { x: @normal.x.neg(), y: @normal.y.neg() }, offset: @offset.neg() }
+}
+
 // Returns the sum of multiples of two lines. It's parallel to both, or runs through their crossing.
 internal fn Line.mix(self, weight: Integer, other: Line, other_weight: Integer) -> Line {
   Line {

@@ -68,3 +68,11 @@ internal fn Segment.left_of(take self, line: Line) -> Segment? {
 
   part
 }
+
+// Returns the part of a wall that isn't before a gate, which shots cross from its right to its
+// left. A single point on the gate counts, since a shot through it comes out at a corner.
+internal fn Segment.past(self, gate: Line) -> Segment? {
+  // This is the gate itself or a wall in line with it, and the shots are already past those.
+  if gate.side(@from) == 0 and gate.side(@to) == 0 { return none }
+  @left_of(gate)
+}
