@@ -45,4 +45,4 @@ None.
 - A band's simplest start is at the point whose share of the whole wall's length has the smallest denominator. It may be one that closes sooner than the rest of the band.
 - An orbit whose start can't be written in fractions is left out, and so is a cycle that only such an orbit plays.
 - A room's list has each cycle in the rotation that comes first, with shorter cycles first, and those of one length in the order of their wall numbers. A cycle played backward is another cycle, unless it's a rotation. A doubled cycle is listed only if some orbit needs both rounds to close.
-- `closed_orbits` needs the room and its copy behind each wall of the cycle but the last, even if the answer is empty. `cycles` needs the copy behind each sequence that's shorter than its number of hits, that some shot hits, and that could begin a cycle's first rotation. Only those are measured, so tracing a start may need more bits than the limit.
+- `closed_orbits` needs the room and its copy behind each wall of the cycle but the last, even if the answer is empty. `cycles` needs the copy behind each sequence that's shorter than its number of hits, that some shot hits, and that could begin a cycle's first rotation. Only those are measured.

@@ -95,6 +95,8 @@ With portals of unequal length, an orbit may need a start that can't be written 
 
 `aims`, `unfold`, `closed_orbits` and `cycles` take the same limit on bits, and fail if a copy of the room outgrows it. The error says after how many walls.
 
+**The search measures only the room's copies, so tracing a start that it gives may need more bits** than you searched with. The orbit then ends as `:fraction_limit`, though the start does close. Carry it on with a higher limit on bits, or trace it with one. `Limits { bounces: cycle.size, bits: Size.largest() }` is always enough.
+
 Each bounce looks at every wall. In a room of four walls one takes about 4 µs while the numbers are small, and 50 µs at around 2,000 bits. Among 10,000 walls it takes 3 to 6 ms, but up to 150 ms at 2,000 bits if the ball's line crosses them all.
 
 `cycles` follows the sequences of walls that some shot can hit, so its time grows with how many those are. In the polygons that were measured, that's about the cube of `hits`: twice the hits take 7 to 10 times as long. That isn't a proved bound. More walls cost as much, since each doubling of a convex room's walls also took 7 to 10 times as long.

@@ -1,4 +1,4 @@
-import bounces { Band, Family, Point, Portal, Room, Segment }
+import bounces { Band, Family, Limits, Point, Portal, Room, Segment }
 import ./shapes { polygon, shot, square, wall }
 
 const box = polygon([(0, 0), (4, 0), (4, 3), (0, 3)])
@@ -112,6 +112,18 @@ test "the copy behind each wall but the last has to be within the limit" {
   expect room.closed_orbits([1, 3], bits: 3) fails :fraction_limit(1)
   expect room.closed_orbits([1, 3], bits: 2) fails :fraction_limit(0)
   expect room.closed_orbits([1, 3, 1, 3], bits: 4) fails :fraction_limit(3)
+}
+
+test "a start may need more bits than it was found with, and closes when it's carried on" {
+  walls = polygon([(0, 0), (4, 0), (1, 4)])
+  room = Room(walls, [Portal { first: 0, second: 1, is_flipped: true }])
+  start = shot(Point(16, 0, over: 9), 1, 2)
+  expect room.closed_orbits([1], bits: 3) == [Family.lone(start)]
+
+  var orbit = room.trace(start, Limits { bits: 3 })
+  expect orbit.hits.is_empty() and orbit.ending == :fraction_limit
+  room.advance(edit orbit)
+  expect orbit.walls() == [1] and orbit.ending == :closed
 }
 
 expect "{Room(box).closed_orbits([0, 2])[0]}" == "a band between (4, 3) and (0, 3)"

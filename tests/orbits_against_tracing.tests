@@ -128,6 +128,21 @@ test "that holds on a fixed run of rooms, with lone orbits, split bands and band
   expect answers.count(found => found.any(fans_out)) >= 20
 }
 
+test "a start that's found under a tight limit closes once that limit is lifted" (seed: u64) {
+  var rng = random.new(seed)
+  room = any_scene(edit rng).room
+  bits = 3 + rng.below(6)
+  for cycle in room.cycles(4) {
+    families = room.closed_orbits(cycle, bits) catch :fraction_limit(_) { continue }
+    for family in families {
+      var orbit = room.trace(family.simplest(), Limits { bits })
+      expect orbit.ending is :closed | :fraction_limit
+      room.advance(edit orbit, Limits { bounces: cycle.size, bits: Size.largest() })
+      expect orbit.ending == :closed
+    }
+  }
+}
+
 test "a shot that closes is found from each of its hits, however often it goes round" (seed: u64) {
   var rng = random.new(seed)
   scene = any_scene(edit rng)
