@@ -24,7 +24,7 @@ None.
 - The side of a portal that the ball comes out of goes by the way that each wall runs: left to left, and right to right. So a portal between a room and an island that are both listed counterclockwise lets the ball out of the room, with no warning.
 - The caller sets the fractions' limit, in bits, and a limit on bounces.
 - Aiming's answer is a list of ranges, since something may stand in the way.
-- The ball may start anywhere, including on a wall, at a corner or outside the room. Its start isn't a hit, so a ball that starts on a portal just flies away from it.
+- The ball may start anywhere, including on a wall, at a corner or outside the room. One that starts on a portal flies away from it, and doesn't go through.
 - A ball that runs along a wall ends at the next corner.
 - A corner isn't listed among the hits. But if a portal puts the ball out at a corner, the hit on the portal is listed, and the path ends at the exit.
 - A ball that comes back to the corner that it started from has hit a corner, and its orbit isn't closed.

@@ -68,6 +68,8 @@ That program is demo/main.stet. demo/gallery.stet draws woven orbits, their rhyt
 | `room.closed_orbits(cycle, bits)` | Returns every start that plays a cycle of walls, as a list of `Family`s, which may be empty. Each has a `simplest()` start to give to `trace`. |
 | `room.cycles(hits, bits)` | Returns every cycle of at most that many walls that `trace` can report as one whole period. Each is in the rotation that comes first, and they're in order of length and then of wall numbers. |
 
+**A start is never a hit.** A wall is a mirror on both sides, so a ball that starts on one flies off on the side that it's aimed at. **That can take it out of a room.** In the room above, a ball from (2, 0) going (1, -1) escapes with no hits. To keep it in, aim it inward, as (1, 1) does.
+
 **A portal** pairs two walls, of any length and slant. The ball comes out of one at the angle at which it went into the other, and at the same share of its length. Pairing opposite sides of a rectangle's `outline` makes a tube, or with `is_flipped: true` a Möbius strip.
 
 Which way the two walls run matters. Looking from a wall's `from` to its `to`, a ball that goes into the left side of one comes out of the left side of the other. So it stays inside one `outline`. But list an island's corners the opposite way round from the room's, or a portal between the two will put the ball inside the island, or outside the room. `wall.reversed()` turns one wall around.

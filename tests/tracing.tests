@@ -45,6 +45,15 @@ test "a ball bounces off the outside of a wall, and escapes" {
   expect orbit.ending == :escaped
 }
 
+test "a ball that starts on a wall flies off on the side that it's aimed at" {
+  box = Room(polygon([(0, 0), (4, 0), (4, 3), (0, 3)]))
+  downward = box.trace(shot(Point(2, 0), 1, -1))
+  expect downward.hits.is_empty() and downward.ending == :escaped
+
+  upward = box.trace(shot(Point(2, 0), 1, 1))
+  expect upward.hits[0].wall == 1 and upward.hits[0].point == Point(4, 2)
+}
+
 test "the bounce limit only ends a path that has another hit" {
   limits = Limits { bounces: 0 }
   expect Room(square(2)).trace(shot(Point(1, 1), 1, 0), limits).ending == :bounce_limit
