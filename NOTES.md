@@ -34,7 +34,6 @@ None.
 - A hit on a portal has to be within the limits, even if the portal would put the ball out at a corner.
 - If the next hit would pass both limits, the ending is the limit on bounces.
 - The limit on bits applies to hits. The start, the walls and a final corner aren't measured when tracing.
-- An orbit that's carried on closes at its own first start, with one period of hits, even if the limit on bounces would have let it run past.
 - An orbit that's carried on and stops at a limit again names the limit that stopped the new stretch, even if that has no hits. So carrying one that outgrew its bits on for 0 bounces makes it end at the limit on bounces.
 - When aiming, only the room and its copies are measured, so a range's edges may need more bits than the limit.
 - `aims` lets a closed orbit go around again, so a sequence may be longer than a shot's period. It refuses an empty sequence.

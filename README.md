@@ -82,7 +82,7 @@ Which way the two walls run matters. Looking from a wall's `from` to its `to`, a
 | `:bounce_limit` | The call has added `Limits.bounces` hits, 10,000 unless you choose, and would have another. |
 | `:fraction_limit` | Its next hit would need a number of more than `Limits.bits` bits, 4,096 unless you choose. A point's two coordinates are measured over their common denominator. |
 
-**Carrying on** keeps an orbit's start and its old hits. The limits are for the new hits alone, so five bounces means up to five more, and old hits stay even if they need more bits than you now allow. The orbit closes when the ball is back at its first start, just as if it had been traced in one go.
+**Carrying on** keeps an orbit's start and its old hits. The limits are for the new hits alone, so five bounces means up to five more, and old hits stay even if they need more bits than you now allow. The orbit closes when the ball is back at its first start, with one period of hits, just as if it had been traced in one go.
 
 **A start plays a cycle** if its first hits are those walls, and it leaves the last of them from its starting point, in its starting direction. It may have closed sooner and gone around again. So it lies on the last wall, or on that wall's partner if it's a portal, and the families are in order along that wall.
 
