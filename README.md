@@ -59,7 +59,7 @@ That program is demo/main.stet. demo/gallery.stet draws woven orbits, their rhyt
 | `Point(1, 2, over: 3)`, `Point.of(x, y)` | Makes the point (1/3, 2/3), or one from two `Fraction`s. `Fraction.parse` reads "-2/3" or "0.125". `x()` and `y()` return fractions, which have `to_float()`. |
 | `Direction(2, 3)`, `Direction.between(a, b)` | Makes a direction, which has no speed, so (2, 4) equals (1, 2). |
 | `outline(corners)` | Returns a polygon's sides as `Segment`s. Add lists together for islands or loose mirrors. |
-| `Room(walls, portals)` | Makes a room. Each wall is known by its place in the list, and is a mirror on both sides. It fails if a wall has no length, two overlap, or a portal names a wall that's missing or already paired. |
+| `Room(walls, portals)` | Makes a room. Each wall is known by its place in the list, and is a mirror on both sides. It fails if a wall has no length, two overlap, or a portal names a wall that's missing or already paired, or pairs one with itself. |
 | `room.trace(start, limits)` | Returns an `Orbit`, which has `hits`, an `ending`, the order of `walls()`, the `legs()` to draw, and its `last_ray()`. |
 | `room.carry_on(orbit, limits)` | Returns the orbit with the hits that the ball makes next, if a limit cut it short, and otherwise as it was. **It's up to you to give the room that the orbit was traced in,** since that isn't checked. |
 | `room.advance(edit orbit, limits)` | Does the same to the orbit in place. Use it to carry an orbit on again and again. |
@@ -77,14 +77,14 @@ Which way the two walls run matters. Looking from a wall's `from` to its `to`, a
 | A path ends as | When |
 |-|-|
 | `:closed` | The ball is back at its start, in its starting direction. The hits are one whole period. |
-| `:corner(point)` | It hit the end of a wall, or a point on two walls. |
+| `:corner(point)` | It hit the end of a wall, or a point on two walls. Even a loose wall's tip, or the joint of two walls in a straight line, is a corner. |
 | `:escaped` | No wall is ahead. |
 | `:bounce_limit` | The call has added `Limits.bounces` hits, 10,000 unless you choose, and would have another. |
 | `:fraction_limit` | Its next hit would need a number of more than `Limits.bits` bits, 4,096 unless you choose. A point's two coordinates are measured over their common denominator. |
 
 **Carrying on** keeps an orbit's start and its old hits. The limits are for the new hits alone, so five bounces means up to five more, and old hits stay even if they need more bits than you now allow. The orbit closes when the ball is back at its first start, with one period of hits, just as if it had been traced in one go.
 
-**A start plays a cycle** if its first hits are those walls, and it leaves the last of them from its starting point, in its starting direction. It may have closed sooner and gone around again. So it lies on the last wall, or on that wall's partner if it's a portal, and the families are in order along that wall.
+**A start plays a cycle** if its first hits are those walls, and it leaves the last of them from its starting point, in its starting direction. It may have closed sooner and gone around again. So it lies on the last wall, or on that wall's partner if it's a portal, but never at a corner. The families are in order along that wall.
 
 | A family is | Which holds |
 |-|-|
