@@ -1,8 +1,5 @@
 import ./vector { Vector }
-
-fn wall(x1: Int, y1: Int, x2: Int, y2: Int) -> Segment {
-  Segment { from: Point(x1, y1), to: Point(x2, y2) }
-}
+import ./tests/shapes { wall }
 
 fn upright(x: Int) -> Line { Line(Point(x, 0), Vector(0, 1)) }
 

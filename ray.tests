@@ -1,6 +1,4 @@
-fn wall(x1: Int, y1: Int, x2: Int, y2: Int) -> Segment {
-  Segment { from: Point(x1, y1), to: Point(x2, y2) }
-}
+import ./tests/shapes { wall }
 
 fn eastward(walls: [Segment]) -> Touch? {
   Ray { origin: Point(0, 0), direction: Direction(1, 0) }.first_touch(walls)

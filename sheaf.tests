@@ -1,8 +1,5 @@
 import ./ray { Ray }
-
-fn wall(x1: Int, y1: Int, x2: Int, y2: Int) -> Segment {
-  Segment { from: Point(x1, y1), to: Point(x2, y2) }
-}
+import ./tests/shapes { wall }
 
 const floor = wall(0, 0, 8, 0)
 const ceiling = wall(8, 4, 0, 4)

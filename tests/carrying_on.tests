@@ -1,33 +1,31 @@
-import bounces { Limits, Point, Portal, Room, Segment }
-import ./shapes { polygon, shot, wall }
-
-fn box(portals: [Portal] = []) -> Room { Room(polygon([(0, 0), (4, 0), (4, 3), (0, 3)]), portals) }
+import bounces { Limits, Point, Room, Segment }
+import ./shapes { box, polygon, shot, tube, wall }
 
 fn up_to(count: Size) -> Limits { Limits { bounces: count } }
 
 test "an orbit that's carried on has its start, its old hits and then the new ones" {
   start = shot(Point(1, 1), 5, 7)
-  short = box().trace(start, up_to(2))
+  short = Room(box).trace(start, up_to(2))
   expect short.walls() == [2, 1]
 
-  orbit = box().carry_on(short, up_to(3))
+  orbit = Room(box).carry_on(short, up_to(3))
   expect orbit.start == start and orbit.hits[..2] == short.hits
   expect orbit.walls() == [2, 1, 0, 2, 3] and orbit.legs().size == 5
   expect orbit.last_ray() == shot(Point(0, 6, over: 5), 5, -7)
   expect orbit.ending == :bounce_limit
-  expect box().carry_on(orbit, up_to(0)) == orbit
+  expect Room(box).carry_on(orbit, up_to(0)) == orbit
 }
 
 test "an orbit with no hits goes on from its start" {
-  orbit = box().carry_on(box().trace(shot(Point(1, 1), 5, 7), up_to(0)), up_to(2))
+  orbit = Room(box).carry_on(Room(box).trace(shot(Point(1, 1), 5, 7), up_to(0)), up_to(2))
   expect orbit.walls() == [2, 1] and orbit.ending == :bounce_limit
 }
 
 test "an orbit is carried on to a corner, and no further" {
-  orbit = box().carry_on(box().trace(shot(Point(0, 0), 1, 1), up_to(2)), up_to(3))
+  orbit = Room(box).carry_on(Room(box).trace(shot(Point(0, 0), 1, 1), up_to(2)), up_to(3))
   expect orbit.walls() == [2, 1, 0, 3, 2] and orbit.legs().size == 6
   expect orbit.ending == :corner(Point(4, 0))
-  expect box().carry_on(orbit, up_to(10)) == orbit
+  expect Room(box).carry_on(orbit, up_to(10)) == orbit
 }
 
 test "an orbit is carried on until it escapes, and no further" {
@@ -38,8 +36,7 @@ test "an orbit is carried on until it escapes, and no further" {
 }
 
 test "an orbit whose last hit is on a portal goes on from the exit" {
-  tube = box([Portal { first: 1, second: 3 }])
-  orbit = tube.carry_on(tube.trace(shot(Point(1, 1), 5, 1), up_to(1)), up_to(2))
+  orbit = tube().carry_on(tube().trace(shot(Point(1, 1), 5, 1), up_to(1)), up_to(2))
   expect orbit.walls() == [1, 1, 2]
   expect orbit.legs()[1] == Segment { from: Point(0, 8, over: 5), to: Point(20, 12, over: 5) }
   expect orbit.last_ray() == shot(Point(3, 3), 5, -1)
@@ -61,31 +58,31 @@ test "the limit on bits is for the new hits alone" {
 
 test "the ending is the limit that stopped the new stretch, even if it has no hits" {
   start = shot(Point(1, 1), 5, 7)
-  expect box().carry_on(box().trace(start, Limits { bits: 1 }), up_to(0)).ending == :bounce_limit
-  expect box().carry_on(box().trace(start, up_to(2)), Limits { bits: 1 }).ending == :fraction_limit
+  room = Room(box)
+  expect room.carry_on(room.trace(start, Limits { bits: 1 }), up_to(0)).ending == :bounce_limit
+  expect room.carry_on(room.trace(start, up_to(2)), Limits { bits: 1 }).ending == :fraction_limit
 }
 
 test "the default limits allow 10,000 more hits" {
-  var orbit = box().trace(shot(Point(11, 7, over: 77), 1_000_003, 1_700_021), up_to(3))
-  expect box().carry_on(orbit).hits.size == 10_003
-  box().advance(edit orbit)
+  var orbit = Room(box).trace(shot(Point(11, 7, over: 77), 1_000_003, 1_700_021), up_to(3))
+  expect Room(box).carry_on(orbit).hits.size == 10_003
+  Room(box).advance(edit orbit)
   expect orbit.hits.size == 10_003
 }
 
 test "an orbit closes at its own start, and not where it was taken up" {
   start = each(shot(Point(1, 1), 2, 3), shot(Point(1, 0), 2, 3))
-  whole = box().trace(start)
+  whole = Room(box).trace(start)
   expect whole.ending == :closed and whole.hits.size == 6
 
   done = each(0..6)
   more = each(6 - done, 6, Size.largest())
-  expect box().carry_on(box().trace(start, up_to(done)), up_to(more)) == whole
-  expect box().carry_on(whole) == whole
+  expect Room(box).carry_on(Room(box).trace(start, up_to(done)), up_to(more)) == whole
+  expect Room(box).carry_on(whole) == whole
 }
 
 test "an orbit that a portal put out at a corner doesn't go on" {
-  walls = polygon([(0, 0), (4, 0), (4, 3), (0, 3)]) + [wall(0, 1, 1, 2)]
-  room = Room(walls, [Portal { first: 1, second: 3 }])
+  room = tube([wall(0, 1, 1, 2)])
   orbit = room.carry_on(room.trace(shot(Point(2, 1), 1, 0), up_to(0)))
   expect orbit.walls() == [1] and orbit.ending == :corner(Point(0, 1))
   expect room.carry_on(orbit) == orbit

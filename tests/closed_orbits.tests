@@ -1,7 +1,5 @@
 import bounces { Band, Family, Limits, Point, Portal, Room, Segment }
-import ./shapes { polygon, shot, square, wall }
-
-const box = polygon([(0, 0), (4, 0), (4, 3), (0, 3)])
+import ./shapes { box, polygon, shot, square, wall }
 
 fn bands(room: Room, cycle: [Int]) -> List<Band> {
   room.closed_orbits(cycle).map(family => {

@@ -1,7 +1,5 @@
 import bounces { Portal, Room }
-import ./shapes { polygon, square, wall }
-
-const box = polygon([(0, 0), (4, 0), (4, 3), (0, 3)])
+import ./shapes { box, polygon, square, wall }
 
 expect Room(box).cycles(0).is_empty()
 expect Room([]).cycles(5).is_empty()

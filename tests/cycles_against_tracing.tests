@@ -2,8 +2,9 @@
 
 import bounces { Limits, Ray }
 import random
-import ./orbits_against_tracing { any_scene, checked_orbits, model_starts }
-import ./scenes { Scene, random_direction }
+import ./model { model_exit }
+import ./orbits_against_tracing { checked_orbits, model_starts }
+import ./scenes { Scene, any_scene, random_direction }
 
 fn first_rotation(cycle: [Int]) -> List<Int> {
   List.filled_by(cycle.size, i => cycle[i..] + cycle[..i]).sorted()[0]
@@ -62,11 +63,7 @@ test "the cycle of any shot that closes is listed, and a listed cycle has its st
     expect not checked_orbits(scene, cycle).is_empty()
 
     // A path can be run backward, and then it goes into each portal's partner.
-    backward = cycle.reversed().map(wall => {
-      portal = scene.portals.first_where(each => each.first == wall or each.second == wall)
-      if portal is some(pair) { pair.first + pair.second - wall } else { wall }
-    })
-
+    backward = cycle.reversed().map(wall => model_exit(scene.portals, wall).wall)
     expect cycles.has(first_rotation(backward))
   }
 }

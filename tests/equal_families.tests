@@ -1,10 +1,8 @@
 import bounces { Family, Fraction, Point, Portal, Ray, Room, Segment }
 import random
 import ./model { point_along }
-import ./orbits_against_tracing { any_scene }
-import ./shapes { polygon, shot }
-
-const box = polygon([(0, 0), (4, 0), (4, 3), (0, 3)])
+import ./shapes { box, polygon, shot }
+import ./scenes { any_scene }
 
 test "a cycle and its double have equal bands" {
   (cycle, text) = each(

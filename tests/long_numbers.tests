@@ -2,8 +2,9 @@
 // grows with the cube of their length.
 
 import big { Integer }
-import bounces { Direction, Fraction, Limits, Point, Ray, Room, Segment }
+import bounces { Direction, Limits, Point, Ray, Room, Segment }
 import random
+import ./shapes { whole }
 
 const length = 64_000
 
@@ -16,10 +17,6 @@ fn Step.plus(self, other: Step, times: Int) -> Step {
 }
 
 fn Step.point(self) -> Point { Point.of(whole(@x), whole(@y)) }
-
-fn whole(number: Integer) -> Fraction {
-  Fraction.of(number, Integer.from_int(1)) else panic("1 isn't zero")
-}
 
 // Narrows a quadrant at random, in a way that leaves no whole step between the two sides that's
 // shorter than their sum.

@@ -1,8 +1,8 @@
 // A slow, plain tracer, written from the rules with textbook formulas. It uses the package's
 // Fraction and its public records, and none of its geometry.
 
-import big
 import bounces { Direction, Ending, Fraction, Hit, Orbit, Point, Portal, Ray, Segment }
+import ./shapes { whole }
 
 // A point or a velocity, which is also used as a complex number.
 data Pair { x: Fraction, y: Fraction }
@@ -79,6 +79,15 @@ fn time_of_flight(walls: [Segment], at: Pair, velocity: Pair) -> Fraction? {
   times.first()
 }
 
+pub data ModelExit { wall: Int, is_flipped: Bool }
+
+// Returns the wall that a ball comes out of, after it meets this one. A mirror is its own exit.
+pub fn model_exit(portals: [Portal], wall: Int) -> ModelExit {
+  portal = portals.first_where(each => each.first == wall or each.second == wall)
+    else return ModelExit { wall, is_flipped: true }
+  ModelExit { wall: portal.first + portal.second - wall, is_flipped: portal.is_flipped }
+}
+
 // Returns the ball's position and velocity after it meets a wall.
 fn cross_wall(
   walls: [Segment],
@@ -88,15 +97,16 @@ fn cross_wall(
   velocity: Pair,
 ) -> (Pair, Pair) {
   along = extent(walls[wall])
-  portal = portals.first_where(each => each.first == wall or each.second == wall) else {
+  ModelExit { wall: partner, is_flipped } = model_exit(portals, wall)
+  if partner == wall {
     normal = along.mul(Pair { x: Fraction(0), y: Fraction(1) })
     inward = velocity.dot(normal).div(normal.dot(normal)) else panic("a wall has length")
     return (at, velocity.sub(normal.scaled(inward.mul(Fraction(2)))))
   }
 
-  exit = walls[portal.first + portal.second - wall]
+  exit = walls[partner]
   share = at.sub(pair(walls[wall].from)).div(along)
-  if portal.is_flipped {
+  if is_flipped {
     (
       pair(exit.from).add(extent(exit).mul(share)),
       velocity.div(along).conjugate().mul(extent(exit)),
@@ -141,19 +151,13 @@ fn fly(
   }
 }
 
-fn whole(number: big.Integer) -> Fraction {
-  Fraction.of(number, big.Integer.from_int(1)) else panic("1 isn't zero")
-}
-
 // Returns the copy of a room that lies behind one of its walls. Unlike the package, this works from
 // the copy before, and not from the room itself.
 pub fn model_copy(walls: [Segment], portals: [Portal], wall: Int) -> List<Segment> {
-  portal = portals.first_where(each => each.first == wall or each.second == wall)
-    else Portal { first: wall, second: wall, is_flipped: true }
-  exit = walls[portal.first + portal.second - wall]
+  exit = model_exit(portals, wall)
   walls.map(other => Segment {
-    from: laid_behind(walls[wall], exit, portal.is_flipped, other.from),
-    to: laid_behind(walls[wall], exit, portal.is_flipped, other.to),
+    from: laid_behind(walls[wall], walls[exit.wall], exit.is_flipped, other.from),
+    to: laid_behind(walls[wall], walls[exit.wall], exit.is_flipped, other.to),
   })
 }
 
@@ -176,15 +180,13 @@ pub fn model_overlap(a: Segment, b: Segment) -> Bool {
 pub type ModelLap { wall: Segment, image: Segment, is_mirrored: Bool, copies: List<List<Segment>> }
 
 pub fn model_lap(walls: [Segment], portals: [Portal], cycle: [Int]) -> ModelLap {
-  var copies: List<List<Segment>> = [copy walls], is_mirrored = false, exit = 0
+  var copies: List<List<Segment>> = [copy walls], is_mirrored = false
   for done, wall in cycle {
-    portal = portals.first_where(each => each.first == wall or each.second == wall)
-      else Portal { first: wall, second: wall, is_flipped: true }
     copies.push(model_copy(copies[done], portals, wall))
-    is_mirrored = is_mirrored != portal.is_flipped
-    exit = portal.first + portal.second - wall
+    is_mirrored = is_mirrored != model_exit(portals, wall).is_flipped
   }
 
+  exit = model_exit(portals, cycle[cycle.size - 1]).wall
   ModelLap { wall: walls[exit], image: copies[cycle.size][exit], is_mirrored, copies }
 }
 

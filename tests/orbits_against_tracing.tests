@@ -4,11 +4,7 @@
 import bounces { Band, Family, Fraction, Limits, Point, Ray, Room }
 import random
 import ./model { ModelLap, model_lap }
-import ./scenes { Scene, random_direction, random_scene, slanted_scene }
-
-pub fn any_scene(edit rng: random.Rng) -> Scene {
-  if rng.below(2) == 0 { random_scene(edit rng) } else { slanted_scene(edit rng) }
-}
+import ./scenes { Scene, any_scene, random_direction }
 
 // Follows the ticket's words one hit at a time, so it doesn't rely on noticing a closed orbit.
 fn plays(room: Room, start: Ray, cycle: [Int]) -> Bool {

@@ -1,6 +1,6 @@
 import bounces { Limits, Portal, Room }
 import random
-import ./orbits_against_tracing { any_scene }
+import ./scenes { any_scene }
 
 test "numbering the walls differently changes no closed orbit" (seed: u64) {
   var rng = random.new(seed)

@@ -7,6 +7,10 @@ import ./shapes { square }
 
 pub data Scene { room: Room, portals: List<Portal>, start: Ray }
 
+pub fn any_scene(edit rng: random.Rng) -> Scene {
+  if rng.below(2) == 0 { random_scene(edit rng) } else { slanted_scene(edit rng) }
+}
+
 pub fn random_scene(edit rng: random.Rng) -> Scene {
   walls = if rng.below(5) == 0 { List<Segment>() } else { square(4) }
   furnished(edit rng, walls)

@@ -1,5 +1,5 @@
 import bounces { Ending, Limits, Point, Room }
-import ./shapes { polygon, shot, square, wall }
+import ./shapes { box, polygon, shot, square, wall }
 
 test "a ball bounces around a square" {
   orbit = Room(square(4)).trace(shot(Point(1, 1), 3, 2), Limits { bounces: 3 })
@@ -46,11 +46,10 @@ test "a ball bounces off the outside of a wall, and escapes" {
 }
 
 test "a ball that starts on a wall flies off on the side that it's aimed at" {
-  box = Room(polygon([(0, 0), (4, 0), (4, 3), (0, 3)]))
-  downward = box.trace(shot(Point(2, 0), 1, -1))
+  downward = Room(box).trace(shot(Point(2, 0), 1, -1))
   expect downward.hits.is_empty() and downward.ending == :escaped
 
-  upward = box.trace(shot(Point(2, 0), 1, 1))
+  upward = Room(box).trace(shot(Point(2, 0), 1, 1))
   expect upward.hits[0].wall == 1 and upward.hits[0].point == Point(4, 2)
 }
 
