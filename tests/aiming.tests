@@ -1,5 +1,5 @@
 import bounces { AimRange, Direction, Point, Portal, Room }
-import ./shapes { polygon, square, wall }
+import ./shapes { jointed_box, polygon, square, tube, wall }
 
 fn between(x1: Int, y1: Int, x2: Int, y2: Int) -> AimRange {
   AimRange { from: Direction(x1, y1), to: Direction(x2, y2) }
@@ -39,9 +39,25 @@ test "a wall around a bend is partly hidden" {
   expect bent.aims(Point(3, 1), [4]).is_empty()
 }
 
+test "a joint in a straight wall is the edge of a range" {
+  expect Room(jointed_box).aims(Point(1, 1), [0, 3]) == [between(-1, -4, 3, -4)]
+  expect Room(jointed_box).aims(Point(1, 1), [1, 3]).is_empty()
+}
+
 test "a shot can go through the same portal twice" {
-  tube = Room(square(2), [Portal { first: 1, second: 3 }])
-  expect tube.aims(Point(1, 1), [1, 1]) == [between(3, -1, 3, 1)]
+  room = Room(square(2), [Portal { first: 1, second: 3 }])
+  expect room.aims(Point(1, 1), [1, 1]) == [between(3, -1, 3, 1)]
+}
+
+test "a shot that a portal puts out at a corner has hit that portal, and nothing after it" {
+  room = tube([wall(0, 1, 1, 2)])
+  expect room.aims(Point(2, 1), [1]) == [between(2, -1, 1, 1)]
+  expect room.aims(Point(2, 1), [1, 1]) == [between(6, -1, 1, 0)]
+  expect room.aims(Point(2, 1), [1, 4]) == [between(1, 0, 3, 1)]
+
+  level = Direction(1, 0)
+  expect room.aims(Point(2, 1), [1])[0].has(level)
+  expect not room.aims(Point(2, 1), [1, each(1, 4)])[0].has(level)
 }
 
 test "aiming fails if it needs a copy that outgrows the limit, and not before" {

@@ -1,5 +1,5 @@
 import bounces { Band, Family, Limits, Point, Portal, Room, Segment }
-import ./shapes { box, polygon, shot, square, wall }
+import ./shapes { box, jointed_box, polygon, shot, square, wall }
 
 fn bands(room: Room, cycle: [Int]) -> List<Band> {
   room.closed_orbits(cycle).map(family => {
@@ -50,6 +50,17 @@ test "a lone orbit is lost if it touches another wall" {
   expect room.closed_orbits([1, 2, 0]).is_empty()
 }
 
+test "a lone orbit is lost at a mirror's very tip, but not beside it" {
+  triangle = polygon([(0, 0), (4, 0), (1, 3)])
+  touched = Room(triangle + [Segment { from: Point(3, 2, over: 2), to: Point(5, 2, over: 2) }])
+  expect touched.closed_orbits([1, 2, 0]).is_empty()
+  expect touched.cycles(3) == [[0, 3]]
+
+  missed = Room(triangle + [Segment { from: Point(8, 5, over: 5), to: Point(5, 2, over: 2) }])
+  expect missed.closed_orbits([1, 2, 0]) == [Family.lone(shot(Point(1, 0), 1, 2))]
+  expect missed.cycles(3) == [[0, 3], [0, 1, 2], [0, 2, 1]]
+}
+
 test "a band may include a start that closes sooner" {
   room = Room(polygon([(0, 0), (4, 0), (1, 3)]))
   found = bands(room, [1, 2, 0, 1, 2, 0])
@@ -76,6 +87,13 @@ test "a mirror that's seen edge on takes one start out of a band" {
   expect ends(bands(Room(box + [wall(1, 1, 1, 2)]), [2, 0])) == [wall(0, 0, 1, 0), wall(1, 0, 4, 0)]
 }
 
+test "each side of a joint in a straight wall has its own cycle and its own band" {
+  room = Room(jointed_box)
+  expect room.cycles(2) == [[0, 3], [1, 3], [2, 4]]
+  expect ends(bands(room, [3, 0])) == [wall(0, 0, 2, 0)]
+  expect ends(bands(room, [3, 1])) == [wall(2, 0, 4, 0)]
+}
+
 test "a cycle that ends at a portal starts on its partner" {
   room = Room(box, [Portal { first: 1, second: 3, is_flipped: true }])
   expect room.closed_orbits([1]) == [Family.lone(shot(Point(0, 3, over: 2), 1, 0))]
@@ -89,6 +107,23 @@ test "a band fans out between portals of unequal length" {
   expect found[0].simplest() == shot(Point(2, 0), 0, 1)
   expect found[0].start_at(Point(1, 0)) == shot(Point(1, 0), 1, 4)
   expect bands(room, [0])[0].start_at(Point(3, 4, over: 2)) == shot(Point(3, 4, over: 2), -1, -4)
+}
+
+test "a loose mirror splits a band that fans out, whichever way the ball goes" {
+  loose = Segment { from: Point(2, 1), to: Point(5, 2, over: 2) }
+  walls = polygon([(0, 0), (4, 0), (3, 2), (1, 2)]) + [loose]
+  room = Room(walls, [Portal { first: 0, second: 2 }])
+
+  upward = bands(room, [2])
+  expect ends(upward) == [wall(0, 0, 2, 0), Segment { from: Point(8, 0, over: 3), to: Point(4, 0) }]
+  expect upward.map(band => band.simplest())
+    == [shot(Point(4, 0, over: 3), 1, 6), shot(Point(3, 0), -1, 4)]
+
+  downward = bands(room, [0])
+  expect ends(downward)
+    == [Segment { from: Point(3, 2), to: Point(7, 6, over: 3) }, wall(2, 2, 1, 2)]
+  expect downward.map(band => band.simplest())
+    == [shot(Point(5, 4, over: 2), 1, -4), shot(Point(5, 6, over: 3), -1, -6)]
 }
 
 test "an orbit whose start isn't in fractions is left out, but the band around it isn't" {

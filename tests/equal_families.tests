@@ -1,8 +1,8 @@
 import bounces { Family, Fraction, Point, Portal, Ray, Room, Segment }
 import random
 import ./model { point_along }
-import ./shapes { box, polygon, shot }
 import ./scenes { any_scene }
+import ./shapes { box, polygon, shot, wall }
 
 test "a cycle and its double have equal bands" {
   (cycle, text) = each(
@@ -38,6 +38,17 @@ test "a band that fans out equals its double, but not a parallel band with its s
   expect parallel[0] is :band(band) and band.start_at(Point(1, 0)) == shot(Point(1, 0), 0, 1)
   expect fanned != parallel
   expect fanned == narrowing.closed_orbits([2, 2])
+}
+
+test "bands with the same starts from different rooms are equal if their walls have the same ends" {
+  boxed = Room(box).closed_orbits([2, 0])
+  expect boxed == Room(polygon([(0, 0), (4, 0), (4, 5), (0, 5)])).closed_orbits([2, 0])
+  expect boxed[0].simplest() == shot(Point(2, 0), 0, 1)
+
+  longer = Room([wall(0, 0, 8, 0), wall(4, 3, 0, 3)]).closed_orbits([1, 0])
+  expect "{longer}" == "[a band between (0, 0) and (4, 0)]" and "{boxed}" == "{longer}"
+  expect longer[0].simplest() == shot(Point(8, 0, over: 3), 0, 1)
+  expect longer != boxed
 }
 
 // Returns starts that settle what all of a family's are. A band's are spaced between its ends.

@@ -1,7 +1,7 @@
 import bounces { Fraction, Hit, Limits, Point, Portal, Ray, Room, Segment }
 import random
 import ./scenes { random_direction }
-import ./shapes { polygon, shot, square, wall }
+import ./shapes { polygon, shot, square, tube, wall }
 
 fn pair(first: Int, second: Int) -> Portal { Portal { first, second } }
 
@@ -36,6 +36,26 @@ test "a ball that comes out of a portal at a corner ends there" {
   orbit = room.trace(shot(Point(3, 1), 1, 0))
   expect orbit.walls() == [1] and orbit.ending == :corner(Point(0, 1))
   expect orbit.legs() == [wall(3, 1, 4, 1)]
+}
+
+test "a hit on a portal has to be within the limits, even if the ball comes out at a corner" {
+  room = tube([wall(0, 1, 1, 2)])
+  start = shot(Point(2, 1), 1, 0)
+  within = room.trace(start, Limits { bits: 3 })
+  expect within.walls() == [1] and within.ending == :corner(Point(0, 1))
+
+  outgrown = room.trace(start, Limits { bits: 2 })
+  expect outgrown.hits.is_empty() and outgrown.ending == :fraction_limit
+  expect room.trace(start, Limits { bounces: 0, bits: 2 }).ending == :bounce_limit
+}
+
+test "a ball that starts on a portal doesn't go through it" {
+  outward = tube().trace(shot(Point(4, 1), 1, 0))
+  expect outward.hits.is_empty() and outward.ending == :escaped
+
+  inward = tube().trace(shot(Point(4, 1), -1, 0))
+  expect inward.hits == [Hit { wall: 3, point: Point(0, 1), leaving: shot(Point(4, 1), -1, 0) }]
+  expect inward.ending == :closed
 }
 
 test "a path that only creeps toward a cycle is never called closed" {

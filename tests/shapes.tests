@@ -21,6 +21,9 @@ pub fn square(size: Int) -> List<Segment> { polygon([(0, 0), (size, 0), (size, s
 // The box is 4 wide and 3 high, and its walls are numbered as a square's are.
 pub const box = polygon([(0, 0), (4, 0), (4, 3), (0, 3)])
 
+// The box with a joint in its floor, so that walls 0 and 1 lie in a straight line.
+pub const jointed_box = polygon([(0, 0), (2, 0), (4, 0), (4, 3), (0, 3)])
+
 // Returns the box with its sides joined by a portal. Any loose walls are numbered from 4.
 pub fn tube(loose: [Segment] = []) -> Room { Room(box + loose, [Portal { first: 1, second: 3 }]) }
 
