@@ -2,10 +2,10 @@
 
 part rules
 part unfolding_rules
-part closing_rules
+part closed_orbit_rules
 part tracing
 part unfolding
-part closing
+part closed_orbits
 part cycles
 part proofs/room
 part proofs/unfolding

@@ -3,7 +3,8 @@
 part of room
 
 pub type UnfoldError =
-  // Every shot would do, which is more than a range can hold. `unfold` never fails with this.
+  // `aims` or `closed_orbits` was given no walls. Every shot would do, which is more than a range
+  // or a family can hold. `unfold` and `cycles` never fail with this.
   | empty_sequence
   | no_such_wall(Int)
   // The copy of the room that lies behind this many walls needs more bits than the limit.

@@ -2,8 +2,8 @@
 
 import bounces { Limits, Ray }
 import random
+import ./closed_orbits_against_tracing { checked_orbits, model_starts }
 import ./model { model_exit }
-import ./orbits_against_tracing { checked_orbits, model_starts }
 import ./scenes { Scene, any_scene, random_direction }
 
 fn first_rotation(cycle: [Int]) -> List<Int> {

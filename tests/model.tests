@@ -1,5 +1,5 @@
-// A slow, plain tracer, written from the rules with textbook formulas. It uses the package's
-// Fraction and its public records, and none of its geometry.
+// A slow, plain model of tracing, unfolding and closed orbits, written from the rules with textbook
+// formulas. It uses the package's Fraction and its public records, and none of its geometry.
 
 import bounces { Direction, Ending, Fraction, Hit, Orbit, Point, Portal, Ray, Segment }
 import ./shapes { whole }

@@ -1,3 +1,5 @@
+// When `trace` calls an orbit closed.
+
 import bounces { Limits, Point, Portal, Room }
 import ./shapes { polygon, shot, square, wall }
 

@@ -6,7 +6,8 @@ import random
 import ./model { ModelLap, model_lap }
 import ./scenes { Scene, any_scene, random_direction }
 
-// Follows the ticket's words one hit at a time, so it doesn't rely on noticing a closed orbit.
+// A start plays a cycle if its first hits are those walls, and it leaves the last of them just as
+// it started. This goes one hit at a time, so it doesn't rely on noticing a closed orbit.
 fn plays(room: Room, start: Ray, cycle: [Int]) -> Bool {
   var ball = start
   for wall in cycle {
