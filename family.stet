@@ -4,7 +4,6 @@
 // hit. The map from the one to the other is called a lap here. A start plays the cycle just if its
 // straight shot gets through the walls, and the lap takes the shot's line to itself.
 
-import ./aim_range { AimRange }
 import ./bundle { Bundle, Cell }
 import ./direction { Direction }
 import ./fan { Fan }
@@ -13,6 +12,7 @@ import ./meaning { is_end_or_inside, is_inside, spot }
 import ./point { Point }
 import ./ray { Ray }
 import ./segment { Segment }
+import ./share { point_at, simplest_point }
 import ./sheaf { Sheaf }
 import ./transform { Transform }
 import ./vector { Vector }
@@ -54,7 +54,7 @@ pub fn Family.simplest(self) -> Ray {
 internal fn Family.samples(self) -> List<Ray> {
   start = @simplest()
   :band(band) = self else return [start]
-  [start, Band { ..band, to: start.origin }.simplest()]
+  [start, band.simplest_before(start.origin)]
 }
 
 // Returns the start at a point, or none unless the point is strictly between the band's ends.
@@ -69,9 +69,11 @@ pub fn Band.start_at(self, point: Point) -> Ray? {
 }
 
 // Returns the start at the point whose share of the wall's length has the smallest denominator.
-pub fn Band.simplest(self) -> Ray {
-  shares = AimRange { from: share_of(@from, @wall), to: share_of(@to, @wall) }
-  @start_at(point_at(shares.simplest().step, @wall)) else panic("the share is between the ends'")
+pub fn Band.simplest(self) -> Ray { @simplest_before(@to) }
+
+// Returns the simplest of the starts that come before `end`, which is `to` or a point of the band.
+fn Band.simplest_before(self, end: Point) -> Ray {
+  @start_at(simplest_point(@from, end, @wall)) else panic("the point is between the ends")
 }
 
 // The shots from a lap's wall that will close, if they get through the rest of the walls.
@@ -150,23 +152,4 @@ fn bisector(a: Vector, b: Vector) -> Vector? {
 fn shot_from(origin: Point, lap: Transform) -> Ray? {
   direction = Direction.between(origin, lap.point(origin)) catch _ { return none }
   Ray { origin, direction }
-}
-
-// A share y / (x + y) of a wall's length is written as the direction (x, y). Then a stretch of the
-// wall is a range of directions, whose simplest one has the smallest denominator.
-fn share_of(point: Point, wall: Segment) -> Direction {
-  along = wall.step()
-  Direction.reduced(Vector {
-    x: along.dot(point.toward(wall.to)).mul(wall.from.denominator),
-    y: along.dot(wall.from.toward(point)).mul(wall.to.denominator),
-  })
-}
-
-fn point_at(share: Vector, wall: Segment) -> Point {
-  from_weight = share.x.mul(wall.to.denominator)
-  to_weight = share.y.mul(wall.from.denominator)
-  Point.reduced(
-    wall.from.numerators.times(from_weight).add(wall.to.numerators.times(to_weight)),
-    wall.from.denominator.mul(from_weight).add(wall.to.denominator.mul(to_weight)),
-  )
 }
