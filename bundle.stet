@@ -4,16 +4,17 @@
 import ./fraction { common_factor, divide_exactly }
 import ./line { Line }
 import ./point { Point }
+import ./ray { Ray }
 import ./segment { Segment }
 
 // A convex set of lines, which has every sum of positive multiples of all its extremes. So one
 // extreme is just that line, two are the lines strictly between them, and more are the corners of a
 // polygon of lines, in order around it.
-internal data Cell { extremes: List<Line> }
+data Cell { extremes: List<Line> }
 
 // `gate` is the line of the last wall that the shots went through, from its right to its left. The
 // cells don't overlap.
-internal data Bundle { gate: Line, cells: List<Cell> }
+internal type Bundle { gate: Line, cells: List<Cell> }
 
 // Returns the shots that cross a wall from its right to its left, apart from those at a right angle
 // to it. Whatever walls one of those goes on to hit, so do the shots that are close enough to it.
@@ -21,6 +22,12 @@ internal fn Bundle.across(wall: Segment) -> Bundle {
   at_ends = [wall.from, wall.to].map(end => Line(end, wall.step().left()))
   cells = [wall, wall.reversed()].map(along => Cell { extremes: at_ends + [along.line()] })
   Bundle { gate: wall.line(), cells }
+}
+
+// Returns just one shot, as it leaves a wall.
+internal fn Bundle.only(shot: Ray, wall: Segment) -> Bundle {
+  line = Line(shot.origin, shot.direction.step)
+  Bundle { gate: wall.gate_for(line), cells: [Cell { extremes: [line] }] }
 }
 
 // Returns the shots whose next hit is walls[target], in one bundle for each side of it that they

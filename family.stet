@@ -1,21 +1,11 @@
 // The starts that play one cycle of walls.
-//
-// Unfolding the room once round a cycle lays a copy of the starting wall on the last wall that's
-// hit. The map from the one to the other is called a lap here. A start plays the cycle just if its
-// straight shot gets through the walls, and the lap takes the shot's line to itself.
 
-import ./bundle { Bundle, Cell }
-import ./direction { Direction }
 import ./fan { Fan }
-import ./line { Line }
 import ./meaning { is_end_or_inside, is_inside, spot }
 import ./point { Point }
 import ./ray { Ray }
 import ./segment { Segment }
-import ./share { point_at, simplest_point }
-import ./sheaf { Sheaf }
-import ./transform { Transform }
-import ./vector { Vector }
+import ./share { simplest_point }
 
 pub type Family = lone(Ray) | band(Band)
 
@@ -39,6 +29,11 @@ Band is Equal
 
 pub Band is Shown {
   fn text(self) -> Text { "between {@from} and {@to}" }
+}
+
+// The stretch is a part of the wall, and the fan's edges are the shots from the wall's ends.
+internal fn Band.new(stretch: Segment, wall: Segment, fan: Fan) -> Band {
+  Band { from: stretch.from, to: stretch.to, wall, fan }
 }
 
 // Returns a lone orbit's start, or a band's simplest one.
@@ -74,82 +69,4 @@ pub fn Band.simplest(self) -> Ray { @simplest_before(@to) }
 // Returns the simplest of the starts that come before `end`, which is `to` or a point of the band.
 fn Band.simplest_before(self, end: Point) -> Ray {
   @start_at(simplest_point(@from, end, @wall)) else panic("the point is between the ends")
-}
-
-// The shots from a lap's wall that will close, if they get through the rest of the walls.
-internal type ClosingShots = axial(Ray, Bundle) | fanned(Sheaf)
-
-internal fn ClosingShots.of(lap: Transform) -> ClosingShots? {
-  wall = lap.source
-  starts: List<Ray> = if lap.is_mirrored { [try axial_shot(lap)] } else { try edge_shots(lap) }
-
-  // Shots that would run along the wall never leave it.
-  side = wall.step().cross(starts[0].direction.step).sign()
-  if side == 0 { return none }
-  if starts is [from, to] { return :fanned(Sheaf(Fan.between(from, to), wall)) }
-  gate = (if side > 0 { wall } else { wall.reversed() }).line()
-  axis = Line(starts[0].origin, starts[0].direction.step)
-  :axial(starts[0], Bundle { gate, cells: [Cell { extremes: [axis] }] })
-}
-
-// Returns the shots whose next hit is walls[target], or none if there aren't any.
-internal fn ClosingShots.through(take self, walls: [Segment], target: Size) -> ClosingShots? {
-  match take self {
-    // One shot can hit only one side of a wall.
-    :axial(start, bundle) => :axial(start, try bundle.through(walls, target).first())
-    :fanned(sheaf) => :fanned(try sheaf.through(walls, target))
-  }
-}
-
-// Returns the families of the shots that got through every wall, in order along the lap's wall.
-internal fn ClosingShots.families(self, wall: Segment) -> List<Family> {
-  match self {
-    :axial(start, _) => [Family.lone(start)]
-    :fanned(sheaf) => sheaf.stretches(wall).map(stretch => {
-      Family.band(Band { from: stretch.from, to: stretch.to, wall, fan: sheaf.fan })
-    })
-  }
-}
-
-// A lap that turns the plane keeps no direction. One that only shifts it, or stretches it from a
-// center, keeps the line from any point to its image. This returns those of the wall's two ends.
-fn edge_shots(lap: Transform) -> List<Ray>? {
-  along = Direction.reduced(lap.source.step())
-  if not along.is_same_way(Direction.reduced(lap.target.step())) { return none }
-  [try shot_from(lap.source.from, lap), try shot_from(lap.source.to, lap)]
-}
-
-// A lap that turns the plane over keeps just one line and its direction, which is the lap's axis.
-// Returns the shot along that, if it crosses the wall and can be written in fractions.
-fn axial_shot(lap: Transform) -> Ray? {
-  Transform { source: wall, target: image, .. } = lap
-  axis = try bisector(wall.step(), image.step())
-
-  // A point and its image are on opposite sides of the axis, so how far the lap moves a point
-  // sideways is in proportion to the point's distance from the axis.
-  from_drift = axis.cross(wall.from.toward(image.from))
-  to_drift = axis.cross(wall.to.toward(image.to))
-  if from_drift.sign() * to_drift.sign() >= 0 { return none }
-  share = Vector {
-    x: to_drift.abs().mul(wall.from.denominator).mul(image.from.denominator),
-    y: from_drift.abs().mul(wall.to.denominator).mul(image.to.denominator),
-  }
-
-  shot_from(point_at(share, wall), lap)
-}
-
-// Returns a step along the line that reflects one direction to the other, or none if that line has
-// no whole step, which is when the ratio of the two lengths isn't a fraction.
-fn bisector(a: Vector, b: Vector) -> Vector? {
-  square = a.dot(a).mul(b.dot(b))
-  lengths = square.magnitude.sqrt().to_integer()
-  if lengths.mul(lengths) != square { return none }
-  sum = a.times(lengths).add(b.times(a.dot(a)))
-  if sum.is_zero() { a.left() } else { sum }
-}
-
-// Returns the shot at a point's own image, or none if the lap leaves the point where it is.
-fn shot_from(origin: Point, lap: Transform) -> Ray? {
-  direction = Direction.between(origin, lap.point(origin)) catch _ { return none }
-  Ray { origin, direction }
 }

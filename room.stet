@@ -17,7 +17,8 @@ import ./aim_range { AimRange, are_in_order, is_among }
 import ./beam { Beam }
 import ./bundle { Bundle }
 import ./direction { Direction }
-import ./family { ClosingShots, Family }
+import ./family { Family }
+import ./lap { ClosingShots }
 import ./line { Line }
 import ./meaning {
   Similarity, Spot, angle, angles_match, coincide, comes_before, crosses, cuts_coincide,

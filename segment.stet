@@ -69,6 +69,12 @@ internal fn Segment.left_of(take self, line: Line) -> Segment? {
   part
 }
 
+// Returns a wall's line, headed so that the shot crosses it from its right to its left.
+internal fn Segment.gate_for(self, shot: Line) -> Line {
+  line = @line()
+  if line.normal.cross(shot.normal).sign() > 0 { line } else { line.reversed() }
+}
+
 // Returns the part of a wall that isn't before a gate, which shots cross from its right to its
 // left. A single point on the gate counts, since a shot through it comes out at a corner.
 internal fn Segment.past(self, gate: Line) -> Segment? {

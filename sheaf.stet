@@ -19,7 +19,7 @@ internal data Sheaf { fan: Fan, gate: Line, ranges: List<AimRange> }
 // Returns all of a fan's shots, as they leave a wall that reaches from one edge to the other.
 internal fn Sheaf.new(take fan: Fan, wall: Segment) -> Sheaf {
   whole = AimRange { from: Direction.reduced(Vector(1, 0)), to: Direction.reduced(Vector(0, 1)) }
-  Sheaf { gate: gate_at(wall, fan.left), fan, ranges: [whole] }
+  Sheaf { gate: wall.gate_for(fan.left), fan, ranges: [whole] }
 }
 
 // Returns the shots whose next hit is walls[target], or none if there aren't any. `walls` is the
@@ -30,7 +30,7 @@ internal fn Sheaf.through(take self, walls: [Segment], target: Size) -> Sheaf? {
   if from == to { return none }
   window = AimRange { from, to }
 
-  gate = gate_at(walls[target], @fan.line_at(from.step))
+  gate = walls[target].gate_for(@fan.line_at(from.step))
   near_side = gate.reversed()
   var shadows = List<Shadow>()
   for index, other in walls {
@@ -57,10 +57,4 @@ internal fn Sheaf.stretches(self, wall: Segment) -> List<Segment> {
 fn crossing(shot: Line, wall: Segment) -> Point {
   if shot.side(wall.from) == shot.side(wall.to) { panic("each shot starts on the wall") }
   shot.crossing(wall.from, wall.to)
-}
-
-// Returns a wall's line, headed so that the shot crosses it from its right to its left.
-fn gate_at(wall: Segment, shot: Line) -> Line {
-  line = wall.line()
-  if line.normal.cross(shot.normal).sign() > 0 { line } else { line.reversed() }
 }
