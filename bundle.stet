@@ -7,10 +7,10 @@ import ./point { Point }
 import ./ray { Ray }
 import ./segment { Segment }
 
-// A convex set of lines, which has every sum of positive multiples of all its extremes. So one
-// extreme is just that line, two are the lines strictly between them, and more are the corners of a
-// polygon of lines, in order around it.
-data Cell { extremes: List<Line> }
+// A convex set of lines, which has every sum of positive multiples of all its extremes. That's just
+// one line, or the inside of a polygon of lines, whose corners are the extremes in order around it.
+// A cut that leaves any of a polygon's inside leaves a polygon, so no cell has two extremes.
+data Cell { extremes: List<Line> } where extremes.size != 2
 
 // `gate` is the line of the last wall that the shots went through, from its right to its left. The
 // cells don't overlap.
@@ -73,12 +73,8 @@ fn Cell.passing(self, point: Point, side: Side) -> Cell? {
   var extremes = List<Line>()
   for i, line in @extremes {
     if signs[i] >= 0 { extremes.push(line) }
-
-    // Two extremes have just one edge between them.
     next = (i + 1) % signs.size
-    if signs[i] * signs[next] < 0 and (signs.size > 2 or i == 0) {
-      extremes.push(line_between(line, @extremes[next], point))
-    }
+    if signs[i] * signs[next] < 0 { extremes.push(line_between(line, @extremes[next], point)) }
   }
 
   Cell { extremes }

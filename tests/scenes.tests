@@ -27,11 +27,7 @@ pub fn slanted_scene(edit rng: random.Rng) -> Scene {
 
 // Adds loose walls, portals and a start.
 fn furnished(edit rng: random.Rng, take walls: List<Segment>) -> Scene {
-  for _ in 0..rng.below(5) {
-    over = 1 + rng.below(4) / 3
-    wall = Segment { from: random_point(edit rng, over), to: random_point(edit rng, over) }
-    if is_room(walls + [wall]) { walls.push(wall) }
-  }
+  for _ in 0..rng.below(5) { add_loose_wall(edit rng, edit walls) }
 
   var order = List.filled_by(walls.size, wall => wall), portals = List<Portal>()
   rng.shuffle(edit order)
@@ -49,6 +45,13 @@ fn furnished(edit rng: random.Rng, take walls: List<Segment>) -> Scene {
     portals,
     start: Ray { origin, direction: random_direction(edit rng, 3) },
   }
+}
+
+// Adds a random wall, unless a room would refuse it.
+pub fn add_loose_wall(edit rng: random.Rng, edit walls: List<Segment>) {
+  over = 1 + rng.below(4) / 3
+  wall = Segment { from: random_point(edit rng, over), to: random_point(edit rng, over) }
+  if is_room(walls + [wall]) { walls.push(wall) }
 }
 
 pub fn random_direction(edit rng: random.Rng, most: Int) -> Direction {
