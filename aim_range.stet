@@ -142,6 +142,16 @@ fn sort_by_start(edit shadows: List<Shadow>) {
   }
 }
 
+// Returns the narrowest range that has all of these, which have to be in order.
+internal fn hull_of(ranges: [AimRange]) -> AimRange {
+  require not ranges.is_empty()
+  claim if are_in_order(ranges) { result.spans_in_order(ranges) }
+
+  hull = AimRange { from: ranges[0].from, to: ranges[ranges.size - 1].to }
+  proof if are_in_order(ranges) { hull.is_hull_of(ranges) }
+  hull
+}
+
 // Returns what two lists of ranges have in common. Each has to be in order, and together they have
 // to span less than a half turn.
 internal fn intersection(first: [AimRange], second: [AimRange]) -> List<AimRange> {

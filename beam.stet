@@ -2,7 +2,7 @@
 
 part beam_rules, proofs/beam
 
-import ./aim_range { AimRange, Shadow, are_in_order, intersection, is_among, is_shaded }
+import ./aim_range { AimRange, Shadow, are_in_order, hull_of, intersection, is_among, is_shaded }
 import ./direction { Direction }
 import ./line { Line }
 import ./meaning {
@@ -65,10 +65,7 @@ internal fn Beam.through(take self, walls: [Segment], target: Size) -> Beam? {
 fn Beam.hull(self) -> AimRange? {
   claim @is_in(result)
 
-  if @ranges.is_empty() { return none }
-  hull = AimRange { from: @ranges[0].from, to: @ranges[@ranges.size - 1].to }
-  proof hull.is_hull_of(@ranges)
-  hull
+  if @ranges.is_empty() { none } else { hull_of(@ranges) }
 }
 
 // Returns the shots of the beam's hull that cross a wall after the gate, whatever is in their way.
@@ -171,19 +168,7 @@ fn Beam.facing(self, wall: Segment) -> Segment? {
 fn Beam.clip(self, wall: Segment, bounds: [Line]) -> Segment? {
   claim every point: Spot { @clips(wall, bounds, result, point) }
 
-  var part = wall
-  if @gate is some(gate) {
-    prove every point: Spot {
-      if is_inside(point, wall) and gate.holds(wall) { gate.height_of(point) == 0 }
-    } by {
-      gate.is_between_heights(point, wall)
-    }
-
-    // This is the gate itself or a wall in line with it, and the beam is already past those.
-    if gate.side(wall.from) == 0 and gate.side(wall.to) == 0 { return none }
-    part = try part.left_of(gate)
-  }
-
+  var part = if @gate is some(gate) { try wall.past(gate) } else { wall }
   for done, bound in bounds {
     invariant every point: Spot { @clips(wall, bounds[..done], part, point) }
 

@@ -1,7 +1,7 @@
 // Straight segments, which are the shape of a wall and of one leg of a path.
 
 import ./line { Line }
-import ./meaning { Spot, cross, gap, is_end, lies_on, spot, step_of }
+import ./meaning { Spot, cross, gap, is_end, is_inside, lies_on, spot, step_of }
 import ./point { Point }
 import ./vector { Vector }
 
@@ -78,6 +78,18 @@ internal fn Segment.gate_for(self, shot: Line) -> Line {
 // Returns the part of a wall that isn't before a gate, which shots cross from its right to its
 // left. A single point on the gate counts, since a shot through it comes out at a corner.
 internal fn Segment.past(self, gate: Line) -> Segment? {
+  claim every place: Spot {
+    (result is some(part) and lies_on(place, part))
+      == (lies_on(place, self) and gate.height_of(place) >= 0 and not gate.holds(self))
+  }
+
+  claim every place: Spot {
+    (result is some(part) and is_inside(place, part))
+      == (is_inside(place, self) and gate.height_of(place) > 0)
+  } by {
+    gate.is_between_heights(place, self)
+  }
+
   // This is the gate itself or a wall in line with it, and the shots are already past those.
   if gate.side(@from) == 0 and gate.side(@to) == 0 { return none }
   @left_of(gate)

@@ -1,7 +1,7 @@
 // The shots of a fan that have got through a series of unfolded walls. They're in a row, so all the
 // walls in their way can be sorted and taken out in one sweep, however many gaps those leave.
 
-import ./aim_range { AimRange, Shadow, intersection }
+import ./aim_range { AimRange, Shadow, hull_of, intersection }
 import ./direction { Direction }
 import ./fan { Fan }
 import ./line { Line }
@@ -25,8 +25,7 @@ internal fn Sheaf.new(take fan: Fan, wall: Segment) -> Sheaf {
 // Returns the shots whose next hit is walls[target], or none if there aren't any. `walls` is the
 // copy of the room that lies behind the gate.
 internal fn Sheaf.through(take self, walls: [Segment], target: Size) -> Sheaf? {
-  hull = AimRange { from: @ranges[0].from, to: @ranges[@ranges.size - 1].to }
-  Shadow { from, to } = try @fan.shadow(try walls[target].past(@gate), hull)
+  Shadow { from, to } = try @fan.shadow(try walls[target].past(@gate), hull_of(@ranges))
   if from == to { return none }
   window = AimRange { from, to }
 
