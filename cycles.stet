@@ -40,7 +40,7 @@ data Route {
   walls: List<Int> = [],
   beat: Size = 0,
   unfolding: Unfolding = Unfolding(),
-  shots: List<Bundle> = [],
+  shots: List<WallShots> = [],
 }
 
 // Returns all the routes that have one more wall, in order.
@@ -121,10 +121,10 @@ fn Room.longer_routes(self, route: Route, bits: Size) -> List<Route> fails Unfol
       extends(longer.walls, route.walls) and longer.walls[size] < wall
     }
 
-    shots: List<Bundle> = if size == 0 {
-      [Bundle.across(walls[wall]), Bundle.across(walls[wall].reversed())]
+    shots: List<WallShots> = if size == 0 {
+      [WallShots.across(walls[wall]), WallShots.across(walls[wall].reversed())]
     } else {
-      route.shots.flat_map(bundle => bundle.through(walls, wall))
+      route.shots.flat_map(earlier => earlier.through(walls, wall))
     }
 
     if shots.is_empty() { continue }

@@ -4,27 +4,27 @@
 // hit. The map from the one to the other is called a lap here. A start plays the cycle just if its
 // straight shot gets through the walls, and the lap takes the shot's line to itself.
 
-import ./bundle { Bundle }
 import ./direction { Direction }
 import ./family { Band, Family }
 import ./fan { Fan }
+import ./fan_shots { FanShots }
 import ./point { Point }
 import ./ray { Ray }
 import ./segment { Segment }
 import ./share { point_at }
-import ./sheaf { Sheaf }
 import ./transform { Transform }
 import ./vector { Vector }
+import ./wall_shots { WallShots }
 
 // The shots from a lap's wall that will close, if they get through the rest of the walls.
-internal type ClosingShots = axial(Ray, Bundle) | fanned(Sheaf)
+internal type ClosingShots = axial(Ray, WallShots) | fanned(FanShots)
 
 internal fn ClosingShots.of(lap: Transform) -> ClosingShots? {
   if lap.is_mirrored {
     start = try axial_shot(lap)
-    :axial(start, Bundle.only(start, lap.source))
+    :axial(start, WallShots.only(start, lap.source))
   } else {
-    :fanned(Sheaf(try kept_fan(lap), lap.source))
+    :fanned(FanShots(try kept_fan(lap), lap.source))
   }
 }
 
@@ -32,8 +32,8 @@ internal fn ClosingShots.of(lap: Transform) -> ClosingShots? {
 internal fn ClosingShots.through(take self, walls: [Segment], target: Size) -> ClosingShots? {
   match take self {
     // One shot can hit only one side of a wall.
-    :axial(start, bundle) => :axial(start, try bundle.through(walls, target).first())
-    :fanned(sheaf) => :fanned(try sheaf.through(walls, target))
+    :axial(start, shots) => :axial(start, try shots.through(walls, target).first())
+    :fanned(shots) => :fanned(try shots.through(walls, target))
   }
 }
 
@@ -41,8 +41,8 @@ internal fn ClosingShots.through(take self, walls: [Segment], target: Size) -> C
 internal fn ClosingShots.families(self, wall: Segment) -> List<Family> {
   match self {
     :axial(start, _) => [Family.lone(start)]
-    :fanned(sheaf) =>
-      sheaf.stretches(wall).map(stretch => Family.band(Band(stretch, wall, sheaf.fan)))
+    :fanned(shots) =>
+      shots.stretches(wall).map(stretch => Family.band(Band(stretch, wall, shots.fan)))
   }
 }
 

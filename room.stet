@@ -14,8 +14,6 @@ part proofs/cycles
 
 import big
 import ./aim_range { AimRange, are_in_order, is_among }
-import ./beam { Beam }
-import ./bundle { Bundle }
 import ./direction { Direction }
 import ./family { Family }
 import ./lap { ClosingShots }
@@ -32,9 +30,11 @@ import ./meaning {
 }
 import ./overlap { are_apart, do_overlap, find_overlap }
 import ./point { Point }
+import ./point_shots { PointShots }
 import ./ray { Ray }
 import ./segment { Segment }
 import ./transform { Transform }
+import ./wall_shots { WallShots }
 
 // A wall is known by its position in the list. It's a mirror on both sides, unless a portal pairs
 // it with another. Walls may touch and cross, and needn't enclose anything.

@@ -77,27 +77,27 @@ pub fn Room.aims(self, origin: Point, sequence: [Int], bits: Size = default_bits
   if sequence.is_empty() { fail :empty_sequence }
   @check_sequence(sequence)
 
-  var unfolding = Unfolding(), beam = Beam(origin)
-  proof @tracks_at_first(beam, unfolding.placement.map(), sequence)
+  var unfolding = Unfolding(), shots = PointShots(origin)
+  proof @tracks_at_first(shots, unfolding.placement.map(), sequence)
   for done, wall in sequence {
-    invariant unfolding.placement.map().is_proper() and beam.origin == origin
+    invariant unfolding.placement.map().is_proper() and shots.origin == origin
 
-    // The beam has just the shots that hit the walls so far, and each is in step with its ball.
-    invariant @tracks_all(beam, unfolding.placement.map(), sequence, done)
+    // These are just the shots that hit the walls so far, and each is in step with its ball.
+    invariant @tracks_all(shots, unfolding.placement.map(), sequence, done)
 
-    spec (before, map) = (beam, unfolding.placement.map())
+    spec (before, map) = (shots, unfolding.placement.map())
     walls = unfolding.walls(self, bits)
-    beam = beam.through(walls, wall) else {
+    shots = shots.through(walls, wall) else {
       proof @has_no_aims(before, map, sequence, done, walls)
       return []
     }
 
     unfolding.cross(self, wall)
-    proof @tracks_one_more(before, map, sequence, done, walls, beam, unfolding.placement)
+    proof @tracks_one_more(before, map, sequence, done, walls, shots, unfolding.placement)
   }
 
-  proof @has_all_aims(beam, unfolding.placement.map(), sequence)
-  beam.ranges
+  proof @has_all_aims(shots, unfolding.placement.map(), sequence)
+  shots.ranges
 }
 
 // Aiming and tracing agree. A shot that's traced through all the walls is in a range, and one

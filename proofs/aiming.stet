@@ -2,23 +2,23 @@
 
 part of room
 
-// A ball in the room, and the beam's shot that stands for it in the copy that `map` lays. The
+// A ball in the room, and the one of `shots` that stands for it in the copy that `map` lays. The
 // ball's origin is laid at `entry`.
-spec data Shot { ball: Ray, map: Similarity, beam: Beam, aim: Direction, entry: Spot }
+spec data Shot { ball: Ray, map: Similarity, shots: PointShots, aim: Direction, entry: Spot }
 
-spec fn Shot.line(self) -> Ray { @beam.shot(@aim) }
+spec fn Shot.line(self) -> Ray { @shots.shot(@aim) }
 
 // The ball is laid on the shot, at its origin or where it passes the gate.
 spec fn Shot.is_in_step(self) -> Bool {
   @map.is_proper()
     and @map.turns(heading(@ball.direction), heading(@aim))
     and @map.maps(spot(@ball.origin), @entry)
-    and if @beam.gate is some(gate) {
+    and if @shots.gate is some(gate) {
       is_ahead(@entry, @line())
         and gate.height_of(@entry) == 0
-        and gate.height_of(spot(@beam.origin)) < 0
+        and gate.height_of(spot(@shots.origin)) < 0
     } else {
-      coincide(spot(@beam.origin), @entry)
+      coincide(spot(@shots.origin), @entry)
     }
 }
 
@@ -33,7 +33,7 @@ spec fn Shot.leaves(self, wall: Segment, gate: Line) -> Bool {
 
 spec fn Room.has_shot(self, shot: Shot) -> Bool {
   shot.is_in_step()
-    and if shot.beam.gate is some(gate) {
+    and if shot.shots.gate is some(gate) {
       any wall in @walls { shot.leaves(wall, gate) }
     } else {
       true
@@ -43,18 +43,18 @@ spec fn Room.has_shot(self, shot: Shot) -> Bool {
 proof fn Shot.sees_alike(self, point: Spot, image: Spot) {
   require @is_in_step(), @map.maps(point, image)
   claim is_in_line(point, @ball) == is_in_line(image, @line())
-  claim is_ahead(point, @ball) == (is_ahead(image, @line()) and @beam.is_past_gate(image))
-  claim if @beam.gate is some(gate) {
+  claim is_ahead(point, @ball) == (is_ahead(image, @line()) and @shots.is_past_gate(image))
+  claim if @shots.gate is some(gate) {
     coincide(spot(@ball.origin), point) == (is_ahead(image, @line()) and gate.height_of(image) == 0)
   }
 
   spec d = heading(@aim)
   @map.turns_gap(spot(@ball.origin), @entry, point, image)
   @map.keeps_signs(heading(@ball.direction), d, sight(@ball, point), gap(@entry, image))
-  gaps_add(d, spot(@beam.origin), @entry, image)
+  gaps_add(d, spot(@shots.origin), @entry, image)
   gap_reverses(d, @entry, image)
   has_cross_or_dot(d, gap(@entry, image))
-  if @beam.gate is some(gate) and is_in_line(image, @line()) {
+  if @shots.gate is some(gate) and is_in_line(image, @line()) {
     gate.divides(@line(), @entry, image)
   }
 }
@@ -62,7 +62,7 @@ proof fn Shot.sees_alike(self, point: Spot, image: Spot) {
 proof fn Shot.crosses_alike(self, wall: Segment, wall_image: Segment, point: Spot, image: Spot) {
   require @is_in_step(), @map.maps_wall(wall, wall_image), @map.maps(point, image)
   claim crosses(point, wall, @ball)
-    == (crosses(image, wall_image, @line()) and @beam.is_past_gate(image))
+    == (crosses(image, wall_image, @line()) and @shots.is_past_gate(image))
 
   @map.keeps_place(wall, wall_image, point, image)
   @sees_alike(point, image)
@@ -72,7 +72,7 @@ proof fn Shot.crosses_alike(self, wall: Segment, wall_image: Segment, point: Spo
 
 // The wall touches the ball as it comes out of the gate, and isn't in line with that.
 spec fn Shot.is_met_at_gate(self, wall: Segment, wall_image: Segment) -> Bool {
-  @beam.gate is some(gate) and lies_on(spot(@ball.origin), wall) and not gate.holds(wall_image)
+  @shots.gate is some(gate) and lies_on(spot(@ball.origin), wall) and not gate.holds(wall_image)
 }
 
 proof fn Shot.is_blocked_alike(
@@ -87,7 +87,7 @@ proof fn Shot.is_blocked_alike(
     @map.maps(end, end_image),
     is_ahead(end, @ball)
 
-  spec is_blocked = @beam.blocks(wall_image, @aim, end_image)
+  spec is_blocked = @shots.blocks(wall_image, @aim, end_image)
   spec is_stopped = obstructs(wall, @ball, end) or @is_met_at_gate(wall, wall_image)
   claim is_blocked == is_stopped
 
@@ -112,7 +112,7 @@ spec fn Shot.stops_at(self, point: Spot, wall: Segment, wall_image: Segment, end
 }
 
 spec fn Shot.is_blocked_at(self, image: Spot, wall_image: Segment, end_image: Spot) -> Bool {
-  @beam.is_exposed(image, wall_image)
+  @shots.is_exposed(image, wall_image)
     and is_ahead(image, @line())
     and not comes_before(end_image, image, @line())
 }
@@ -138,7 +138,7 @@ proof fn Shot.stops_alike(
   @sees_alike(point, image)
   @map.turns_gap(end, end_image, point, image)
   @map.keeps_signs(d, heading(@aim), gap(end, point), gap(end_image, image))
-  if @beam.gate is some(gate) { gate.is_between_heights(image, wall_image) }
+  if @shots.gate is some(gate) { gate.is_between_heights(image, wall_image) }
   if coincide(spot(@ball.origin), point) {
     lie_alike(spot(@ball.origin), point, wall)
     gaps_add(d, spot(@ball.origin), end, point)
@@ -150,11 +150,11 @@ proof fn Room.finds_corner_at_gate(self, shot: Shot, walls: [Segment]) {
   require @has_shot(shot), shot.map.maps_walls(@walls, walls)
 
   spec is_met = any i in 0..@walls.size { shot.is_met_at_gate(@walls[i], walls[i]) }
-  spec is_stopped = shot.beam.gate is not none and is_at_corner(shot.ball.origin, @walls)
+  spec is_stopped = shot.shots.gate is not none and is_at_corner(shot.ball.origin, @walls)
   claim is_met == is_stopped
 
   spec here = spot(shot.ball.origin)
-  if shot.beam.gate is some(gate) {
+  if shot.shots.gate is some(gate) {
     prove every exit, left in @walls {
       if shot.leaves(left, gate) { is_met == is_stopped }
     } by {
@@ -179,7 +179,7 @@ proof fn Room.is_corner_if_on_another(self, point: Point, wall: Int) {
 
 // The ball has started, or has come out of its last wall, and isn't stopped at a corner there.
 spec fn Room.lets_go(self, shot: Shot) -> Bool {
-  shot.beam.gate is none or not is_at_corner(shot.ball.origin, @walls)
+  shot.shots.gate is none or not is_at_corner(shot.ball.origin, @walls)
 }
 
 proof fn Room.is_clear_alike(
@@ -193,14 +193,14 @@ proof fn Room.is_clear_alike(
   require @has_shot(shot), shot.map.maps_walls(@walls, walls), shot.map.maps(end, end_image)
   require 0 <= target < @walls.size
   claim (@lets_go(shot) and @is_clear_shot(shot.ball, target, end))
-    == shot.beam.is_next_hit(shot.aim, walls, target, end_image)
+    == shot.shots.is_next_hit(shot.aim, walls, target, end_image)
 
   shot.crosses_alike(@walls[target], walls[target], end, end_image)
   if crosses(end, @walls[target], shot.ball) {
     @finds_corner_at_gate(shot, walls)
     is_off_what_it_crosses(end, @walls[target], shot.ball)
     prove every i, wall in @walls {
-      shot.beam.blocks(walls[i], shot.aim, end_image)
+      shot.shots.blocks(walls[i], shot.aim, end_image)
         == (obstructs(wall, shot.ball, end) or shot.is_met_at_gate(wall, walls[i]))
     } by {
       shot.is_blocked_alike(wall, walls[i], end, end_image)
@@ -213,7 +213,7 @@ proof fn Room.gets_there_alike(self, shot: Shot, walls: [Segment], target: Int) 
   require @has_shot(shot), shot.map.maps_walls(@walls, walls), 0 <= target < @walls.size
 
   spec goes_on = @lets_go(shot) and @is_headed_for(shot.ball, target)
-  spec gets_there = shot.beam.gets_to(shot.aim, walls, target)
+  spec gets_there = shot.shots.gets_to(shot.aim, walls, target)
   claim goes_on == gets_there
 
   prove every end: Spot {
@@ -223,7 +223,7 @@ proof fn Room.gets_there_alike(self, shot: Shot, walls: [Segment], target: Int) 
   }
 
   prove every image: Spot {
-    if shot.beam.is_next_hit(shot.aim, walls, target, image) { goes_on }
+    if shot.shots.is_next_hit(shot.aim, walls, target, image) { goes_on }
   } by {
     shot.map.has_source(image)
     @is_clear_alike(shot, walls, target, shot.map.source_of(image), image)
@@ -265,15 +265,15 @@ proof fn Room.stays_in_step(
   walls: [Segment],
   hit: Hit,
   next: Transform,
-  beam: Beam,
+  shots: PointShots,
 ) {
   require shot.is_in_step(), shot.map.maps_walls(@walls, walls), @is_next_hit(shot.ball, hit)
   require crosses(spot(hit.point), @walls[hit.wall], shot.ball),
     @is_behind(shot.map, hit.wall, next)
-  require beam.is_after(shot.beam, walls[hit.wall])
+  require shots.is_after(shot.shots, walls[hit.wall])
 
   spec entry = shot.map.image(spot(hit.point))
-  spec after = Shot { ball: hit.leaving, map: next.map(), beam, aim: shot.aim, entry }
+  spec after = Shot { ball: hit.leaving, map: next.map(), shots, aim: shot.aim, entry }
   claim @has_shot(after)
 
   spec (exit, image) = (@walls[@exits[hit.wall].wall], walls[hit.wall])
@@ -285,7 +285,7 @@ proof fn Room.stays_in_step(
   next.map().keeps_place(next.source, image, spot(hit.leaving.origin), entry)
   is_inside_either_way(spot(hit.leaving.origin), exit)
   is_in_line_either_way(exit)
-  if beam.gate is some(gate) {
+  if shots.gate is some(gate) {
     prove every point: Spot {
       every laid: Spot {
         if next.map().maps(point, laid) {
@@ -300,10 +300,10 @@ proof fn Room.stays_in_step(
   }
 }
 
-// What's known of one shot's path, after the beam has gone through `count` walls of the sequence.
+// What's known of one shot's path, after the shots have gone through `count` walls of the sequence.
 spec fn Room.tracks(
   self,
-  beam: Beam,
+  shots: PointShots,
   map: Similarity,
   aim: Direction,
   hits: [Hit],
@@ -312,39 +312,45 @@ spec fn Room.tracks(
 ) -> Bool {
   opaque
 
-  start = beam.shot(aim)
+  start = shots.shot(aim)
   if not @is_path(start, hits) { return true }
   ball = ray_before(start, hits, count)
-  (not beam.has(aim) or @keeps_to(start, hits, sequence, count))
+  (not shots.has(aim) or @keeps_to(start, hits, sequence, count))
     and if begins_with(hits, sequence, count) {
-      beam.has(aim) and any entry: Spot { @has_shot(Shot { ball, map, beam, aim, entry }) }
+      shots.has(aim) and any entry: Spot { @has_shot(Shot { ball, map, shots, aim, entry }) }
     } else {
       true
     }
 }
 
-spec fn Room.tracks_all(self, beam: Beam, map: Similarity, sequence: [Int], count: Int) -> Bool {
-  (beam.gate is none) == (count == 0) and every aim: Direction {
-    every hits: List<Hit> { @tracks(beam, map, aim, hits, sequence, count) }
+spec fn Room.tracks_all(
+  self,
+  shots: PointShots,
+  map: Similarity,
+  sequence: [Int],
+  count: Int,
+) -> Bool {
+  (shots.gate is none) == (count == 0) and every aim: Direction {
+    every hits: List<Hit> { @tracks(shots, map, aim, hits, sequence, count) }
   }
 }
 
-proof fn Room.tracks_at_first(self, beam: Beam, map: Similarity, sequence: [Int]) {
-  require beam.gate is none, map.is_identity()
-  claim @tracks_all(beam, map, sequence, 0)
+proof fn Room.tracks_at_first(self, shots: PointShots, map: Similarity, sequence: [Int]) {
+  require shots.gate is none, map.is_identity()
+  claim @tracks_all(shots, map, sequence, 0)
 
   prove every aim: Direction {
-    every hits: List<Hit> { @tracks(beam, map, aim, hits, sequence, 0) }
+    every hits: List<Hit> { @tracks(shots, map, aim, hits, sequence, 0) }
   } by {
-    map.leaves_alone(spot(beam.origin), heading(aim))
-    prove @has_shot(Shot { ball: beam.shot(aim), map, beam, aim, entry: spot(beam.origin) })
+    map.leaves_alone(spot(shots.origin), heading(aim))
+    prove @has_shot(Shot { ball: shots.shot(aim), map, shots, aim, entry: spot(shots.origin) })
   }
 }
 
 // A shot that gets through one more wall has a path that keeps to it, and no other shot has.
 proof fn Room.keeps_to_one_more(
   self,
-  beam: Beam,
+  shots: PointShots,
   map: Similarity,
   aim: Direction,
   hits: [Hit],
@@ -352,16 +358,16 @@ proof fn Room.keeps_to_one_more(
   count: Int,
   walls: [Segment],
 ) {
-  spec start = beam.shot(aim)
+  spec start = shots.shot(aim)
 
-  require @is_path(start, hits), @tracks(beam, map, aim, hits, sequence, count)
-  require (beam.gate is none) == (count == 0),
+  require @is_path(start, hits), @tracks(shots, map, aim, hits, sequence, count)
+  require (shots.gate is none) == (count == 0),
     0 <= count < sequence.size,
     @has_walls(sequence),
     map.maps_walls(@walls, walls)
 
   spec target = sequence[count]
-  spec gets_through = beam.has(aim) and beam.gets_to(aim, walls, target)
+  spec gets_through = shots.has(aim) and shots.gets_to(aim, walls, target)
   claim if gets_through { @keeps_to(start, hits, sequence, count + 1) }
   claim if begins_with(hits, sequence, count + 1) { gets_through }
 
@@ -369,9 +375,9 @@ proof fn Room.keeps_to_one_more(
   spec goes_on = @is_under_way(start, hits, count) and @is_headed_for(ball, target)
   if begins_with(hits, sequence, count) {
     prove every entry: Spot {
-      if @has_shot(Shot { ball, map, beam, aim, entry }) { gets_through == goes_on }
+      if @has_shot(Shot { ball, map, shots, aim, entry }) { gets_through == goes_on }
     } by {
-      @gets_there_alike(Shot { ball, map, beam, aim, entry }, walls, target)
+      @gets_there_alike(Shot { ball, map, shots, aim, entry }, walls, target)
     }
 
     if count < hits.size {
@@ -383,47 +389,47 @@ proof fn Room.keeps_to_one_more(
 
 proof fn Room.tracks_one_more(
   self,
-  beam: Beam,
+  shots: PointShots,
   map: Similarity,
   sequence: [Int],
   count: Int,
   walls: [Segment],
-  next_beam: Beam,
+  next_shots: PointShots,
   next: Transform,
 ) {
-  require @tracks_all(beam, map, sequence, count),
+  require @tracks_all(shots, map, sequence, count),
     0 <= count < sequence.size,
     @has_walls(sequence),
     map.maps_walls(@walls, walls)
-  require @is_behind(map, sequence[count], next), next_beam.is_after(beam, walls[sequence[count]])
+  require @is_behind(map, sequence[count], next), next_shots.is_after(shots, walls[sequence[count]])
   require every aim: Direction {
-    next_beam.has(aim) == (beam.has(aim) and beam.gets_to(aim, walls, sequence[count]))
+    next_shots.has(aim) == (shots.has(aim) and shots.gets_to(aim, walls, sequence[count]))
   }
 
-  claim @tracks_all(next_beam, next.map(), sequence, count + 1)
+  claim @tracks_all(next_shots, next.map(), sequence, count + 1)
 
   prove every aim: Direction {
     every hits: List<Hit> {
-      @tracks(next_beam, next.map(), aim, hits, sequence, count + 1)
+      @tracks(next_shots, next.map(), aim, hits, sequence, count + 1)
     }
   } by {
-    spec start = beam.shot(aim)
-    @keeps_to_one_more(beam, map, aim, hits, sequence, count, walls)
+    spec start = shots.shot(aim)
+    @keeps_to_one_more(shots, map, aim, hits, sequence, count, walls)
     if begins_with(hits, sequence, count + 1) {
       spec (ball, hit) = (ray_before(start, hits, count), hits[count])
       spec after = Shot {
         ball: hit.leaving,
         map: next.map(),
-        beam: next_beam,
+        shots: next_shots,
         aim,
         entry: map.image(spot(hit.point)),
       }
 
       @hit_is_clear_shot(ball, hit)
       prove every entry: Spot {
-        if @has_shot(Shot { ball, map, beam, aim, entry }) { @has_shot(after) }
+        if @has_shot(Shot { ball, map, shots, aim, entry }) { @has_shot(after) }
       } by {
-        @stays_in_step(Shot { ball, map, beam, aim, entry }, walls, hit, next, next_beam)
+        @stays_in_step(Shot { ball, map, shots, aim, entry }, walls, hit, next, next_shots)
       }
 
       prove @has_shot(after)
@@ -434,40 +440,40 @@ proof fn Room.tracks_one_more(
 // If no shot gets through some wall of the sequence, then no path begins with all of it.
 proof fn Room.has_no_aims(
   self,
-  beam: Beam,
+  shots: PointShots,
   map: Similarity,
   sequence: [Int],
   count: Int,
   walls: [Segment],
 ) {
-  require @tracks_all(beam, map, sequence, count),
+  require @tracks_all(shots, map, sequence, count),
     0 <= count < sequence.size,
     @has_walls(sequence),
     map.maps_walls(@walls, walls)
   require every aim: Direction {
-    not (beam.has(aim) and beam.gets_to(aim, walls, sequence[count]))
+    not (shots.has(aim) and shots.gets_to(aim, walls, sequence[count]))
   }
 
-  claim @are_aims([], beam.origin, sequence)
+  claim @are_aims([], shots.origin, sequence)
 
   prove every aim: Direction {
     every hits: List<Hit> {
-      if @is_path(beam.shot(aim), hits) { not begins_with(hits, sequence, sequence.size) }
+      if @is_path(shots.shot(aim), hits) { not begins_with(hits, sequence, sequence.size) }
     }
   } by {
-    @keeps_to_one_more(beam, map, aim, hits, sequence, count, walls)
+    @keeps_to_one_more(shots, map, aim, hits, sequence, count, walls)
   }
 }
 
-proof fn Room.has_all_aims(self, beam: Beam, map: Similarity, sequence: [Int]) {
-  require @tracks_all(beam, map, sequence, sequence.size), sequence.size > 0
-  claim @are_aims(beam.ranges, beam.origin, sequence)
+proof fn Room.has_all_aims(self, shots: PointShots, map: Similarity, sequence: [Int]) {
+  require @tracks_all(shots, map, sequence, sequence.size), sequence.size > 0
+  claim @are_aims(shots.ranges, shots.origin, sequence)
 
   prove every aim: Direction {
     every hits: List<Hit> {
-      @is_judged_right(beam.ranges, beam.shot(aim), hits, sequence)
+      @is_judged_right(shots.ranges, shots.shot(aim), hits, sequence)
     }
   } by {
-    prove @tracks(beam, map, aim, hits, sequence, sequence.size)
+    prove @tracks(shots, map, aim, hits, sequence, sequence.size)
   }
 }

@@ -1,5 +1,8 @@
-// Straight shots that have got through a series of unfolded walls. Unlike a beam's, they needn't
-// come from one point.
+// The straight shots from a wall that have got through a series of unfolded walls.
+//
+// `cycles` uses these to find which sequences of walls can be hit at all. Such a shot may start at
+// any point of the wall and go any way, so the shots aren't in a row, as those of PointShots and
+// FanShots are. `closed_orbits` also uses these for a lone orbit, since one shot isn't a range.
 
 import ./fraction { common_factor, divide_exactly }
 import ./line { Line }
@@ -14,31 +17,31 @@ data Cell { extremes: List<Line> } where extremes.size != 2
 
 // `gate` is the line of the last wall that the shots went through, from its right to its left. The
 // cells don't overlap.
-internal type Bundle { gate: Line, cells: List<Cell> }
+internal type WallShots { gate: Line, cells: List<Cell> }
 
 // Returns the shots that cross a wall from its right to its left, apart from those at a right angle
 // to it. Whatever walls one of those goes on to hit, so do the shots that are close enough to it.
-internal fn Bundle.across(wall: Segment) -> Bundle {
+internal fn WallShots.across(wall: Segment) -> WallShots {
   at_ends = [wall.from, wall.to].map(end => Line(end, wall.step().left()))
   cells = [wall, wall.reversed()].map(along => Cell { extremes: at_ends + [along.line()] })
-  Bundle { gate: wall.line(), cells }
+  WallShots { gate: wall.line(), cells }
 }
 
 // Returns just one shot, as it leaves a wall.
-internal fn Bundle.only(shot: Ray, wall: Segment) -> Bundle {
+internal fn WallShots.only(shot: Ray, wall: Segment) -> WallShots {
   line = Line(shot.origin, shot.direction.step)
-  Bundle { gate: wall.gate_for(line), cells: [Cell { extremes: [line] }] }
+  WallShots { gate: wall.gate_for(line), cells: [Cell { extremes: [line] }] }
 }
 
-// Returns the shots whose next hit is walls[target], in one bundle for each side of it that they
+// Returns the shots whose next hit is walls[target], in one set for each side of it that they
 // hit. `walls` is the copy of the room that lies behind the gate.
-internal fn Bundle.through(self, walls: [Segment], target: Size) -> List<Bundle> {
+internal fn WallShots.through(self, walls: [Segment], target: Size) -> List<WallShots> {
   exposed = walls[target].past(@gate) else return []
   [exposed, exposed.reversed()].filter_map(window => @through_window(walls, target, window))
 }
 
 // The window is a part of the target, which the shots cross from its right to its left.
-fn Bundle.through_window(self, walls: [Segment], target: Size, window: Segment) -> Bundle? {
+fn WallShots.through_window(self, walls: [Segment], target: Size, window: Segment) -> WallShots? {
   var cells =
     @cells.filter_map(cell => cell.passing(window.from, :left)?.passing(window.to, :right))
   if cells.is_empty() { return none }
@@ -52,7 +55,7 @@ fn Bundle.through_window(self, walls: [Segment], target: Size, window: Segment) 
     if cells.is_empty() { return none }
   }
 
-  Bundle { gate: window.line(), cells }
+  WallShots { gate: window.line(), cells }
 }
 
 table Side | sign: Int {

@@ -25,7 +25,7 @@ fn Cell.has(self, line: Line) -> Bool {
   true
 }
 
-fn cells_with(start: Ray, all: [Bundle]) -> Int {
+fn cells_with(start: Ray, all: [WallShots]) -> Int {
   line = Line(start.origin, start.direction.step)
   all.sum(shots => shots.cells.count(cell => cell.has(line)))
 }
@@ -34,7 +34,7 @@ fn cells_with(start: Ray, all: [Bundle]) -> Int {
 // Those that start before x = 7 are aimed at the ceiling. Returns the x of each that's taken out,
 // in quarters.
 fn taken_out_by(other: Segment) -> List<Int> {
-  through = Bundle.across(floor).through([floor, ceiling, other], 1)
+  through = WallShots.across(floor).through([floor, ceiling, other], 1)
   List
     .filled_by(27, i => i + 1)
     .filter(x => cells_with(shot(Point(x, 0, over: 4), 1, 4), through) == 0)
@@ -43,7 +43,7 @@ fn taken_out_by(other: Segment) -> List<Int> {
 test "a wall between the gate and the target takes out the shots that touch it" {
   expect taken_out_by(wall(2, 1, 3, 2)) == [7, 8, 9, 10]
   expect taken_out_by(wall(2, 3, 6, 7)) == [5, 6, 7, 8]
-  expect Bundle.across(floor).through([floor, ceiling, wall(-1, 1, 9, 2)], 1).is_empty()
+  expect WallShots.across(floor).through([floor, ceiling, wall(-1, 1, 9, 2)], 1).is_empty()
 }
 
 test "a wall that's seen edge on, or only touches the gate or the target, takes out one shot" {
@@ -53,19 +53,19 @@ test "a wall that's seen edge on, or only touches the gate or the target, takes 
 
 test "a wall before the gate, in line with it or behind the target takes out none" {
   other = each(wall(2, -1, 3, -1), wall(8, 0, 9, 0), wall(2, 5, 3, 5))
-  expect Bundle.across(floor).through([floor, ceiling, other], 1)
-    == Bundle.across(floor).through([floor, ceiling], 1)
+  expect WallShots.across(floor).through([floor, ceiling, other], 1)
+    == WallShots.across(floor).through([floor, ceiling], 1)
   expect taken_out_by(other).is_empty()
 }
 
 test "a single shot gets through unless it touches another wall" {
-  single = Bundle.only(shot(Point(2, 0), 0, 1), each(floor, floor.reversed()))
+  single = WallShots.only(shot(Point(2, 0), 0, 1), each(floor, floor.reversed()))
   expect single.through([ceiling, wall(3, 1, 4, 1)], 0).map(next => next.cells) == [single.cells]
   expect single.through([ceiling, wall(2, 1, 4, 1)], 0).is_empty()
 }
 
 test "the shots across a wall reach each side of another that faces some part of it" {
-  shots = Bundle.across(floor)
+  shots = WallShots.across(floor)
   expect shots.through([wall(4, 1, 4, 2)], 0).size == 2
   expect shots.through([wall(9, 1, 9, 2)], 0).size == 1
   expect shots.through([wall(4, -1, 4, -2)], 0).is_empty()
@@ -92,7 +92,7 @@ test "a shot is in one cell if the target is its next hit, and otherwise in none
   for _ in 0..5 { add_loose_wall(edit rng, edit walls) }
 
   room = Room(walls)
-  reaching = List.filled_by(walls.size, target => Bundle.across(gate).through(walls, target))
+  reaching = List.filled_by(walls.size, target => WallShots.across(gate).through(walls, target))
   for x in 1..12 {
     start = Ray { origin: Point(x, 3, over: 3), direction: random_direction(edit rng, 3) }
     is_across = start.direction.y().sign() > 0 and not start.direction.x().is_zero()

@@ -5,14 +5,14 @@ const floor = wall(0, 0, 8, 0)
 const ceiling = wall(8, 4, 0, 4)
 
 // The shots from the floor's ends lean toward each other by `lean`, for each 2 that they rise.
-fn rising(lean: Int) -> Sheaf {
+fn rising(lean: Int) -> FanShots {
   from = Ray { origin: floor.from, direction: Direction(lean, 2) }
   to = Ray { origin: floor.to, direction: Direction(-lean, 2) }
-  Sheaf(Fan.between(from, to), floor)
+  FanShots(Fan.between(from, to), floor)
 }
 
 // Returns the stretches of the floor whose shots get to the first of the walls.
-fn reaching(shots: Sheaf, walls: [Segment]) -> List<Segment> {
+fn reaching(shots: FanShots, walls: [Segment]) -> List<Segment> {
   shots.through(walls, 0)?.stretches(floor) else []
 }
 

@@ -1,6 +1,6 @@
-// Why a beam keeps just the shots that get through.
+// Why PointShots keeps just the shots that get through.
 
-part of beam
+part of point_shots
 
 // Arrows can stand in for others that point the same way.
 proof fn looks_the_same(from: Arrow, to: Arrow, a: Arrow, b: Arrow, u: Arrow) {
@@ -14,7 +14,7 @@ proof fn looks_the_same(from: Arrow, to: Arrow, a: Arrow, b: Arrow, u: Arrow) {
   same_way_signs(a, to, b)
 }
 
-proof fn Beam.crosses_within_shadow(self, shadow: Shadow?, segment: Segment, aim: Direction) {
+proof fn PointShots.crosses_within_shadow(self, shadow: Shadow?, segment: Segment, aim: Direction) {
   require @casts(segment, shadow)
   claim (shadow is some(ends)
       and turns_left(ends.from, ends.to)
@@ -42,7 +42,7 @@ proof fn Beam.crosses_within_shadow(self, shadow: Shadow?, segment: Segment, aim
 }
 
 // A wall that's seen edge on can't be crossed.
-proof fn Beam.sees_one_side(self, wall: Segment) {
+proof fn PointShots.sees_one_side(self, wall: Segment) {
   spec side = cross(step_of(wall), gap(spot(wall.from), spot(@origin)))
   claim @faces(Segment { from: wall.to, to: wall.from }) == (side < 0)
   claim every aim: Direction {
@@ -58,13 +58,13 @@ proof fn Beam.sees_one_side(self, wall: Segment) {
 }
 
 // The point is in the range's wedge, which has its edges and the origin.
-spec fn Beam.is_within(self, point: Spot, range: AimRange) -> Bool {
+spec fn PointShots.is_within(self, point: Spot, range: AimRange) -> Bool {
   way = gap(spot(@origin), point)
   cross(heading(range.from), way) >= 0 and cross(way, heading(range.to)) >= 0
 }
 
 // In a range's wedge, all that's in line with one of its shots is ahead, except for the origin.
-proof fn Beam.sees_ahead(self, point: Spot, range: AimRange, aim: Direction) {
+proof fn PointShots.sees_ahead(self, point: Spot, range: AimRange, aim: Direction) {
   require range.includes(aim), is_in_line(point, @shot(aim))
 
   spec way = gap(spot(@origin), point)
@@ -79,7 +79,7 @@ proof fn Beam.sees_ahead(self, point: Spot, range: AimRange, aim: Direction) {
   has_cross_or_dot(heading(aim), way)
 }
 
-proof fn Beam.shadow_is_within(
+proof fn PointShots.shadow_is_within(
   self,
   from: Direction,
   to: Direction,
@@ -96,7 +96,7 @@ proof fn Beam.shadow_is_within(
   @points_within(to, spot(segment.to), range)
 }
 
-proof fn Beam.points_within(self, aim: Direction, point: Spot, range: AimRange) {
+proof fn PointShots.points_within(self, aim: Direction, point: Spot, range: AimRange) {
   require @is_within(point, range)
 
   spec way = gap(spot(@origin), point)
@@ -109,7 +109,7 @@ proof fn Beam.points_within(self, aim: Direction, point: Spot, range: AimRange) 
 }
 
 // In a range's wedge, a segment shades just the shots that touch it.
-proof fn Beam.shades_what_it_touches(
+proof fn PointShots.shades_what_it_touches(
   self,
   shadow: Shadow?,
   segment: Segment,
@@ -141,7 +141,7 @@ proof fn Beam.shades_what_it_touches(
   }
 }
 
-proof fn Beam.touches_within(self, segment: Segment, range: AimRange, aim: Direction) {
+proof fn PointShots.touches_within(self, segment: Segment, range: AimRange, aim: Direction) {
   require range.includes(aim)
   require @is_within(spot(segment.from), range), @is_within(spot(segment.to), range)
 
@@ -175,7 +175,7 @@ proof fn Beam.touches_within(self, segment: Segment, range: AimRange, aim: Direc
 }
 
 // A shot is within a window's bounds from the origin until it crosses the wall.
-proof fn Beam.leaves_bounds(
+proof fn PointShots.leaves_bounds(
   self,
   bounds: [Line],
   window: AimRange,
@@ -201,7 +201,7 @@ proof fn Beam.leaves_bounds(
 }
 
 // The ends of a clipped wall are points of that wall, within the bounds.
-proof fn Beam.ends_are_kept(self, wall: Segment, bounds: [Line], part: Segment) {
+proof fn PointShots.ends_are_kept(self, wall: Segment, bounds: [Line], part: Segment) {
   require every point: Spot { @clips(wall, bounds, part, point) }
   claim lies_on(spot(part.from), wall) and lies_on(spot(part.to), wall)
   claim every bound in bounds {
@@ -211,7 +211,7 @@ proof fn Beam.ends_are_kept(self, wall: Segment, bounds: [Line], part: Segment) 
   prove lies_on(spot(part.from), part) and lies_on(spot(part.to), part)
 }
 
-proof fn Beam.shades_what_it_blocks(
+proof fn PointShots.shades_what_it_blocks(
   self,
   shadow: Shadow?,
   obstacle: Segment?,
@@ -250,7 +250,7 @@ proof fn Beam.shades_what_it_blocks(
   }
 }
 
-proof fn Beam.crosses_either_way(self, wall: Segment, other: Segment) {
+proof fn PointShots.crosses_either_way(self, wall: Segment, other: Segment) {
   require wall == other or wall == Segment { from: other.to, to: other.from }
   claim every aim: Direction {
     every point: Spot {
@@ -259,8 +259,14 @@ proof fn Beam.crosses_either_way(self, wall: Segment, other: Segment) {
   }
 }
 
-// The beam's shots cross the part of a wall that it reaches just where they cross the wall itself.
-proof fn Beam.reaches(self, reached: Segment?, wall: Segment, hull: AimRange?, edges: [Line]) {
+// The shots cross the part of a wall that they reach just where they cross the wall itself.
+proof fn PointShots.reaches(
+  self,
+  reached: Segment?,
+  wall: Segment,
+  hull: AimRange?,
+  edges: [Line],
+) {
   require @is_in(hull), every point: Spot { @clips(wall, edges, reached, point) }
   require if hull is some(whole) { @are_sides(edges, whole) } else { edges.is_empty() }
   claim if reached is some(part) and hull is some(whole) {

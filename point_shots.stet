@@ -1,6 +1,9 @@
-// All the straight shots from one point that have got through a series of unfolded walls.
+// The straight shots from one point that have got through a series of unfolded walls.
+//
+// `aims` uses these, and the proof of its answer rests on the shots having one origin. For shots
+// that start all along a wall, see fan_shots.stet and wall_shots.stet.
 
-part beam_rules, proofs/beam
+part point_shot_rules, proofs/point_shots
 
 import ./aim_range { AimRange, Shadow, are_in_order, hull_of, intersection, is_among, is_shaded }
 import ./direction { Direction }
@@ -16,9 +19,9 @@ import ./point { Point }
 import ./ray { Ray }
 import ./segment { Segment }
 
-// `gate` is the line of the last wall that the beam went through, with the origin on its right.
-// Until there's a gate, the beam shines every way and `ranges` is empty.
-internal type Beam {
+// `gate` is the line of the last wall that the shots went through, with the origin on its right.
+// Until there's a gate, they go every way and `ranges` is empty.
+internal type PointShots {
   internal readonly origin: Point,
   internal readonly gate: Line?,
   internal readonly ranges: List<AimRange>,
@@ -26,18 +29,20 @@ internal type Beam {
   claim @ranges.is_empty() == (@gate is none)
   claim if @gate is some(gate) { gate.height_of(spot(@origin)) < 0 and are_in_order(@ranges) }
 
-internal fn Beam.new(origin: Point) -> Beam { Beam { origin, gate: none, ranges: [] } }
+internal fn PointShots.new(origin: Point) -> PointShots {
+  PointShots { origin, gate: none, ranges: [] }
+}
 
 // Returns the shots whose next hit is walls[target], or none if there aren't any. `walls` is the
 // copy of the room that lies behind the gate.
-internal fn Beam.through(take self, walls: [Segment], target: Size) -> Beam? {
+internal fn PointShots.through(take self, walls: [Segment], target: Size) -> PointShots? {
   proved require target < walls.size
   claim every aim: Direction {
-    (result is some(beam) and beam.has(aim))
+    (result is some(next) and next.has(aim))
       == ((old self).has(aim) and (old self).gets_to(aim, walls, target))
   }
 
-  claim if result is some(beam) { beam.is_after(old self, walls[target]) }
+  claim if result is some(next) { next.is_after(old self, walls[target]) }
 
   wall = try @facing(walls[target])
   proof @crosses_either_way(wall, walls[target])
@@ -45,7 +50,7 @@ internal fn Beam.through(take self, walls: [Segment], target: Size) -> Beam? {
   window = try @window_on(wall, hull)
   lit = window.without(@shadows(walls, target, wall, window))
 
-  // Of the beam's shots, those that are lit are the ones that get to the target.
+  // Of these shots, those that are lit are the ones that get to the target.
   prove every aim: Direction {
     if @has(aim) { is_among(aim, lit) == @gets_to(aim, walls, target) }
   }
@@ -58,18 +63,18 @@ internal fn Beam.through(take self, walls: [Segment], target: Size) -> Beam? {
 
   proof @sees_one_side(Segment { from: wall.to, to: wall.from })
   proof is_in_line_either_way(wall)
-  Beam { origin: @origin, gate: wall.reversed().line(), ranges }
+  PointShots { origin: @origin, gate: wall.reversed().line(), ranges }
 }
 
-// Returns the narrowest range that the whole beam lies in, or none if it shines every way.
-fn Beam.hull(self) -> AimRange? {
+// Returns the narrowest range that all the shots lie in, or none if they go every way.
+fn PointShots.hull(self) -> AimRange? {
   claim @is_in(result)
 
   if @ranges.is_empty() { none } else { hull_of(@ranges) }
 }
 
-// Returns the shots of the beam's hull that cross a wall after the gate, whatever is in their way.
-fn Beam.window_on(self, wall: Segment, hull: AimRange?) -> AimRange? {
+// Returns the shots of the hull that cross a wall after the gate, whatever is in their way.
+fn PointShots.window_on(self, wall: Segment, hull: AimRange?) -> AimRange? {
   proved require @is_in(hull)
   claim if result is some(window) and hull is some(whole) {
     whole.spans(window.from) and whole.spans(window.to)
@@ -92,7 +97,7 @@ fn Beam.window_on(self, wall: Segment, hull: AimRange?) -> AimRange? {
 }
 
 // A shot fails if it touches any other wall between the gate and the target, which is `wall`.
-fn Beam.shadows(
+fn PointShots.shadows(
   self,
   walls: [Segment],
   target: Size,
@@ -123,7 +128,7 @@ fn Beam.shadows(
 }
 
 // Returns the shadow of the part of `other` that's within the bounds of a window on a wall.
-fn Beam.shadow_within(
+fn PointShots.shadow_within(
   self,
   other: Segment,
   bounds: [Line],
@@ -148,7 +153,7 @@ fn Beam.shadow_within(
 }
 
 // Returns the wall headed so that the origin is on its left, or none if it's seen edge on.
-fn Beam.facing(self, wall: Segment) -> Segment? {
+fn PointShots.facing(self, wall: Segment) -> Segment? {
   claim if result is some(faced) {
     @faces(faced) and (faced == wall or faced == Segment { from: wall.to, to: wall.from })
   }
@@ -165,7 +170,7 @@ fn Beam.facing(self, wall: Segment) -> Segment? {
 }
 
 // Returns the part of a wall that's neither before the gate nor to the right of any bound.
-fn Beam.clip(self, wall: Segment, bounds: [Line]) -> Segment? {
+fn PointShots.clip(self, wall: Segment, bounds: [Line]) -> Segment? {
   claim every point: Spot { @clips(wall, bounds, result, point) }
 
   var part = if @gate is some(gate) { try wall.past(gate) } else { wall }
@@ -179,14 +184,14 @@ fn Beam.clip(self, wall: Segment, bounds: [Line]) -> Segment? {
 }
 
 // Returns the two lines that a range's shots lie to the left of.
-fn Beam.sides(self, range: AimRange) -> List<Line> {
+fn PointShots.sides(self, range: AimRange) -> List<Line> {
   claim @are_sides(result, range)
 
   [Line(@origin, range.from.step), Line(@origin, range.to.reversed().step)]
 }
 
 // Returns the shots that hit a segment between its ends, or none if it's a single point.
-fn Beam.window(self, segment: Segment) -> AimRange? {
+fn PointShots.window(self, segment: Segment) -> AimRange? {
   claim if result is some(range) { @is_shadow_of(range.from, range.to, segment) }
   claim every aim: Direction {
     (result is some(range) and range.includes(aim))
@@ -209,7 +214,7 @@ fn Beam.window(self, segment: Segment) -> AimRange? {
 }
 
 // A wall that starts at the origin only blocks the shot that runs along it.
-fn Beam.shadow(self, segment: Segment) -> Shadow? {
+fn PointShots.shadow(self, segment: Segment) -> Shadow? {
   claim @casts(segment, result)
 
   ends = [segment.from, segment.to].filter(end => end != @origin)
