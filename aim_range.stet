@@ -1,6 +1,6 @@
 // Ranges of directions, each of which is less than a half turn wide.
 
-part aim_rules, proofs/aim_range, proofs/simplest
+part aim_range_rules, proofs/aim_range, proofs/simplest
 
 import big { Integer }
 import ./direction { Direction }

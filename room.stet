@@ -1,6 +1,6 @@
 // A room's walls, and what they do to a ball.
 
-part rules
+part tracing_rules
 part unfolding_rules
 part closed_orbit_rules
 part tracing

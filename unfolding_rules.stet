@@ -1,4 +1,5 @@
-// The terms that the claims on `unfold` and `aims` use.
+// The terms that the claims on `unfold` and `aims` use. The claims on `closed_orbits` and `cycles`
+// share those about a sequence of walls.
 
 part of room
 
@@ -40,21 +41,6 @@ spec fn fit_in(walls: [Segment], bits: Int) -> Bool {
 // The ball meets that wall next, and not at a corner.
 spec fn Room.is_headed_for(self, ball: Ray, target: Int) -> Bool {
   any end: Spot { @is_clear_shot(ball, target, end) }
-}
-
-// These are a ball's first hits, by the rules that `trace` is proved to follow. They may go round a
-// closed orbit any number of times.
-spec fn Room.is_path(self, start: Ray, hits: [Hit]) -> Bool {
-  every i, hit in hits {
-    @is_next_hit(ray_before(start, hits, i), hit)
-      and not is_at_corner(hit.point, @walls)
-      and @is_under_way(start, hits, i)
-  }
-}
-
-// After that many hits, no portal has put the ball out at a corner.
-spec fn Room.is_under_way(self, start: Ray, hits: [Hit], count: Int) -> Bool {
-  count == 0 or not is_at_corner(ray_before(start, hits, count).origin, @walls)
 }
 
 // The path begins with the first `count` walls of the sequence.

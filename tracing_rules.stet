@@ -1,4 +1,4 @@
-// The terms that the claims on `trace` and `carry_on` use.
+// The rules of tracing. The claims on `aims`, `closed_orbits` and `cycles` build on them too.
 
 part of room
 
@@ -66,6 +66,21 @@ spec fn Room.goes_on(self, ray: Ray) -> Bool {
 }
 
 spec fn is_cut_short(orbit: Orbit) -> Bool { orbit.ending is :bounce_limit | :fraction_limit }
+
+// These are a ball's first hits, by the rules that `trace` is proved to follow. They may go round a
+// closed orbit any number of times.
+spec fn Room.is_path(self, start: Ray, hits: [Hit]) -> Bool {
+  every i, hit in hits {
+    @is_next_hit(ray_before(start, hits, i), hit)
+      and not is_at_corner(hit.point, @walls)
+      and @is_under_way(start, hits, i)
+  }
+}
+
+// After that many hits, no portal has put the ball out at a corner.
+spec fn Room.is_under_way(self, start: Ray, hits: [Hit], count: Int) -> Bool {
+  count == 0 or not is_at_corner(ray_before(start, hits, count).origin, @walls)
+}
 
 // Each hit follows from the one before, and the ball had no reason to stop before the last of them.
 spec fn Room.are_traced(self, start: Ray, hits: [Hit]) -> Bool {
