@@ -8,7 +8,7 @@ spec fn Room.is_period(self, start: Ray, hits: [Hit]) -> Bool {
     and @is_path(start, hits)
     and @is_under_way(start, hits, hits.size)
     and @comes_back(ray_before(start, hits, hits.size), start)
-    and every i in 1..hits.size { not @comes_back(hits[i - 1].leaving, start) }
+    and @is_first_round(start, hits)
 }
 
 // The cycle is some whole number of the start's periods, each of which ends just as it began.

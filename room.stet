@@ -24,9 +24,9 @@ import ./meaning {
   has_length, heading, is_ahead, is_at_corner, is_clear_of, is_end, is_end_or_inside, is_in_line,
   is_in_line_either_way, is_in_line_with, is_in_the_way, is_inside, is_inside_either_way,
   is_off_what_it_crosses, is_on_course, is_on_its_line, is_reached_first, larger_has_more_bits,
-  largest_in, laying_fits, laying_is_proper, laying_keeps_angle, lie_alike, lies_on, same_angle,
-  same_share, same_way, share, share_is_unique, sight, spot, stays_in_the_way, step_of,
-  stop_is_on_wall,
+  largest_in, laying_fits, laying_is_proper, laying_keeps_angle, level_points_coincide, lie_alike,
+  lies_on, same_angle, same_share, same_way, share, share_is_unique, sight, spot, stays_in_the_way,
+  step_of, stop_is_on_wall,
 }
 import ./overlap { are_apart, do_overlap, find_overlap }
 import ./point { Point }

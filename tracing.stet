@@ -56,48 +56,7 @@ pub fn Room.trace(self, start: Ray, limits: Limits = Limits {}) -> Orbit {
   claim terminates
   claim result.start == start
 
-  // Each hit follows from the one before.
-  claim every i, hit in result.hits { @is_next_hit(ray_before(start, result.hits, i), hit) }
-  claim every i, hit in result.hits { @hit_after(ray_before(start, result.hits, i)) == hit }
-
-  // On its way to a hit, the ball touches no other wall at all, not even by running along it.
-  claim every i, hit in result.hits {
-    @is_clear_shot(ray_before(start, result.hits, i), hit.wall, spot(hit.point))
-  }
-
-  // The ball never bounces on from a corner, and it stops if a portal puts it out at one.
-  claim every hit in result.hits { not is_at_corner(hit.point, @walls) }
-  claim every i, hit in result.hits {
-    if is_at_corner(hit.leaving.origin, @walls) {
-      i == result.hits.size - 1 and result.ending == :corner(hit.leaving.origin)
-    }
-  }
-
-  // The path keeps within the limits.
-  claim result.hits.size <= limits.bounces
-  claim every hit in result.hits { bits_of(hit) <= limits.bits }
-
-  // An orbit is called closed the first time that it comes back, unless it's at a corner by then.
-  spec last = ray_before(start, result.hits, result.hits.size)
-  claim every i in 1..result.hits.size { not @comes_back(result.hits[i - 1].leaving, start) }
-  claim (result.ending is :closed)
-    == (result.hits.size > 0 and @comes_back(last, start) and not is_at_corner(last.origin, @walls))
-
-  // The reason for any other ending is true.
-  claim match result.ending {
-    :closed => true
-    :corner(point) => is_at_corner(point, @walls)
-      and (@is_first_touch(last, point) or (result.hits.size > 0 and point == last.origin))
-    :escaped => every wall in @walls { is_reached_first(none, wall, last) }
-    :bounce_limit => @goes_on(last) and result.hits.size == limits.bounces
-    :fraction_limit => @goes_on(last)
-      and result.hits.size < limits.bounces
-      and @hit_after(last) is some(hit)
-      and @is_next_hit(last, hit)
-      and bits_of(hit) > limits.bits
-  }
-
-  // The same rules, in the terms that `carry_on` uses.
+  // Each hit follows from the one before, the ending is true, and the path is within the limits.
   claim @is_traced(result) and @keeps_limits(result, 0, limits)
 
   @trace_after(start, [], limits)
@@ -141,7 +100,7 @@ pub fn Room.advance(self, edit orbit: Orbit, limits: Limits = Limits {}) {
 // Adds to the hits that a ball has made so far. Wherever they left it, it closes only at `start`.
 fn Room.trace_after(self, start: Ray, take hits: List<Hit>, limits: Limits) -> Orbit {
   spec done = (old hits).size
-  spec is_sound = @are_traced(start, old hits) and @is_under_way(start, old hits, done)
+  spec is_sound = @is_traced_so_far(start, old hits)
   claim terminates
   claim result.start == start
   claim result.hits.size >= done and result.hits[..done] == old hits
@@ -153,9 +112,7 @@ fn Room.trace_after(self, start: Ray, take hits: List<Hit>, limits: Limits) -> O
   loop {
     decreases most_hits - hits.size
     invariant ray == ray_before(start, hits, hits.size)
-    invariant if is_sound {
-      @are_traced(start, hits) and @is_under_way(start, hits, hits.size)
-    }
+    invariant if is_sound { @is_traced_so_far(start, hits) }
 
     touch = ray.first_touch(@walls) else {
       proof if is_sound and hits.size > 0 and @comes_back(ray, start) {

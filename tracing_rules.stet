@@ -1,10 +1,83 @@
-// The rules of tracing. The claims on `aims`, `closed_orbits` and `cycles` build on them too.
+// The rules of tracing, each stated once.
+//
+// `is_traced` and `keeps_limits` are all that `trace` and `carry_on` promise about a path. They're
+// apart because an orbit stays traced, while each call that adds to it has limits of its own.
+// `is_path` is the part of `is_traced` that's about the hits alone, on which the claims about
+// `aims`, `closed_orbits` and `cycles` build.
 
 part of room
+
+// The orbit keeps all of tracing's rules in this room, apart from those about the limits.
+spec fn Room.is_traced(self, orbit: Orbit) -> Bool {
+  @is_path(orbit.start, orbit.hits)
+    and @is_first_round(orbit.start, orbit.hits)
+    and @has_true_ending(orbit)
+    and @is_in_traced_numbers(orbit)
+}
+
+// The hits after the first `done` are within the limits, and one more would pass any limit that the
+// ending names.
+spec fn Room.keeps_limits(self, orbit: Orbit, done: Int, limits: Limits) -> Bool {
+  added = orbit.hits.size - done
+  last = ray_before(orbit.start, orbit.hits, orbit.hits.size)
+  0 <= added <= limits.bounces
+    and (every i, hit in orbit.hits { i < done or bits_of(hit) <= limits.bits })
+    and match orbit.ending {
+      :bounce_limit => added == limits.bounces
+      :fraction_limit => added < limits.bounces
+        and @hit_after(last) is some(hit)
+        and @is_next_hit(last, hit)
+        and bits_of(hit) > limits.bits
+      :closed | :corner(_) | :escaped => true
+    }
+}
+
+// These are a ball's first hits. They may stop anywhere, or go round a closed orbit many times.
+spec fn Room.is_path(self, start: Ray, hits: [Hit]) -> Bool {
+  every i, hit in hits {
+    @is_under_way(start, hits, i) and @leads_to_hit(ray_before(start, hits, i), hit)
+  }
+}
+
+// The ball doesn't come back to its start before the last of these hits.
+spec fn Room.is_first_round(self, start: Ray, hits: [Hit]) -> Bool {
+  every i in 1..hits.size { not @comes_back(hits[i - 1].leaving, start) }
+}
+
+spec fn Room.has_true_ending(self, orbit: Orbit) -> Bool {
+  last = ray_before(orbit.start, orbit.hits, orbit.hits.size)
+
+  // A path ends where a portal puts the ball out at a corner.
+  if not @is_under_way(orbit.start, orbit.hits, orbit.hits.size) {
+    return orbit.ending == :corner(last.origin)
+  }
+
+  // Otherwise it's called closed just if the ball comes back.
+  if orbit.hits.size > 0 and @comes_back(last, orbit.start) { return orbit.ending is :closed }
+  match orbit.ending {
+    :closed => false
+    :corner(point) => is_at_corner(point, @walls) and @is_first_touch(last, point)
+    :escaped => every wall in @walls { is_reached_first(none, wall, last) }
+    :bounce_limit | :fraction_limit => @goes_on(last)
+  }
+}
 
 // The ball as it flies toward hit number `index`.
 spec fn ray_before(start: Ray, hits: [Hit], index: Int) -> Ray {
   if 0 < index <= hits.size { hits[index - 1].leaving } else { start }
+}
+
+// After that many hits, no portal has put the ball out at a corner.
+spec fn Room.is_under_way(self, start: Ray, hits: [Hit], count: Int) -> Bool {
+  count == 0 or not is_at_corner(ray_before(start, hits, count).origin, @walls)
+}
+
+// The ball bounces next at this hit, which isn't at a corner. On its way it touches no other wall
+// at all, not even by running along it.
+spec fn Room.leads_to_hit(self, ray: Ray, hit: Hit) -> Bool {
+  @is_next_hit(ray, hit)
+    and not is_at_corner(hit.point, @walls)
+    and @is_clear_shot(ray, hit.wall, spot(hit.point))
 }
 
 // The ball gets to a wall at this point, with no wall before it.
@@ -41,10 +114,37 @@ spec fn Room.comes_back(self, ray: Ray, start: Ray) -> Bool {
     and every wall in @walls { is_clear_of(start.origin, wall, ray) }
 }
 
+// There's a wall ahead, and the ball won't meet it at a corner.
+spec fn Room.goes_on(self, ray: Ray) -> Bool {
+  any point: Point {
+    @is_first_touch(ray, point) and not is_at_corner(point, @walls)
+  }
+}
+
+spec fn is_cut_short(orbit: Orbit) -> Bool { orbit.ending is :bounce_limit | :fraction_limit }
+
 // The number of binary digits in the largest of the eight numbers that a hit is written with.
 spec fn bits_of(hit: Hit) -> Int {
   leaving = max(largest_in(hit.leaving.origin), extent(heading(hit.leaving.direction)))
   big.bit_size(max(largest_in(hit.point), leaving))
+}
+
+// A point can be written in many ways, and the geometry above doesn't choose one. These last three
+// terms say that an orbit has the numbers that the code works out, so that two can be compared by
+// `==` and a hit can be measured. They're the only ones here that call the code.
+spec fn Room.is_in_traced_numbers(self, orbit: Orbit) -> Bool {
+  last = ray_before(orbit.start, orbit.hits, orbit.hits.size)
+  is_under_way = @is_under_way(orbit.start, orbit.hits, orbit.hits.size)
+  @are_in_traced_numbers(orbit.start, orbit.hits)
+    and if is_under_way and orbit.ending is :corner(point) {
+      last.first_touch(@walls)?.point == point
+    } else {
+      true
+    }
+}
+
+spec fn Room.are_in_traced_numbers(self, start: Ray, hits: [Hit]) -> Bool {
+  every i, hit in hits { @hit_after(ray_before(start, hits, i)) == hit }
 }
 
 // The next hit, in the numbers that `trace` would return for it. Any hit can be written in numbers
@@ -56,84 +156,4 @@ spec fn Room.hit_after(self, ray: Ray) -> Hit? {
     point: touch.point,
     leaving: @bounce(touch.wall, touch.point, ray.direction),
   }
-}
-
-// There's a wall ahead, and the ball won't meet it at a corner.
-spec fn Room.goes_on(self, ray: Ray) -> Bool {
-  any point: Point {
-    @is_first_touch(ray, point) and not is_at_corner(point, @walls)
-  }
-}
-
-spec fn is_cut_short(orbit: Orbit) -> Bool { orbit.ending is :bounce_limit | :fraction_limit }
-
-// These are a ball's first hits, by the rules that `trace` is proved to follow. They may go round a
-// closed orbit any number of times.
-spec fn Room.is_path(self, start: Ray, hits: [Hit]) -> Bool {
-  every i, hit in hits {
-    @is_next_hit(ray_before(start, hits, i), hit)
-      and not is_at_corner(hit.point, @walls)
-      and @is_under_way(start, hits, i)
-  }
-}
-
-// After that many hits, no portal has put the ball out at a corner.
-spec fn Room.is_under_way(self, start: Ray, hits: [Hit], count: Int) -> Bool {
-  count == 0 or not is_at_corner(ray_before(start, hits, count).origin, @walls)
-}
-
-// Each hit follows from the one before, and the ball had no reason to stop before the last of them.
-spec fn Room.are_traced(self, start: Ray, hits: [Hit]) -> Bool {
-  every i, hit in hits {
-    @leads_to_hit(ray_before(start, hits, i), hit)
-      and @is_under_way(start, hits, i)
-      and (i == 0 or not @comes_back(ray_before(start, hits, i), start))
-  }
-}
-
-// The ball has a clear shot at this hit, which isn't at a corner.
-spec fn Room.leads_to_hit(self, ray: Ray, hit: Hit) -> Bool {
-  @is_next_hit(ray, hit)
-    and @hit_after(ray) == hit
-    and @is_clear_shot(ray, hit.wall, spot(hit.point))
-    and not is_at_corner(hit.point, @walls)
-}
-
-// The orbit keeps all of tracing's rules in this room, apart from those about the limits.
-spec fn Room.is_traced(self, orbit: Orbit) -> Bool {
-  last = ray_before(orbit.start, orbit.hits, orbit.hits.size)
-  if not @are_traced(orbit.start, orbit.hits) { return false }
-  if not @is_under_way(orbit.start, orbit.hits, orbit.hits.size) {
-    return orbit.ending == :corner(last.origin)
-  }
-
-  if orbit.hits.size > 0 and @comes_back(last, orbit.start) { return orbit.ending is :closed }
-  match orbit.ending {
-    :closed => false
-    :corner(point) => is_at_corner(point, @walls)
-      and @is_first_touch(last, point)
-      and last.first_touch(@walls)?.point == point
-    :escaped => (every wall in @walls { is_reached_first(none, wall, last) })
-      and last.first_touch(@walls) is none
-    :bounce_limit | :fraction_limit => @goes_on(last)
-      and last.first_touch(@walls) is some(touch)
-      and not is_at_corner(touch.point, @walls)
-  }
-}
-
-// The hits after the first `done` are within the limits, and one more would pass any limit that the
-// ending names.
-spec fn Room.keeps_limits(self, orbit: Orbit, done: Int, limits: Limits) -> Bool {
-  added = orbit.hits.size - done
-  last = ray_before(orbit.start, orbit.hits, orbit.hits.size)
-  0 <= added <= limits.bounces
-    and (every i, hit in orbit.hits { i < done or bits_of(hit) <= limits.bits })
-    and match orbit.ending {
-      :bounce_limit => added == limits.bounces
-      :fraction_limit => added < limits.bounces
-        and @hit_after(last) is some(hit)
-        and @is_next_hit(last, hit)
-        and bits_of(hit) > limits.bits
-      :closed | :corner(_) | :escaped => true
-    }
 }

@@ -2,6 +2,14 @@
 
 part of room
 
+// The hits keep the parts of `is_traced` that aren't about the ending, and the ball is in flight.
+spec fn Room.is_traced_so_far(self, start: Ray, hits: [Hit]) -> Bool {
+  @is_path(start, hits)
+    and @is_first_round(start, hits)
+    and @are_in_traced_numbers(start, hits)
+    and @is_under_way(start, hits, hits.size)
+}
+
 // A ball that comes back to its start has its first hit ahead of it again.
 proof fn Room.cannot_escape(self, ray: Ray, start: Ray, first_hit: Point) {
   require @comes_back(ray, start), @is_first_touch(start, first_hit)
@@ -16,8 +24,7 @@ proof fn Room.cannot_escape(self, ray: Ray, start: Ray, first_hit: Point) {
 
 proof fn Room.paths_agree(self, start: Ray, first: [Hit], second: [Hit], count: Int) {
   require 0 <= count <= min(first.size, second.size)
-  require every i, hit in first { @hit_after(ray_before(start, first, i)) == hit }
-  require every i, hit in second { @hit_after(ray_before(start, second, i)) == hit }
+  require @are_in_traced_numbers(start, first), @are_in_traced_numbers(start, second)
   claim every i in 0..count { first[i] == second[i] }
 
   if count > 0 { @paths_agree(start, first, second, count - 1) }
@@ -32,6 +39,34 @@ proof fn Room.orbits_agree(self, a: Orbit, b: Orbit, limits: Limits) {
   @paths_agree(a.start, a.hits, b.hits, min(a.hits.size, b.hits.size))
   @is_not_shorter(a, b, limits)
   @is_not_shorter(b, a, limits)
+  if a.ending is :corner(point) {
+    @stops_at_corner(ray_before(a.start, a.hits, a.hits.size), point)
+  }
+
+  if b.ending is :corner(point) {
+    @stops_at_corner(ray_before(b.start, b.hits, b.hits.size), point)
+  }
+}
+
+// If a ball's first touch is at a corner, then it is however that point is written.
+proof fn Room.stops_at_corner(self, ray: Ray, corner: Point) {
+  claim if @is_first_touch(ray, corner) and is_at_corner(corner, @walls) { not @goes_on(ray) }
+
+  prove every point: Point {
+    if @is_first_touch(ray, corner) and @is_first_touch(ray, point) {
+      is_at_corner(point, @walls) == is_at_corner(corner, @walls)
+    }
+  } by {
+    spec (a, b) = (spot(corner), spot(point))
+    level_points_coincide(a, b, ray)
+    prove every wall in @walls {
+      lies_on(a, wall) == lies_on(b, wall) and is_end(a, wall) == is_end(b, wall)
+    } by {
+      lie_alike(a, b, wall)
+      is_end_or_inside(a, wall)
+      is_end_or_inside(b, wall)
+    }
+  }
 }
 
 // Whatever ends one orbit would end the other at the same hit.
@@ -52,10 +87,11 @@ proof fn Room.one_more_hit(self, start: Ray, hits: [Hit], hit: Hit) {
   spec last = ray_before(start, hits, hits.size)
   spec longer = hits + [hit]
 
-  require @are_traced(start, hits), @is_under_way(start, hits, hits.size)
-  require @leads_to_hit(last, hit), hits.size == 0 or not @comes_back(last, start)
+  require @is_traced_so_far(start, hits), hits.size == 0 or not @comes_back(last, start)
+  require @leads_to_hit(last, hit), @hit_after(last) == hit
 
-  claim @are_traced(start, longer)
+  claim @is_path(start, longer) and @is_first_round(start, longer)
+  claim @are_in_traced_numbers(start, longer)
 }
 
 // A ball that has a next hit has a clear shot at that wall.
