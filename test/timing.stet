@@ -1,4 +1,4 @@
-// What the scripts in this folder share. It has no `main`, so it isn't a script itself.
+// Times one call for the scripts in this folder. It has no `main`, so it isn't a script itself.
 //
 // The scripts are optimized programs, which run the largest inputs against a real clock. The tests
 // in tests/ aren't optimized and their clock is simulated, so they check answers on small inputs.
