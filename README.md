@@ -1,119 +1,132 @@
 # bounces
 
-A Stet package that traces a point bouncing among straight mirrors, in exact fractions. It notices when the motion repeats, and unfolds the room to find the aims that hit a series of walls, and the orbits that close.
+This Stet package follows a ball as it bounces among straight mirrors. It works in exact fractions, so it can tell when an orbit really closes. It can also find the shots that hit a series of walls.
 
-Add it with `stet add DIR geometry/bounces`, where DIR is this folder. Then:
+Add it with `stet add DIR geometry/bounces`, where DIR is this folder. Then this program traces a ball in a box:
 
 ```stet
-import geometry/bounces { Direction, Limits, Point, Portal, Ray, Room, outline }
+import geometry/bounces { Direction, Point, Ray, Room, outline }
 
 fn main() {
   // The walls are 0 at the bottom, 1 on the right, 2 at the top and 3 on the left.
-  walls = outline([Point(0, 0), Point(4, 0), Point(4, 3), Point(0, 3)])
-  room = Room(walls)
-  start = Ray { origin: Point(1, 1), direction: Direction(2, 3) }
-
-  orbit = room.trace(start)
+  room = Room(outline([Point(0, 0), Point(4, 0), Point(4, 3), Point(0, 3)]))
+  orbit = room.trace(Ray { origin: Point(1, 1), direction: Direction(2, 3) })
   Console.print("{orbit.ending} after walls {orbit.walls()}")
   Console.print("the first hit is at {orbit.hits[0].point}")
+}
+```
 
-  var path = room.trace(start, Limits { bounces: 2 })
-  while path.ending == :bounce_limit {
-    room.advance(edit path, Limits { bounces: 2 })
-    Console.print("carried on to walls {path.walls()}, and {path.ending}")
+It prints:
+
+    closed after walls [2, 1, 0, 2, 3, 0]
+    the first hit is at (7/3, 3)
+
+## Tracing a ball
+
+A `Room` is made from a list of walls. Each is known by its place in the list, and is a mirror on both sides. `outline` returns a polygon's sides, and you can add more `Segment`s for islands or loose mirrors. `Room` fails if a wall has no length, or if two overlap.
+
+`Point(1, 2, over: 3)` is the point (1/3, 2/3), and `Point.of` takes two `Fraction`s, which `Fraction.parse` can read from "-2/3" or "0.125". A point's `x()` and `y()` are fractions, which have `to_float()`. A `Direction` has no speed, so (2, 4) equals (1, 2), and `Direction.between(a, b)` aims from one point at another.
+
+`room.trace(start, limits)` returns an `Orbit`. That has the `hits`, the order of `walls()`, the `legs()` to draw, the `last_ray()` and an `ending`:
+
+| Ending | Meaning |
+|-|-|
+| `:closed` | The ball is back at its start, in its starting direction. The hits are one whole period. |
+| `:corner(point)` | It hit the end of a wall, or a point on two walls. Even a loose wall's tip, or a joint in a straight wall, is a corner. |
+| `:escaped` | No wall is ahead. |
+| `:bounce_limit` | The call has added `Limits.bounces` hits, 10,000 by default, and there would be another. |
+| `:fraction_limit` | The next hit would need a number of more than `Limits.bits` bits, 4,096 by default. A point's coordinates are measured over their common denominator. |
+
+**A start is never a hit, so a ball that starts on a wall can leave the room.** It flies off on the side that it's aimed at. In the box, a ball from (2, 0) going (1, -1) escapes with no hits, so aim it inward.
+
+## Finding shots
+
+```stet
+import geometry/bounces { Point, Room, outline }
+
+fn main() {
+  room = Room(outline([Point(0, 0), Point(4, 0), Point(4, 3), Point(0, 3)]))
+  for range in room.aims(Point(1, 1), [1, 2, 3]) {
+    Console.print("aim {range}, such as {range.simplest()}")
   }
 
-  tube = Room(walls, [Portal { first: 1, second: 3 }])
-  Console.print("with the sides joined, the walls are {tube.trace(start).walls()}")
-
-  for range in room.aims(start.origin, [1, 2, 3]) {
-    Console.print("to hit walls 1, 2 and 3, aim {range}, such as {range.simplest()}")
-  }
-
-  Console.print("up to 4 hits, the room can play {room.cycles(4)}")
+  Console.print("the cycles are {room.cycles(4)}")
   for family in room.closed_orbits([1, 2, 3, 0]) {
-    Console.print("walls 1, 2, 3 and 0 have {family}, such as {family.simplest()}")
+    Console.print("{family}, such as {family.simplest()}")
   }
 }
 ```
 
-prints
+It prints:
 
-    closed after walls [2, 1, 0, 2, 3, 0]
-    the first hit is at (7/3, 3)
-    carried on to walls [2, 1, 0, 2], and reached the limit on bounces
-    carried on to walls [2, 1, 0, 2, 3, 0], and closed
-    with the sides joined, the walls are [2, 1, 0]
-    to hit walls 1, 2 and 3, aim between (7, 2) and (3, 2), such as (2, 1)
-    up to 4 hits, the room can play [[0, 2], [1, 3], [0, 1, 2, 3], [0, 3, 2, 1]]
-    walls 1, 2, 3 and 0 have a band between (0, 0) and (4, 0), such as (2, 0) heading (4, 3)
+    aim between (7, 2) and (3, 2), such as (2, 1)
+    the cycles are [[0, 2], [1, 3], [0, 1, 2, 3], [0, 3, 2, 1]]
+    a band between (0, 0) and (4, 0), such as (2, 0) heading (4, 3)
 
-That program is demo/main.stet. demo/gallery.stet draws woven orbits, their rhythms, an unfolded bank shot, and closed orbits that were found in an irregular triangle:
+- `aims(origin, walls)` returns the ranges of directions in which a shot's first hits are those walls. There may be none, or several if something is in the way. A range leaves out its edges, `from` and `to`.
+- `unfold(walls)` returns the room and its reflected copies, through which such a shot is a straight line.
+- `cycles(hits)` lists each cycle of at most that many walls that `trace` can report as one whole period. Each is in the rotation that comes first, and they're in order of length and then of wall numbers.
+- `closed_orbits(cycle)` returns the families of starts that play a cycle. Each family has a `simplest()` start to give to `trace`.
 
-    stet build demo/gallery.stet -o tmp/gallery && tmp/gallery > tmp/gallery.svg
+## What's proved
 
-## The calls
+The claims are written in plain geometry, and `stet prove --list-claims` lists them. They're about calls that return, and take the `big` library's arithmetic as given, apart from its greatest common divisor. `trace`, `carry_on`, `advance`, `aims` and a range's `simplest()` are also proved to end.
 
-| Call | What it does |
-|-|-|
-| `Point(1, 2, over: 3)`, `Point.of(x, y)` | Makes the point (1/3, 2/3), or one from two `Fraction`s. `Fraction.parse` reads "-2/3" or "0.125". `x()` and `y()` return fractions, which have `to_float()`. |
-| `Direction(2, 3)`, `Direction.between(a, b)` | Makes a direction, which has no speed, so (2, 4) equals (1, 2). |
-| `outline(corners)` | Returns a polygon's sides as `Segment`s. Add lists together for islands or loose mirrors. |
-| `Room(walls, portals)` | Makes a room. Each wall is known by its place in the list, and is a mirror on both sides. It fails if a wall has no length, two overlap, or a portal names a wall that's missing or already paired, or pairs one with itself. |
-| `room.trace(start, limits)` | Returns an `Orbit`, which has `hits`, an `ending`, the order of `walls()`, the `legs()` to draw, and its `last_ray()`. |
-| `room.carry_on(orbit, limits)` | Returns the orbit with the hits that the ball makes next, if a limit cut it short, and otherwise as it was. **It's up to you to give the room that the orbit was traced in,** since that isn't checked. |
-| `room.advance(edit orbit, limits)` | Does the same to the orbit in place. Use it to carry an orbit on again and again. |
-| `room.aims(origin, walls, bits)` | Returns every `AimRange` in which a shot's first hits are those walls. There may be none, or several if something is in the way. A range leaves out its edges, `from` and `to`, and has `has(direction)` and `simplest()`. |
-| `room.unfold(walls, bits)` | Returns the room and its reflected copies, through which such a shot is a straight line. |
-| `room.closed_orbits(cycle, bits)` | Returns every start that plays a cycle of walls, as a list of `Family`s, which may be empty. Each has a `simplest()` start to give to `trace`. |
-| `room.cycles(hits, bits)` | Returns every cycle of at most that many walls that `trace` can report as one whole period. Each is in the rotation that comes first, and they're in order of length and then of wall numbers. |
+- **Rooms.** A room has the walls and portals that you gave it. Each wall has some length, and no two overlap. `Room` refuses only for a fault that's there, and names the walls at fault.
+- **Hits.** The ball flies straight to the first wall in its way, and leaves at the angle at which it arrived. It leaves a mirror from the point that it hit, and a portal's partner at the same share of its length. `walls()`, `legs()` and `last_ray()` follow the hits and the ending.
+- **Endings.** Each ending means what the table says. A path stops at the first corner that the ball hits or that a portal puts it out at, and `room.is_corner` finds exactly the corners. Otherwise it closes the first time that the ball is exactly back at its start, in its starting direction.
+- **Limits.** The hits that a call adds are within both limits, and a hit's `bits()` counts the binary digits of its largest number. A limit is the ending only if the path hasn't closed, and its next hit isn't at a corner and would pass that limit. Other limits would change no hit, but only how many there are.
+- **Carrying on.** `advance` and `carry_on` agree. They keep the start and the old hits, and change only an orbit that a limit cut short. If the orbit was traced in that room, and only ever carried on there, the whole path keeps the rules above. If its old hits also fit the limit on bits, it's exactly what `trace` returns in one go.
+- **Aiming.** Every aim in a range hits the walls in order, and every aim that does is in a range, though `aims` lets a closed orbit go around again. The ranges are in counterclockwise order, and no two overlap. A range `has` just the aims strictly between its edges, and its `simplest()` is one of those with the smallest numbers.
+- **Unfolding.** Each copy has the room's shape, is within the limit on bits, and is joined to the one before along the wall that was hit, where a portal's partner is laid. A mirror or a flipped portal turns it over, and any other portal doesn't.
+- **Closed orbits.** A band's `start_at` gives a start just for the points strictly between its ends, and from that very point. The listed cycles are within your number of hits, in their first rotations and in order, so none is there twice.
+- **Errors.** `aims`, `unfold` and `closed_orbits` refuse a wall that isn't there, and name it. `aims` and `closed_orbits` refuse an empty list. The only other error from those or from `cycles` is about the limit on bits.
+- **Numbers.** Making fractions, points and directions from whole numbers is exact. So are a fraction's arithmetic and `compare`, and a point's `x()` and `y()`. `outline` joins each corner to the next.
 
-**A start is never a hit.** A wall is a mirror on both sides, so a ball that starts on one flies off on the side that it's aimed at. **That can take it out of a room.** In the room above, a ball from (2, 0) going (1, -1) escapes with no hits. To keep it in, aim it inward, as (1, 1) does.
+Some rules are checked on every call instead. `closed_orbits` traces each family's simplest start, and panics unless it plays the cycle. `cycles` lists a cycle only once it has traced an orbit with that period. The proofs also rely on checks that a common factor leaves no remainder, and that walls have been sorted.
 
-**A portal** pairs two walls, of any length and slant. The ball comes out of one at the angle at which it went into the other, and at the same share of its length. Pairing opposite sides of a rectangle's `outline` makes a tube, or with `is_flipped: true` a Möbius strip.
+## What's only tested
 
-Which way the two walls run matters. Looking from a wall's `from` to its `to`, a ball that goes into the left side of one comes out of the left side of the other. So it stays inside one `outline`. But list an island's corners the opposite way round from the room's, or a portal between the two will put the ball inside the island, or outside the room. `wall.reversed()` turns one wall around.
+Most of these are tested in random rooms, against tracing or a separate, plain model.
 
-| A path ends as | When |
-|-|-|
-| `:closed` | The ball is back at its start, in its starting direction. The hits are one whole period. |
-| `:corner(point)` | It hit the end of a wall, or a point on two walls. Even a loose wall's tip, or the joint of two walls in a straight line, is a corner. |
-| `:escaped` | No wall is ahead. |
-| `:bounce_limit` | The call has added `Limits.bounces` hits, 10,000 unless you choose, and would have another. |
-| `:fraction_limit` | Its next hit would need a number of more than `Limits.bits` bits, 4,096 unless you choose. A point's two coordinates are measured over their common denominator. |
+- A path that repeats always comes back to its start, so no cycle goes unnoticed.
+- `closed_orbits` leaves out no start, and `cycles` leaves out no cycle.
+- A band's other starts play the cycle, and its simplest has the smallest denominator. Bands are in order, and as long as they can be.
+- Families are equal just as is said below, and renumbering the walls changes no closed orbit.
+- A shot along a range's edge hits a corner, and a traced path is a straight line through `unfold`'s copies.
+- A search gives up only when a copy is over the limit on bits, and its error names that copy.
+- Numbers are in lowest terms, which `==` and the limit on bits rely on.
+- Speed, `Fraction.parse`, floats and printing are only tested too, and so is the absence of panics.
 
-**Carrying on** keeps an orbit's start and its old hits. The limits are for the new hits alone, so five bounces means up to five more, and old hits stay even if they need more bits than you now allow. The orbit closes when the ball is back at its first start, with one period of hits, just as if it had been traced in one go.
+## Details
 
-**A start plays a cycle** if its first hits are those walls, and it leaves the last of them from its starting point, in its starting direction. It may have closed sooner and gone around again. So it lies on the last wall, or on that wall's partner if it's a portal, but never at a corner. The families are in order along that wall.
+### Portals
 
-| A family is | Which holds |
-|-|-|
-| `:lone(start)` | One start. |
-| `:band(band)` | A start at every point between `band.from` and `band.to`, but not at those two. `band.start_at(point)` returns it, or none for any other point. The simplest is at the point whose share of the wall's length has the smallest denominator. |
+`Room(walls, [Portal { first: 1, second: 3 }])` pairs two walls, of any length and slant. The ball comes out of one at the angle at which it went into the other, and at the same share of its length. In the box that makes a tube, or with `is_flipped: true` a Möbius strip. `Room` fails if a portal names a wall that's missing or already paired, or pairs one with itself.
 
-**Two families from one room are equal** just when they hold the same starts, in both point and direction, whichever cycles they came from. So `==` or a `Set` removes duplicates. Families with different starts are never equal, even from different rooms. Bands with the same starts from different rooms are equal only if their walls have the same `from` and `to`.
+**Which way the two walls run matters.** Looking from a wall's `from` to its `to`, a ball that goes into the left side of one comes out of the left side of the other. So it stays inside one `outline`. But list an island's corners the opposite way round from the room's, or a portal between the two will put the ball inside the island or outside the room. `wall.reversed()` turns one wall around.
 
-With portals of unequal length, an orbit may need a start that can't be written in fractions. It's left out, and never rounded, and `cycles` doesn't count it either.
+### Families
 
-`aims`, `unfold`, `closed_orbits` and `cycles` take the same limit on bits, and fail if a copy of the room outgrows it. The error says after how many walls.
+A start plays a cycle if its first hits are those walls, and it leaves the last of them from its starting point, in its starting direction. It may have closed sooner and gone around again. So it lies on the last wall, or on that wall's partner if it's a portal, but never at a corner. The families are in order along that wall.
 
-**The search measures only the room's copies, so tracing a start that it gives may need more bits** than you searched with. The orbit then ends as `:fraction_limit`, though the start does close. Carry it on with a higher limit on bits, or trace it with one. `Limits { bounces: cycle.size, bits: Size.largest() }` is always enough.
+A family is `:lone(start)` or `:band(band)`. A band has a start at every point strictly between `band.from` and `band.to`, which `band.start_at(point)` returns. The simplest is at the point whose share of the whole wall's length has the smallest denominator.
 
-Each bounce looks at every wall. In a room of four walls one takes about 4 µs while the numbers are small, and 50 µs at around 2,000 bits. Among 10,000 walls it takes 3 to 6 ms, but up to 150 ms at 2,000 bits if the ball's line crosses them all.
+**Two families from one room are equal just when they hold the same starts,** in both point and direction, whichever cycles they came from. So `==` or a `Set` removes duplicates. Families with different starts are never equal, even from different rooms. Bands with the same starts from different rooms are equal only if their walls have the same `from` and `to`.
 
-`cycles` follows the sequences of walls that some shot can hit, so its time grows with how many those are. In the polygons that were measured, that's about the cube of `hits`: twice the hits take 7 to 10 times as long. That isn't a proved bound. More walls cost as much, since each doubling of a convex room's walls also took 7 to 10 times as long.
+**An orbit whose start can't be written in fractions is left out,** and `cycles` doesn't count it either. That can happen with portals of unequal length.
 
-| Room | Hits | Time | Hits | Time |
-|-|-:|-:|-:|-:|
-| The triangle (0, 0), (14, 0), (5, 12) | 30 | 0.03 s | 120 | 2.5 s |
-| An L of six walls | 12 | 0.06 s | 48 | 4.6 s |
-| A convex room of 100 walls | 2 | 1 s | 4 | 19 s |
+### The limit on bits in a search
 
-The time for `closed_orbits` grows with the cycle's length, times the room's walls, in whatever order those are listed. A cycle of 10,000 hits in a square takes 0.2 s, and a cycle of two hits among 10,000 posts takes 0.1 s if few bands get through. Each family in the answer costs up to as much again, since its simplest start is traced. So a fence of 1,000 posts that splits that cycle into 1,001 bands takes 0.5 s, and one of 10,000 posts takes a minute.
+`aims`, `unfold`, `closed_orbits` and `cycles` take `bits` as a last argument, with the same default as `trace`. They fail if a copy of the room outgrows it, and the error says after how many walls.
 
-## Animating balls
+**Tracing a start that a search gave you may need more bits than the search did.** The orbit then ends as `:fraction_limit`, though the start does close. Carry it on or trace it with a higher limit. `Limits { bounces: cycle.size, bits: Size.largest() }` is always enough.
 
-`advance` takes time for its new hits alone, wherever you keep the orbit. This is demo/several_balls.stet:
+### Carrying on, and animating balls
+
+If a limit cut an orbit short, `room.advance(edit orbit, limits)` adds its next hits in place, and `room.carry_on(orbit, limits)` returns it with them. The limits are for the new hits alone, and the orbit still closes at its first start. **It's up to you to give the room that the orbit was traced in.** That isn't checked, and another room can give a false `:closed`.
+
+`advance` is the fast way to animate, since it takes time for its new hits alone, wherever you keep the orbit:
 
 ```stet
 import geometry/bounces { Direction, Limits, Point, Ray, Room, outline }
@@ -141,13 +154,13 @@ fn main() {
 }
 ```
 
-prints
+It prints:
 
     10010 hits in the table, and 20010 in the list
 
-Each call looks one hit ahead to find its ending, so batches of ten take about 1.1 times as long as tracing in one go, and batches of one take 1.8 to 2 times as long. `walls()` and `legs()` go through the whole path, so an animation should read just the new `hits`.
+`walls()` and `legs()` go through the whole path, so an animation should read just the new `hits`.
 
-`path = room.carry_on(path, limits)` is as fast if `path` is a variable of your own. But `carry_on` has to copy the old hits whenever something else still holds them. So **these forms get slower with every frame,** and twice the frames take four times as long:
+`path = room.carry_on(path, limits)` is as fast if `path` is a variable of your own. But `carry_on` has to copy the old hits whenever something else still holds them. So **these forms get slower with every frame:**
 
 | Slow | Write instead |
 |-|-|
@@ -159,72 +172,24 @@ Each call looks one hit ahead to find its ending, so batches of ten take about 1
 | `path = helper(room, path)`, in those builds, if the helper's parameter isn't marked `take` | A helper that has `edit path`, and calls `advance` |
 | Keeping the old orbit as well as the new one | Keep the old `hits.size`, since those hits never change |
 
-## What's proved
+### Timings
 
-The claims are written in plain geometry, whose terms are mostly in meaning.stet and the files whose names end in rules.stet. `stet prove --list-claims` lists them.
+Each bounce looks at every wall. Among four walls it takes about 4 µs, or 50 µs at 2,000 bits. Among 10,000 it takes 3 to 6 ms, or up to 150 ms at 2,000 bits. Carrying on in batches of ten takes about 1.1 times as long as tracing in one go, and in batches of one about twice as long.
 
-**Rooms.** A room has the walls that you gave it. Each has some length, and no two overlap. `Room` refuses only for a fault that's there, and its error names the walls at fault.
+**`cycles` gets slow quickly.** In the rooms that were measured, twice the hits or twice the walls took 7 to 10 times as long. A triangle took 0.03 s for 30 hits and 2.5 s for 120, and a convex room of 100 walls took 1 s for 2 hits and 19 s for 4.
 
-**Tracing.** For any room, start and limits, `trace` ends, and of the `Orbit` that it returns:
+The time for `closed_orbits` grows with the cycle's length times the room's walls, in whatever order those are listed. A cycle of 10,000 hits in a square takes 0.2 s, and one of two hits among 10,000 posts takes 0.1 s if few bands get through. **Each family in the answer costs up to as much again,** so 1,001 bands take 0.5 s, and 10,001 take a minute.
 
-- Each hit is exactly on its wall and straight ahead of where the ball last left, and the ball touches no other wall on the way. A ball that's said to escape has no wall ahead.
-- The ball leaves a mirror from the point that it hit, at the angle at which it arrived. It leaves a portal's partner at that angle and at the same share of its length. The portals are those that you gave `Room`.
-- The orbit is called closed only if, after its last hit, the ball gets back to exactly its starting point and direction without touching another wall. It's called closed the first time that happens, unless a portal has just put the ball out at a corner.
-- A path ends at a corner just when the ball hits one, or a portal puts it out at one. Starting at one doesn't count. A corner is a wall's end or a point on two walls, and `room.is_corner` finds exactly those.
-- The hits are within both limits. A hit's `bits()` is the number of binary digits in the largest number that it's written with.
-- A limit is given as the ending only if the path hasn't closed, has a next hit that isn't at a corner, and that hit would pass the limit. Other limits would change no hit, but only how many there are.
-- `walls()`, `legs()` and `last_ray()` follow its hits and its ending.
+## Working on the package
 
-**Carrying on.** `advance` leaves an orbit as `carry_on` would return it. For any room, orbit and limits, both end, and:
+NOTES.md has the rules that must always hold, and the finer ones that aren't given here.
 
-- The start and the old hits are unchanged. An orbit that no limit cut short comes back as it was.
-- The new hits are within both limits.
-
-If the orbit was traced in that room, and only ever carried on there, then also:
-
-- The whole path keeps the rules of tracing above, except that the limits are for the new hits. So no hit is skipped or repeated at a join, and the orbit closes the first time that it's back at its start.
-- If the old hits fit the limit on bits, the result is exactly what `trace` returns in one go, when it's allowed the old hits plus the new bounces.
-
-**Aiming.** For any room, origin and sequence, `aims` ends. If it returns ranges:
-
-- Every aim in a range hits the walls of the sequence, in order, and every aim that does is in a range. So `aims` and `trace` agree about every shot, though `aims` lets a closed orbit go around again.
-- The ranges are in counterclockwise order, and no two overlap.
-
-A range's `has` is true just for the aims strictly between its edges. Its `simplest()` ends, and returns an aim in the range with the smallest numbers, both by |x| + |y| and by the larger of the two.
-
-**Unfolding.** `unfold` returns the room, and one copy for each wall of the sequence. Each copy has the room's shape and is within the limit on bits. It's joined to the copy before along the wall that was hit, or for a portal, with its partner laid on that wall. A mirror or a flipped portal turns the copy over, and any other portal doesn't.
-
-**Closed orbits.** A band's `start_at` gives a start just for the points strictly between its ends, and from that very point. That each family's `simplest()` start plays the cycle is checked on every call. That a band's other starts do, and that no start is missing, is only tested.
-
-**Cycles.** Each cycle that `cycles` lists is within your number of hits, and in the rotation that comes first. They're in order, so none is there twice. That none is missing is only tested.
-
-**Errors.** `aims`, `unfold` and `closed_orbits` refuse a wall that isn't there, and name it. `aims` and `closed_orbits` refuse an empty list of walls. The only other error from those three, or from `cycles`, says that the limit on bits was passed. That it really was passed is only tested.
-
-**Numbers.** Making a fraction from whole numbers is exact, and so are `add`, `sub`, `mul`, `div` and `compare`. So is making a point or a direction, and reading a point's `x()` and `y()`. That equal values are always `==` is only tested. `outline` joins each corner to the next.
-
-The proofs are about calls that return, and take the `big` library's arithmetic as given, apart from its greatest common divisor.
-
-## What's checked on every call
-
-The proofs rely on these, and a call panics if one is false.
-
-- A common factor divides its numbers with no remainder.
-- The walls that stand in a shot's way have been sorted by direction.
-- Two walls that `Room` is about to call overlapping have been sorted by where they start.
-- Each family's `simplest()` start traces to a closed orbit that plays the cycle.
-
-`cycles` also traces an orbit for each cycle, and lists the cycle only if it's that orbit's whole period.
-
-## What's only tested
-
-- That numbers are in lowest terms. `==` relies on that. So does `:fraction_limit`, whose proof measures the next hit as `trace` would have written it.
-- That a path which repeats always comes back to its start, so no cycle goes unnoticed. Whole paths, traced in one go or carried on, are also compared with a plain, separate tracer in random rooms.
-- That the time for `advance` doesn't grow with the old hits, in ten ways of keeping an orbit, and nor does that for `carry_on` in a variable. Scripts build up paths of 200,000 hits in batches of ten.
-- That `aims`, `unfold`, `closed_orbits` and `cycles` give up only when a copy is over the limit, and which copy the error names.
-- That a shot along a range's edge hits a corner. In random rooms, the ranges for up to 40 walls are compared with traced shots along their edges, a hair to each side of them, and at every corner of the unfolded room.
-- That a traced path is a straight line through the copies that `unfold` returns, and meets its walls in order.
-- That a band's other starts play the cycle, that no start is left out, that bands are in order and as long as they can be, and that the simplest has the smallest denominator. In random rooms, a separate model finds each point of the wall at which the answer could change, and shots are traced at those and between them.
-- That numbering the walls differently changes no closed orbit, in random rooms. Scripts check that few bands are quick to find among 10,000 walls, in several layouts and orders.
-- That a room's families are equal just when they hold the same starts, and that equal families from different rooms hold the same starts. Random rooms' short cycles are compared in each rotation, played up to three times.
-- That `cycles` leaves no cycle out. In random rooms, it's compared with trying every sequence of up to 3 to 6 walls, depending on the room, and with shots that close within 10 hits.
-- `Fraction.parse`, floats, printing, and that no call panics.
+| Place | What it holds |
+|-|-|
+| bounces.stet | It names all that a user can import. |
+| tracing.stet, unfolding.stet, closed_orbits.stet and cycles.stet | These have a room's calls. |
+| point_shots.stet, fan_shots.stet and wall_shots.stet | These follow many shots at once: from one point for `aims`, in a row for the bands of `closed_orbits`, and from anywhere on a wall for `cycles`. |
+| meaning.stet, the files that end in rules.stet, and proofs/ | These define the claims' terms, and prove the lemmas. |
+| tests/ | `stet test` runs these tests of the public calls, and each .tests file beside a module. They share the helpers in shapes.tests, scenes.tests and model.tests. |
+| test/ | `stet test --scripts` also runs these programs, which try the largest inputs, optimized and against a real clock. Stet requires this folder's name. |
+| demo/ | It has the examples above, and a gallery of orbits. `stet run demo/gallery.stet > gallery.svg` draws that. |
