@@ -425,7 +425,6 @@ proof fn Room.tracks_one_more(
         entry: map.image(spot(hit.point)),
       }
 
-      @hit_is_clear_shot(ball, hit)
       prove every entry: Spot {
         if @has_shot(Shot { ball, map, shots, aim, entry }) { @has_shot(after) }
       } by {
@@ -473,7 +472,5 @@ proof fn Room.has_all_aims(self, shots: PointShots, map: Similarity, sequence: [
     every hits: List<Hit> {
       @is_judged_right(shots.ranges, shots.shot(aim), hits, sequence)
     }
-  } by {
-    prove @tracks(shots, map, aim, hits, sequence, sequence.size)
   }
 }

@@ -63,8 +63,6 @@ proof fn Room.stops_at_corner(self, ray: Ray, corner: Point) {
       lies_on(a, wall) == lies_on(b, wall) and is_end(a, wall) == is_end(b, wall)
     } by {
       lie_alike(a, b, wall)
-      is_end_or_inside(a, wall)
-      is_end_or_inside(b, wall)
     }
   }
 }
